@@ -10,7 +10,7 @@ pub type Place = u8 where it < 60
 pub type Number { pub readonly places: List<Place> }
   claim @places.size > 0 and @places[0] != 0 and @places[@places.size - 1] != 0
 
-Number is Equal
+pub Number is Equal
 
 // The whole number that some places stand for, when the lowest counts units.
 pub spec fn value(places: [Place]) -> Int {
@@ -126,7 +126,7 @@ pub fn carried(columns: [Size]) -> List<Place> {
   places
 }
 
-Number is Shown {
+pub Number is Shown {
   fn text(self) -> Text {
     var text = ""
     for place in reverse @places {
