@@ -4,6 +4,7 @@ import io
 import system
 import ./entry { Entry }
 import ./number { Number }
+import ./reciprocal
 
 // Calculates with base-sixty numbers that have no point, such as 1,25.
 data Options { command: Command }
@@ -11,9 +12,11 @@ data Options { command: Command }
 type Command =
   | multiply(a: Text, b: Text)  // multiply two numbers
   | square(n: Text)             // square a number
+  | reciprocal(n: Text)         // find a number's exact reciprocal
 
 Options is cli.Cli { command as "COMMAND" }
 
+const does_not_hold: u8 = 1
 const bad_input: u8 = 2
 
 type BadInput { message: Text }
@@ -28,6 +31,17 @@ fn multiply(left: Number, right: Number) -> u8 {
   0
 }
 
+fn invert(number: Number) -> u8 {
+  match reciprocal.of(number) {
+    :exact(inverse) => {
+      Console.print("{inverse}")
+      0
+    }
+    :irregular(factor) =>
+      report(does_not_hold, "{number} has no exact reciprocal, because of its factor {factor}")
+  }
+}
+
 fn run(options: Options) -> u8 {
   match options.command {
     :multiply(a, b) => multiply(read_number(a), read_number(b))
@@ -35,6 +49,7 @@ fn run(options: Options) -> u8 {
       side = read_number(n)
       multiply(side, side)
     }
+    :reciprocal(n) => invert(read_number(n))
   }
 }
 

@@ -10,6 +10,16 @@ test "multiply and square" with scenarios {
   })
 }
 
+test "a reciprocal is exact, or there's none" with scenarios {
+  with_tool(() => {
+    expect run_command("reciprocal 1,21") == CommandResult { stdout: "44,26,40\n" }
+    expect run_command("reciprocal 1,24") == CommandResult {
+      exit_code: 1,
+      stderr: "sixty: 1,24 has no exact reciprocal, because of its factor 7\n",
+    }
+  })
+}
+
 test "a bad command line exits with 2" with scenarios {
   with_tool(() => {
     expect run_command("square 1,?")

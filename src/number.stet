@@ -59,6 +59,20 @@ pub fn Number.of(take places: List<Place>) -> Number? {
   Number { places }
 }
 
+pub fn Number.single(place: Place) -> Number {
+  require place != 0
+  claim value(result.places) == place
+
+  Number { places: [place] }
+}
+
+pub fn Number.is_one(self) -> Bool {
+  claim result == (value(@places) == 1)
+
+  proof if @places.size > 1 { value_is_positive(@places[1..]) }
+  @places == [1]
+}
+
 pub fn Number.times(self, other: Number) -> Number {
   claim value(result.places) == floating(value(@places) * value(other.places))
 

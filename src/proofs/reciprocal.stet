@@ -1,0 +1,76 @@
+// Lemmas about the factors 2, 3 and 5.
+part of reciprocal
+
+proof fn three_is_ignored(n: Int) {
+  require n > 0
+  claim other_factors(n * 3) == other_factors(n)
+
+  if n % 2 == 0 { three_is_ignored(n / 2) }
+}
+
+proof fn five_is_ignored(n: Int) {
+  require n > 0
+  claim other_factors(n * 5) == other_factors(n)
+
+  if n % 2 == 0 { five_is_ignored(n / 2) } else if n % 3 == 0 { five_is_ignored(n / 3) }
+}
+
+proof fn small_factor_is_ignored(n: Int, factor: Int) {
+  require n > 0, divides_sixty(factor)
+  claim other_factors(n * factor) == other_factors(n)
+  decreases factor
+
+  if factor % 2 == 0 {
+    small_factor_is_ignored(n, factor / 2)
+    prove n * factor == n * (factor / 2) * 2
+  } else if factor % 3 == 0 {
+    small_factor_is_ignored(n, factor / 3)
+    three_is_ignored(n * (factor / 3))
+  } else if factor == 5 {
+    five_is_ignored(n)
+  }
+}
+
+proof fn floating_keeps_other_factors(n: Int) {
+  claim other_factors(floating(n)) == other_factors(n)
+
+  if n > 0 and n % 60 == 0 {
+    floating_keeps_other_factors(n / 60)
+    small_factor_is_ignored(n / 60, 60)
+  }
+}
+
+proof fn step_keeps_other_factors(n: Int, factor: Int) {
+  require n >= 0, divides_sixty(factor)
+  claim other_factors(floating(n * factor)) == other_factors(n)
+
+  floating_keeps_other_factors(n * factor)
+  if n > 0 { small_factor_is_ignored(n, factor) }
+}
+
+proof fn floating_a_factor_changes_nothing(a: Int, b: Int) {
+  require a >= 0, b >= 0
+  claim floating(floating(a) * b) == floating(a * b)
+
+  if a > 0 and a % 60 == 0 {
+    floating_a_factor_changes_nothing(a / 60, b)
+    prove a * b == a / 60 * b * 60
+  }
+}
+
+proof fn step_keeps_product(n: Int, factors: Int, factor: Int) {
+  require n >= 0, factors >= 0, factor >= 0
+  claim floating(floating(n * factors) * factor) == floating(n * floating(factors * factor))
+
+  floating_a_factor_changes_nothing(n * factors, factor)
+  floating_a_factor_changes_nothing(factors * factor, n)
+}
+
+proof fn product_shares_nothing(a: Int, b: Int) {
+  require a > 0, b > 0, shares_nothing_with_sixty(a), shares_nothing_with_sixty(b)
+  claim shares_nothing_with_sixty(a * b)
+
+  prove (a * b) % 2 != 0 by { cases a % 2 }
+  prove (a * b) % 3 != 0 by { cases a % 3 }
+  prove (a * b) % 5 != 0 by { cases a % 5 }
+}
