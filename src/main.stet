@@ -5,14 +5,20 @@ import system
 import ./entry { Entry }
 import ./number { Number }
 import ./reciprocal
+import ./report { Tally }
+import ./row { Row }
 
-// Calculates with base-sixty numbers that have no point, such as 1,25.
+// Calculates with base-sixty numbers that have no point, such as 1,25, and checks tables of them.
+//
+// A table's rows are written `1,15 x 12 = 15`, `square 1,25 = 2,0,25` or `reciprocal 8 = 7,30`.
+// Write ? for an unreadable place, and 4? or ?5 for one that's half legible.
 data Options { command: Command }
 
 type Command =
-  | multiply(a: Text, b: Text)  // multiply two numbers
-  | square(n: Text)             // square a number
-  | reciprocal(n: Text)         // find a number's exact reciprocal
+  | check(file: cli.FileOrDash?)  // check a table, from a file or standard input
+  | multiply(a: Text, b: Text)    // multiply two numbers
+  | square(n: Text)               // square a number
+  | reciprocal(n: Text)           // find a number's exact reciprocal
 
 Options is cli.Cli { command as "COMMAND" }
 
@@ -38,12 +44,39 @@ fn invert(number: Number) -> u8 {
       0
     }
     :irregular(factor) =>
-      report(does_not_hold, "{number} has no exact reciprocal, because of its factor {factor}")
+      complain(does_not_hold, "{number} has no exact reciprocal, because of its factor {factor}")
   }
+}
+
+fn read_row(line: [u8]) -> Row? {
+  // Only a comment can be in another encoding and still leave a valid row.
+  Row.parse(line.utf8_lossy()) catch e { fail BadInput { message: "{e}" } }
+}
+
+fn check(file: cli.FileOrDash?) -> u8 {
+  var tally = Tally(), line_number = 0
+  io.reader_or_stdin(file?.path()).each_line(line => {
+    line_number += 1
+    parsed = read_row(line) catch e {
+      _ = complain(bad_input, "line {line_number}: {e.message}")
+      tally.skip()
+      return
+    }
+
+    if parsed is some(row) {
+      tally.add(report.check(line_number, row, text => Console.print(text)))
+    }
+  }) catch e {
+    fail BadInput { message: "{e}" }
+  }
+
+  Console.print("{tally}")
+  if tally.skipped > 0 { bad_input } else if tally.count(:wrong) > 0 { does_not_hold } else { 0 }
 }
 
 fn run(options: Options) -> u8 {
   match options.command {
+    :check(file) => check(file)
     :multiply(a, b) => multiply(read_number(a), read_number(b))
     :square(n) => {
       side = read_number(n)
@@ -53,11 +86,11 @@ fn run(options: Options) -> u8 {
   }
 }
 
-fn report(exit_code: u8, message: Str) -> u8 {
+fn complain(exit_code: u8, message: Str) -> u8 {
   io.report(exit_code, "sixty: {system.unquoted_line(message)}")
 }
 
 fn main() -> u8 {
   options = cli.read<Options>("sixty") catch e { return cli.report(e) }
-  run(options) catch e { report(bad_input, e.message) }
+  run(options) catch e { complain(bad_input, e.message) }
 }

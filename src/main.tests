@@ -1,5 +1,5 @@
 // These tests run the real main on a simulated machine.
-import server/scenarios { CommandResult, run_command }
+import server/scenarios { CommandResult, run_command, write_file }
 
 fn with_tool(scene: fn()) { scenarios.run(main, autostart: false, scene) }
 
@@ -27,5 +27,42 @@ test "a bad command line exits with 2" with scenarios {
     expect run_command("multiply 2 0")
       == CommandResult { exit_code: 2, stderr: "sixty: \"0\" has only empty places\n" }
     expect run_command("multiply 2").exit_code == 2
+  })
+}
+
+test "a true row is right, whatever the size of its numbers" with scenarios {
+  input = "# obverse\r\n1,15 x 48 = 1,0,0\r\n\r\nsquare 30 = 15\r\nreciprocal 8 = 7,30"
+  stdout = """
+    line 2: right: 1,15 x 48 = 1
+    line 4: right: square 30 = 15
+    line 5: right: reciprocal 8 = 7,30
+    3 rows: 3 right, 0 damaged, 0 wrong
+
+    """
+  with_tool(() => {
+    expect run_command(each("check", "check -"), input: input) == CommandResult { stdout }
+  })
+}
+
+test "a wrong row exits with 1" with scenarios {
+  row = each("7 x 8 = 54", "square 1,25 = 2,25", "reciprocal 7 = 8,34,17")
+  with_tool(() => {
+    write_file("table", row)
+    result = run_command("check table")
+    expect result.exit_code == 1 and result.stdout.starts_with("line 1: wrong: {row}\n")
+  })
+}
+
+test "a line that isn't understood exits with 2, and the rest are still checked" with scenarios {
+  with_tool(() => {
+    expect run_command("check", input: "2 + 2 = 4\n2 x 1;30 = 3\n2 x 3 = 6\n") == CommandResult {
+      exit_code: 2,
+      stdout: "line 3: right: 2 x 3 = 6\n3 rows: 1 right, 0 damaged, 0 wrong, 2 not understood\n",
+      stderr: "sixty: line 1: expected A x B = C, square A = B or reciprocal A = B\n"
+        + "sixty: line 2: \"1;30\" has a point, but only commas go between places\n",
+    }
+
+    expect run_command("check lost")
+      == CommandResult { exit_code: 2, stderr: "sixty: \"lost\": no such file or folder\n" }
   })
 }

@@ -46,3 +46,16 @@ proof fn power_of_sum(a: Int, b: Int) {
   require a >= 0, b >= 0
   claim 60.power(a + b) == 60.power(a) * 60.power(b)
 }
+
+pub proof fn same_value_is_same_places(a: [Place], b: [Place]) {
+  require a.size == 0 or a[a.size - 1] != 0, b.size == 0 or b[b.size - 1] != 0
+  require value(a) == value(b)
+  claim a == b
+
+  if a.size > 0 { value_is_positive(a) }
+  if b.size > 0 { value_is_positive(b) }
+  if a.size > 0 and b.size > 0 {
+    same_value_is_same_places(a[1..], b[1..])
+    prove a == [a[0]] + a[1..] and b == [b[0]] + b[1..]
+  }
+}

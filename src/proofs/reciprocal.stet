@@ -74,3 +74,30 @@ proof fn product_shares_nothing(a: Int, b: Int) {
   prove (a * b) % 3 != 0 by { cases a % 3 }
   prove (a * b) % 5 != 0 by { cases a % 5 }
 }
+
+pub proof fn only_regular_has_one(n: Int, inverse: Int) {
+  require n >= 0, inverse >= 0, floating(n * inverse) == 1
+  claim other_factors(n) == 1
+
+  floating_keeps_other_factors(n * inverse)
+  divisor_is_regular(n, inverse)
+}
+
+proof fn divisor_is_regular(a: Int, b: Int) {
+  require a > 0, b > 0, other_factors(a * b) == 1
+  claim other_factors(a) == 1
+  decreases a
+
+  if a % 2 == 0 {
+    small_factor_is_ignored(a / 2 * b, 2)
+    divisor_is_regular(a / 2, b)
+  } else if a % 3 == 0 {
+    small_factor_is_ignored(a / 3 * b, 3)
+    divisor_is_regular(a / 3, b)
+  } else if a % 5 == 0 {
+    small_factor_is_ignored(a / 5 * b, 5)
+    divisor_is_regular(a / 5, b)
+  } else if a > 1 {
+    regular_has_no_other_divisor(a, b)
+  }
+}

@@ -1,0 +1,54 @@
+// One line of a transcribed table.
+import ./entry { Entry }
+import ./equation { Kind }
+import ./number { Number }
+
+pub data Row { kind: Kind, entries: List<Entry> } where entries.size == kind.input_count + 1
+
+// Returns none unless the whole row is legible.
+pub fn Row.numbers(self) -> List<Number>? {
+  var numbers = List<Number>()
+  for entry in @entries { numbers.push(try entry.number()) }
+  numbers
+}
+
+pub Row is Shown {
+  fn text(self) -> Text { layout(@kind, @entries.map(entry => "{entry}")) }
+}
+
+pub fn layout(kind: Kind, parts: [Text]) -> Text {
+  match kind {
+    :product => "{parts[0]} x {parts[1]} = {parts[2]}"
+    :square | :reciprocal => "{kind.name} {parts[0]} = {parts[1]}"
+  }
+}
+
+pub type BadRow {}
+
+pub BadRow is Shown {
+  fn text(self) -> Text { "expected A x B = C, square A = B or reciprocal A = B" }
+}
+
+// Returns none for a line that's blank, or only a comment.
+pub fn Row.parse(line: Str) -> Row? {
+  text = line.cut('#').0.trim()
+  if text.is_empty() { return none }
+  (question, some(answer)) = text.cut('=') else fail BadRow {}
+  for kind in [Kind.square, :reciprocal] {
+    if question.strip_prefix(kind.name) is some(input) {
+      return parse_entries(kind, [input, answer])
+    }
+  }
+
+  for sign in ["x", "×", "*"] {
+    if question.cut_text(sign) is (left, some(right)) {
+      return parse_entries(:product, [left, right, answer])
+    }
+  }
+
+  fail BadRow {}
+}
+
+fn parse_entries(kind: Kind, parts: [Str]) -> Row {
+  Row { kind, entries: parts.map(part => Entry.parse(part.trim())) }
+}
