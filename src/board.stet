@@ -1,0 +1,198 @@
+// A long multiplication with gaps, and what its carries say about them.
+//
+// Each column has to satisfy
+//
+//   sum of its products + carry in = place of the answer + 60 * carry out
+//
+// and nothing is carried into the lowest column or out of the highest. The board keeps a least and
+// a greatest value for every sum and carry. It only ever rules out a value that no filling has,
+// and once every place of the factors is chosen, its test is exact.
+import ./choices { Choices }
+import ./number { Place, column_sums }
+
+// Which factor.
+pub type Side = Int where 0 <= it <= 1
+
+// A place in one of the factors.
+pub data Spot { side: Side, at: Size }
+
+data Bounds { least: Int, most: Int }
+
+pub type Board {
+  // The factors of a square are always changed together.
+  pub readonly is_square: Bool,
+  pub readonly factors: [List<Choices>; 2],
+  // One for each column, including the empty places that aren't written.
+  pub readonly answer: List<Choices>,
+  sums: List<Bounds>,
+  // The carry into each column, and then the one out of the last.
+  carries: List<Bounds>,
+  // What each change replaced, so that it can be undone.
+  history: List<(Spot, Choices)> = [],
+}
+
+// Every place has to have at least one choice. Without a right factor, the left one is squared.
+pub fn Board.new(left: [Choices], right: List<Choices>?, take answer: List<Choices>) -> Board {
+  factors: [List<Choices>; 2] = [copy left, right else copy left]
+  least = column_sums(factors[0].map(it => it.least()), factors[1].map(it => it.least()))
+  most = column_sums(factors[0].map(it => it.most()), factors[1].map(it => it.most()))
+  Board {
+    is_square: right is none,
+    sums: List.filled_by(answer.size, at => Bounds { least: least[at], most: most[at] }),
+    carries: List.filled(answer.size + 1, Bounds { least: 0, most: 0 }),
+    factors,
+    answer,
+  }
+}
+
+// How many different factors there are.
+pub fn Board.side_count(self) -> Int {
+  if @is_square { 1 } else { 2 }
+}
+
+pub fn Board.choices(self, spot: Spot) -> Choices { @factors[spot.side][spot.at] }
+
+pub fn Board.lowest_gap(self, side: Side) -> Spot? {
+  Spot { side, at: try @factors[side].find_where(choices => choices.is_open()) }
+}
+
+pub fn Board.highest_gap(self, side: Side) -> Spot? {
+  Spot { side, at: try @factors[side].find_last_where(choices => choices.is_open()) }
+}
+
+pub fn Board.change_count(self) -> Size { @history.size }
+
+pub fn Board.restrict(edit self, spot: Spot, choices: Choices) {
+  require not choices.is_empty()
+
+  @history.push((spot, @choices(spot)))
+  @set(spot, choices)
+}
+
+pub fn Board.undo_to(edit self, change_count: Size) {
+  while @history.size > change_count and @history.pop() is some((spot, choices)) {
+    @set(spot, choices)
+  }
+}
+
+fn Board.set(edit self, spot: Spot, choices: Choices) {
+  @set_in_one_factor(spot, choices)
+  if @is_square {
+    @set_in_one_factor(Spot { side: 1 - spot.side, at: spot.at }, choices)
+  }
+}
+
+fn Board.set_in_one_factor(edit self, spot: Spot, choices: Choices) {
+  previous = replace(edit @factors[spot.side][spot.at], choices)
+  least_change = Int(choices.least()) - previous.least()
+  most_change = Int(choices.most()) - previous.most()
+  for at, other in @factors[1 - spot.side] {
+    edit sum = @sums[spot.at + at]
+    sum.least += least_change * other.least()
+    sum.most += most_change * other.most()
+  }
+}
+
+// Narrows the gaps at both ends until the carries say no more. Returns false if no filling works.
+pub fn Board.settle(edit self) -> Bool {
+  loop {
+    if not (@carry_upward() and @carry_downward()) { return false }
+    changes = @change_count()
+    for side in 0..@side_count() {
+      if @lowest_gap(side) is some(spot) and not @narrow(spot, @fitting_below(spot)) {
+        return false
+      }
+
+      if @highest_gap(side) is some(spot) and not @narrow(spot, @fitting_above(spot)) {
+        return false
+      }
+    }
+
+    if @change_count() == changes { return true }
+  }
+}
+
+fn Board.narrow(edit self, spot: Spot, choices: Choices) -> Bool {
+  if choices.is_empty() { return false }
+  if choices != @choices(spot) { @restrict(spot, choices) }
+  true
+}
+
+// Works out what each column can carry into the next, from the lowest up.
+fn Board.carry_upward(edit self) -> Bool {
+  var carry = Bounds { least: 0, most: 0 }
+  for at, place in @answer {
+    least = place.round_up(@sums[at].least + carry.least)
+    most = place.round_down(@sums[at].most + carry.most)
+    if least > most { return false }
+    carry = Bounds { least: least / 60, most: most / 60 }
+    @carries[at + 1] = carry
+  }
+
+  true
+}
+
+// Keeps just the carries that each column needs from the one below, from the highest down.
+fn Board.carry_downward(edit self) -> Bool {
+  for at, place in reverse @answer {
+    out = @carries[at + 1]
+    edit carry = @carries[at]
+    carry.least = max(carry.least, 60 * out.least + place.least() - @sums[at].most)
+    carry.most = min(carry.most, 60 * out.most + place.most() - @sums[at].least)
+    if carry.least > carry.most { return false }
+  }
+
+  true
+}
+
+// The values of a factor's lowest gap that leave the right place in the first column it's in.
+fn Board.fitting_below(self, spot: Spot) -> Choices {
+  choices = @choices(spot)
+  carry = @carries[spot.at]
+  other = @factors[1 - spot.side]
+  has_other_gap = not @is_square and other.first_items(spot.at + 1).any(it => it.is_open())
+  if has_other_gap or carry.least != carry.most { return choices }
+
+  wanted = @answer[spot.at]
+  if @is_square and spot.at == 0 {
+    return choices.filter(place => wanted.has(Place(Int(place) * place % 60)))
+  }
+
+  step = Int(other[0].least()) * if @is_square { 2 } else { 1 }
+  rest = @sums[spot.at].least + carry.least - step * choices.least()
+  choices.filter(place => wanted.has(Place((rest + step * place) % 60)))
+}
+
+// The values of a gap that make the product neither too large nor too small. As in long division,
+// this goes by the top three columns that the gap is in, read as one number.
+fn Board.fitting_above(self, spot: Spot) -> Choices {
+  choices = @choices(spot)
+  other = @factors[1 - spot.side]
+  top = spot.at + other.size - 1
+  bottom = max(top - 2, spot.at)
+
+  // How far the sums can rise from their least, and fall from their most, and the least that one
+  // step in the gap moves them by.
+  var headroom = @carries[top + 1].most * 60, slack = @carries[top + 1].least * -60
+  var rise = 0, fall = 0
+  for column in reverse bottom..top + 1 {
+    if column < top { (headroom, slack) = (headroom * 60, slack * 60) }
+    headroom += Int(@answer[column].most()) - @sums[column].least
+    slack += @sums[column].most - @answer[column].least()
+    partner = other[column - spot.at]
+    rise = rise * 60 + partner.least()
+    fall = fall * 60 + partner.most()
+    if @is_square {
+      // Each product is there twice, but for the gap's own square, which is flattest at its least.
+      rise += partner.least()
+      fall += if column == 2 * spot.at { partner.least() } else { partner.most() }
+    }
+  }
+
+  headroom -= @carries[bottom].least
+  slack += @carries[bottom].most
+  choices.between(
+    Int(choices.most()) - slack.floor_div(fall),
+    Int(choices.least()) + headroom.floor_div(rise),
+  )
+}

@@ -1,0 +1,66 @@
+// The values that a place might still have, as one bit for each.
+import ./entry { Sign }
+import ./number { Place }
+
+pub type Choices { bits: u64 } where bits < 1 << 60
+
+pub Choices is Equal
+
+const every_place: u64 = (1 << 60) - 1
+const first_ten: u64 = 0x3ff
+const whole_tens: u64 = 1 | (1 << 10) | (1 << 20) | (1 << 30) | (1 << 40) | (1 << 50)
+
+pub fn Choices.only(place: Place) -> Choices { Choices { bits: u64(1) << place } }
+
+pub fn Choices.of(sign: Sign) -> Choices {
+  var bits = every_place
+  if sign.tens is some(tens) { bits &= first_ten << (10 * tens) }
+  if sign.units is some(units) { bits &= whole_tens << units }
+  Choices { bits }
+}
+
+pub fn Choices.has(self, place: Place) -> Bool { (@bits >> place) & 1 == 1 }
+pub fn Choices.count(self) -> Int { @bits.count_ones() }
+pub fn Choices.is_empty(self) -> Bool { @bits == 0 }
+
+// Whether there's still a choice to make.
+pub fn Choices.is_open(self) -> Bool { @bits & (@bits -% 1) != 0 }
+
+pub fn Choices.least(self) -> Place { Place(@bits.trailing_zeros()) }
+pub fn Choices.most(self) -> Place { Place(@bits.bit_width() - 1) }
+
+pub fn Choices.without(self, place: Place) -> Choices {
+  Choices { bits: @bits & ~(u64(1) << place) }
+}
+
+// Keeps the values from `least` to `most`, which can be any numbers.
+pub fn Choices.between(self, least: Int, most: Int) -> Choices {
+  Choices { bits: @bits & bits_below(most + 1) & ~bits_below(least) }
+}
+
+fn bits_below(limit: Int) -> u64 { (u64(1) << limit.clamp(0, 60)) - 1 }
+
+pub inline fn Choices.filter(self, keep: fn(Place) -> Bool) -> Choices {
+  var kept = u64(0), left = @bits
+  while left != 0 {
+    place = Place(left.trailing_zeros())
+    kept |= u64(keep(place)) << place
+    left &= left - 1
+  }
+
+  Choices { bits: kept }
+}
+
+// Returns the nearest total, at or above this one, that leaves one of these values in its column.
+pub fn Choices.round_up(self, total: Size) -> Int {
+  place = total % 60
+  above = @bits >> place
+  if above != 0 { total + above.trailing_zeros() } else { total - place + 60 + @least() }
+}
+
+// The same, at or below. It's negative if there's none.
+pub fn Choices.round_down(self, total: Size) -> Int {
+  place = total % 60
+  below = @bits <<% (63 - place)
+  if below != 0 { total - below.leading_zeros() } else { total - place - 60 + @most() }
+}
