@@ -1,0 +1,57 @@
+fn fillings(left: Str, right: Str?, answer: Str) -> List<Text> {
+  right_entry: Entry? = if right is some(text) { Entry.parse(text) } else { none }
+  var search = Search(Entry.parse(left), right_entry, Entry.parse(answer)), found = List<Text>()
+  while search.next() is some(factors) { found.push(factors.map(it => "{it}").join(" x ")) }
+  found.sorted()
+}
+
+test "every alignment is tried" {
+  expect fillings("?", "?", "1") == [
+    "1 x 1", "10 x 6", "12 x 5", "15 x 4", "2 x 30", "20 x 3", "3 x 20", "30 x 2", "4 x 15",
+    "5 x 12", "6 x 10",
+  ]
+  expect fillings("?", none, "15") == ["30"]
+  expect fillings("?", "?", "?,?,?") == []
+}
+
+test "a gap may be empty inside a number, but not at its end" {
+  expect fillings("1,?,1", "2", "2,0,2") == ["1,0,1 x 2"]
+  expect fillings("?,1", "2", "2") == []
+  expect fillings("1,?", "2", "2") == []
+}
+
+fn long_number(size: Size, seed: Int) -> Number {
+  Number.of(List.filled_by(size, at => Place(1 + (at * at * 7 + at * seed + seed) % 59)))
+    else panic("zero")
+}
+
+// Hides the places from `low` up to `high`.
+fn with_gap(text: Str, low: Int, high: Int) -> Text {
+  places = text.split(',').list().reversed()
+  List
+    .filled_by(places.size, at => if low <= at < high { "?" } else { places[at] })
+    .reversed()
+    .join(",")
+}
+
+test "a long factor that's wholly lost is found, whichever part of the answer is lost too" {
+  left = long_number(40, 3)
+  right = long_number(30, 5)
+  (low, high) = each((0, 0), (0, 25), (45, 99), (22, 47))
+  answer = with_gap("{left.times(right)}", low, high)
+  expect fillings(with_gap("{left}", 0, 40), "{right}", answer) == ["{left} x {right}"]
+}
+
+test "with both ends of the answer lost, the search starts at the smaller gap" {
+  left = long_number(20, 3)
+  right = long_number(20, 5)
+  product = left.times(right)
+  (low, high) = each((1, 9), (9, 1))
+  answer = with_gap(with_gap("{product}", 0, low), product.places.size - high, 99)
+  expect fillings(with_gap("{left}", 0, 20), "{right}", answer) == ["{left} x {right}"]
+}
+
+test "a long square's side is found" {
+  side = long_number(60, 11)
+  expect fillings(with_gap("{side}", 0, 60), none, "{side.times(side)}") == ["{side}"]
+}
