@@ -60,6 +60,28 @@ pub fn Entry.number(self) -> Number? {
   Number.of(places)
 }
 
+pub fn Entry.legible_digits(self) -> Int {
+  @signs.sum(sign => Int(sign.tens is not none) + Int(sign.units is not none))
+}
+
+// Writes a number that the entry admits, with what was unreadable in square brackets.
+pub fn Entry.restored_text(self, number: Number) -> Text {
+  var text = ""
+  for at, sign in reverse @signs {
+    place = number.places[at]
+    text.add(match (sign.tens, sign.units) {
+      (none, none) => "[{place}]"
+      (none, some(units)) => "[{place / 10}]{units}"
+      (some(tens), none) => "{tens}[{place % 10}]"
+      (some(_), some(_)) => "{place}"
+    })
+
+    if at > 0 { text.push(',') }
+  }
+
+  text.replace("],[", ",")
+}
+
 pub Entry is Shown {
   fn text(self) -> Text { @signs.reversed().map(sign => "{sign}").join(",") }
 }

@@ -41,6 +41,25 @@ pub fn Equation.of(kind: Kind, take numbers: List<Number>) -> Equation? {
   if holds { Equation { kind, numbers } } else { none }
 }
 
+// Calculates a row's answer. Returns none for the reciprocal of an irregular number.
+pub fn Equation.work_out(kind: Kind, inputs: [Number]) -> Equation? {
+  require inputs.size == kind.input_count
+  claim (result is none) == (kind is :reciprocal and not is_regular(inputs[0]))
+  claim if result is some(found) {
+    found.kind == kind and found.numbers[..inputs.size] == inputs
+  }
+
+  answer = match kind {
+    :product => inputs[0].times(inputs[1])
+    :square => inputs[0].times(inputs[0])
+    :reciprocal => try reciprocal.of(inputs[0]).number()
+  }
+
+  var numbers = copy inputs
+  numbers.push(answer)
+  Equation { kind, numbers }
+}
+
 // No row of reciprocals is accepted, or restored, with a prime factor above 5 on either side.
 pub proof fn true_reciprocals_are_regular(numbers: [Number]) {
   require is_true(:reciprocal, numbers)

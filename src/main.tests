@@ -36,7 +36,7 @@ test "a true row is right, whatever the size of its numbers" with scenarios {
     line 2: right: 1,15 x 48 = 1
     line 4: right: square 30 = 15
     line 5: right: reciprocal 8 = 7,30
-    3 rows: 3 right, 0 damaged, 0 wrong
+    3 rows: 3 right, 0 restored, 0 wrong
 
     """
   with_tool(() => {
@@ -57,12 +57,40 @@ test "a line that isn't understood exits with 2, and the rest are still checked"
   with_tool(() => {
     expect run_command("check", input: "2 + 2 = 4\n2 x 1;30 = 3\n2 x 3 = 6\n") == CommandResult {
       exit_code: 2,
-      stdout: "line 3: right: 2 x 3 = 6\n3 rows: 1 right, 0 damaged, 0 wrong, 2 not understood\n",
+      stdout: "line 3: right: 2 x 3 = 6\n3 rows: 1 right, 0 restored, 0 wrong, 2 not understood\n",
       stderr: "sixty: line 1: expected A x B = C, square A = B or reciprocal A = B\n"
         + "sixty: line 2: \"1;30\" has a point, but only commas go between places\n",
     }
 
     expect run_command("check lost")
       == CommandResult { exit_code: 2, stderr: "sixty: \"lost\": no such file or folder\n" }
+  })
+}
+
+test "every restoration is listed, with what was lost in brackets" with scenarios {
+  input = """
+    1,?5 x 7 = 9,5?
+    square 1,?,?,? = 1,59,?,?,38,1,40
+    reciprocal ?,?1 = 4?,?,40
+    ? x 6 = 2,?4
+    """
+  stdout = """
+    line 1: restored: 1,?5 x 7 = 9,5?
+      1,[2]5 x 7 = 9,5[5]
+    line 2: restored: square 1,?,?,? = 1,59,?,?,38,1,40
+      square 1,[24,42,10] = 1,59,[34,33],38,1,40
+      square 1,[24,51,10] = 1,59,[59,59],38,1,40
+      2 restorations in all
+    line 3: restored: reciprocal ?,?1 = 4?,?,40
+      reciprocal [1,2]1 = 4[4,26],40
+    line 4: restored: ? x 6 = 2,?4
+      [24] x 6 = 2,[2]4
+      [29] x 6 = 2,[5]4
+      2 restorations in all
+    4 rows: 0 right, 4 restored, 0 wrong
+
+    """
+  with_tool(() => {
+    expect run_command("check", input: input) == CommandResult { stdout }
   })
 }

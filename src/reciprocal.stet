@@ -17,6 +17,10 @@ pub spec fn is_regular(number: Number) -> Bool { other_factors(value(number.plac
 // An irregular number has no exact reciprocal, and its case holds the factor that's in the way.
 pub type Reciprocal = exact(Number) | irregular(Number)
 
+pub fn Reciprocal.number(take self) -> Number? {
+  if take self is :exact(inverse) { inverse } else { none }
+}
+
 pub fn of(number: Number) -> Reciprocal {
   claim (result is :exact(_)) == is_regular(number)
   claim if result is :exact(inverse) {

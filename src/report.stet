@@ -1,18 +1,28 @@
 // What's said about each row of a table.
 import ./equation { Equation }
+import ./restore { Restorations }
 import ./row { Row }
 
-pub type Verdict = right | damaged | wrong
+pub type Verdict = right | restored | wrong
 
 // Reports on one row, a line at a time.
 pub fn check(line_number: Int, row: Row, print: fn(Str)) -> Verdict {
-  verdict: Verdict = match row.numbers() {
-    some(numbers) => if Equation.of(row.kind, numbers) is none { :wrong } else { :right }
-    none => :damaged
+  if row.numbers() is some(numbers) and Equation.of(row.kind, numbers) is not none {
+    print("line {line_number}: right: {row}")
+    return :right
   }
 
-  print("line {line_number}: {verdict.name}: {row}")
-  verdict
+  var restorations = Restorations(row), count = 0
+  while restorations.next() is some(found) {
+    if count == 0 { print("line {line_number}: restored: {row}") }
+    print("  {row.restored_text(found)}")
+    count += 1
+  }
+
+  if count > 1 { print("  {count} restorations in all") }
+  if count > 0 { return :restored }
+  print("line {line_number}: wrong: {row}")
+  :wrong
 }
 
 pub type Tally { verdicts: [Int; 3] = [0; 3], pub readonly skipped: Int = 0 }

@@ -1,22 +1,52 @@
 // One line of a transcribed table.
-import ./entry { Entry }
-import ./equation { Kind }
+import ./entry { Entry, keeps_digits }
+import ./equation { Equation, Kind }
 import ./number { Number }
 
 pub data Row { kind: Kind, entries: List<Entry> } where entries.size == kind.input_count + 1
 
 // Returns none unless the whole row is legible.
-pub fn Row.numbers(self) -> List<Number>? {
+pub fn Row.numbers(self) -> List<Number>? { legible(@entries) }
+
+// Returns none unless all but the answer is legible.
+pub fn Row.inputs(self) -> List<Number>? { legible(@entries[..@kind.input_count]) }
+
+fn legible(entries: [Entry]) -> List<Number>? {
   var numbers = List<Number>()
-  for entry in @entries { numbers.push(try entry.number()) }
+  for entry in entries { numbers.push(try entry.number()) }
   numbers
+}
+
+pub spec fn keeps_every_digit(row: Row, equation: Equation) -> Bool {
+  equation.kind == row.kind
+    and equation.numbers.size == row.entries.size
+    and every at, entry in row.entries { keeps_digits(entry, equation.numbers[at]) }
+}
+
+pub fn Row.admits(self, equation: Equation) -> Bool {
+  claim result == keeps_every_digit(self, equation)
+
+  if equation.kind != @kind { return false }
+  for at, entry in @entries {
+    if not entry.admits(equation.numbers[at]) { return false }
+  }
+
+  true
+}
+
+// Writes an equation that the row admits, with what was unreadable in square brackets.
+pub fn Row.restored_text(self, equation: Equation) -> Text {
+  layout(
+    @kind,
+    List.filled_by(@entries.size, at => @entries[at].restored_text(equation.numbers[at])),
+  )
 }
 
 pub Row is Shown {
   fn text(self) -> Text { layout(@kind, @entries.map(entry => "{entry}")) }
 }
 
-pub fn layout(kind: Kind, parts: [Text]) -> Text {
+fn layout(kind: Kind, parts: [Text]) -> Text {
   match kind {
     :product => "{parts[0]} x {parts[1]} = {parts[2]}"
     :square | :reciprocal => "{kind.name} {parts[0]} = {parts[1]}"

@@ -1,0 +1,157 @@
+// Compares the restorations with a model that tries every filling, in plain integers.
+import random
+import ./entry { Entry, Sign }
+import ./equation { Kind }
+import ./number { Place }
+
+fn without_empty_end(n: Int) -> Int {
+  if n % 60 == 0 { without_empty_end(n / 60) } else { n }
+}
+
+fn model_answer(kind: Kind, inputs: [Int]) -> Int? {
+  if kind is not :reciprocal {
+    return without_empty_end(inputs[0] * inputs[inputs.size - 1])
+  }
+
+  var power = i128(1)
+  for _ in 0..20 {
+    if power % inputs[0] == 0 { return Int(power / inputs[0]) }
+    power *= 60
+  }
+
+  none
+}
+
+fn shows(sign: Sign, place: Int) -> Bool {
+  (sign.tens is none or sign.tens == u8(place / 10))
+    and (sign.units is none or sign.units == u8(place % 10))
+}
+
+fn model_fits(entry: Entry, n: Int) -> Bool {
+  var rest = n
+  for sign in entry.signs {
+    if rest == 0 or not shows(sign, rest % 60) { return false }
+    rest /= 60
+  }
+
+  rest == 0 and n % 60 != 0
+}
+
+fn model_values(entry: Entry) -> List<Int> {
+  var values: List<Int> = [0]
+  for sign in reverse entry.signs {
+    places = List.filled_by(60, place => place).filter(place => shows(sign, place))
+    values = values.flat_map(high => places.map(place => high * 60 + place))
+  }
+
+  values.filter(n => model_fits(entry, n))
+}
+
+fn model(row: Row) -> List<List<Int>> {
+  var found = List<List<Int>>()
+  seconds = model_values(row.entries[row.kind.input_count - 1])
+  for first in model_values(row.entries[0]) {
+    for at in 0..if row.kind is :product { seconds.size } else { 1 } {
+      inputs: List<Int> = if row.kind is :product { [first, seconds[at]] } else { [first] }
+      if model_answer(row.kind, inputs) is some(answer)
+          and model_fits(row.entries[inputs.size], answer) {
+        found.push(inputs + [answer])
+      }
+    }
+  }
+
+  found.sorted()
+}
+
+fn to_int(number: Number) -> Int {
+  var n = 0
+  for place in reverse number.places { n = n * 60 + place }
+  n
+}
+
+fn restorations(row: Row) -> List<List<Int>> {
+  var all = Restorations(row), found = List<List<Int>>()
+  while all.next() is some(equation) { found.push(equation.numbers.map(it => to_int(it))) }
+  found.sorted()
+}
+
+fn to_entry(n: Int) -> Entry {
+  var signs = List<Sign>(), rest = n
+  while rest > 0 {
+    signs.push(Sign.of(Place(rest % 60)))
+    rest /= 60
+  }
+
+  Entry { signs }
+}
+
+// Favors the places that make long runs of carries, empty places and regular numbers.
+fn draw_input(edit rng: random.Rng, kind: Kind) -> Int {
+  var n = 1
+  if kind is :reciprocal and rng.below(4) > 0 {
+    for _ in 0..rng.below(8) { n *= [2, 3, 5][rng.below(3)] }
+    return without_empty_end(n)
+  }
+
+  n = 1 + rng.below(59)
+  for _ in 0..rng.below(if kind is :reciprocal { 2 } else { 5 }) {
+    n = n * 60 + if rng.below(2) == 0 { [0, 1, 30, 59][rng.below(4)] } else { rng.below(60) }
+  }
+
+  without_empty_end(n)
+}
+
+fn hide_some(edit rng: random.Rng, edit entry: Entry) {
+  at = rng.below(entry.signs.size)
+  choice = rng.below(4)
+  if choice != 0 { entry.signs[at].tens = none }
+  if choice != 1 { entry.signs[at].units = none }
+}
+
+// A true row with gaps in it, and sometimes with a mistake too.
+fn draw_row(edit rng: random.Rng, kind: Kind) -> Row {
+  inputs = List.filled_by(kind.input_count, _ => draw_input(edit rng, kind))
+  var answer = model_answer(kind, inputs) else (1 + rng.below(4000))
+  if rng.below(4) == 0 { answer = without_empty_end(answer + 60.pow(rng.below(4))) }
+  var entries = (inputs + [answer]).map(n => to_entry(n))
+  for _ in 0..rng.below(3) { hide_some(edit rng, edit entries[rng.below(inputs.size)]) }
+  for _ in 0..rng.below(10) { hide_some(edit rng, edit entries[inputs.size]) }
+  Row { kind, entries }
+}
+
+test "the restorations are the model's, each once" (kind: Kind, seed: u32) {
+  var rng = random.new(seed)
+  for _ in 0..10 {
+    row = draw_row(edit rng, kind)
+    expect ("{row}", restorations(row)) == ("{row}", model(row))
+  }
+}
+
+test "so are those of rows with little left" {
+  line = each(
+    "? x ? = ?",
+    "? x ? = ?,?",
+    "?,? x ? = ?",
+    "?,? x ? = 1,?0",
+    "?,? x 1,?5 = ?",
+    "square ?,? = ?,?",
+    "square ?,? = ?,?,?",
+    "square ?,?,? = ?,?,?,40",
+    "reciprocal ? = ?",
+    "reciprocal ?,? = ?,?,?",
+    "reciprocal ?,? = 44,26,40",
+    "reciprocal ?,? = 7",
+  )
+  row = Row.parse(line) else panic("it's a row")
+  expect restorations(row) == model(row)
+}
+
+test "a long row of reciprocals is restored with most of it lost" {
+  row = Row.parse("reciprocal ?,?,?,?,?,?,?,24,9 = 48,56,?,?,?,?,?,?,?,?,?,?,?,?,?,?,?,?,?,?,?,?")
+    else panic("it's a row")
+  var all = Restorations(row)
+
+  // This is 3^30.
+  expect all.next().map(found => "{found.numbers[0]}") == "1,13,32,57,41,25,37,24,9"
+  expect all.next() is none
+}
