@@ -3,10 +3,12 @@ import cli
 import io
 import system
 import ./entry { Entry }
+import ./equation { Equation, Kind }
 import ./number { Number }
 import ./reciprocal
 import ./report { Tally }
 import ./row { Row }
+import ./working
 
 // Calculates with base-sixty numbers that have no point, such as 1,25, and checks tables of them.
 //
@@ -15,12 +17,17 @@ import ./row { Row }
 data Options { command: Command }
 
 type Command =
-  | check(file: cli.FileOrDash?)  // check a table, from a file or standard input
-  | multiply(a: Text, b: Text)    // multiply two numbers
-  | square(n: Text)               // square a number
-  | reciprocal(n: Text)           // find a number's exact reciprocal
+  | check(file: cli.FileOrDash?)         // check a table, from a file or standard input
+  | multiply(a: Text, b: Text, Display)  // multiply two numbers
+  | square(n: Text, Display)             // square a number
+  | reciprocal(n: Text, Display)         // find a number's exact reciprocal
+
+data Display {
+  working: Bool,  // show the steps before the answer
+}
 
 Options is cli.Cli { command as "COMMAND" }
+Display is cli.Cli { working as "-w --working" }
 
 const does_not_hold: u8 = 1
 const bad_input: u8 = 2
@@ -32,20 +39,18 @@ fn read_number(text: Str) -> Number {
   entry.number() else fail BadInput { message: "\"{text}\" has a gap" }
 }
 
-fn multiply(left: Number, right: Number) -> u8 {
-  Console.print("{left.times(right)}")
-  0
-}
-
-fn invert(number: Number) -> u8 {
-  match reciprocal.of(number) {
-    :exact(inverse) => {
-      Console.print("{inverse}")
-      0
-    }
-    :irregular(factor) =>
-      complain(does_not_hold, "{number} has no exact reciprocal, because of its factor {factor}")
+fn calculate(kind: Kind, inputs: [Number], display: Display) -> u8 {
+  if display.working {
+    working.print_for(kind, inputs, none, text => Console.print(text))
   }
+
+  if Equation.work_out(kind, inputs) is some(equation) {
+    Console.print("{equation.numbers[inputs.size]}")
+    return 0
+  }
+
+  :irregular(factor) = reciprocal.of(inputs[0]) else panic("all else has an answer")
+  complain(does_not_hold, "{inputs[0]} has no exact reciprocal, because of its factor {factor}")
 }
 
 fn read_row(line: [u8]) -> Row? {
@@ -77,12 +82,9 @@ fn check(file: cli.FileOrDash?) -> u8 {
 fn run(options: Options) -> u8 {
   match options.command {
     :check(file) => check(file)
-    :multiply(a, b) => multiply(read_number(a), read_number(b))
-    :square(n) => {
-      side = read_number(n)
-      multiply(side, side)
-    }
-    :reciprocal(n) => invert(read_number(n))
+    :multiply(a, b, display) => calculate(:product, [read_number(a), read_number(b)], display)
+    :square(n, display) => calculate(:square, [read_number(n)], display)
+    :reciprocal(n, display) => calculate(:reciprocal, [read_number(n)], display)
   }
 }
 

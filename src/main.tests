@@ -20,6 +20,14 @@ test "a reciprocal is exact, or there's none" with scenarios {
   })
 }
 
+test "--working shows the steps first" with scenarios {
+  with_tool(() => {
+    expect run_command("reciprocal --working 4").stdout
+      == " 4 x 15 = 1   factors so far: 15\n1 is reached, so the reciprocal is 15\n15\n"
+    expect run_command("multiply -w 2 3").stdout.ends_with("answer   6\n6\n")
+  })
+}
+
 test "a bad command line exits with 2" with scenarios {
   with_tool(() => {
     expect run_command("square 1,?")

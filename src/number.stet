@@ -140,6 +140,17 @@ pub fn carried(columns: [Size]) -> List<Place> {
   places
 }
 
+// The carry that each column gets from the one below it.
+pub fn carries(columns: [Size]) -> List<Size> {
+  var received = List<Size>(), carry = 0
+  for column in columns {
+    received.push(carry)
+    carry = (column + carry) / 60
+  }
+
+  received
+}
+
 pub Number is Shown {
   fn text(self) -> Text {
     var text = ""

@@ -2,6 +2,7 @@
 import ./equation { Equation }
 import ./restore { Restorations }
 import ./row { Row }
+import ./working
 
 pub type Verdict = right | restored | wrong
 
@@ -22,6 +23,11 @@ pub fn check(line_number: Int, row: Row, print: fn(Str)) -> Verdict {
   if count > 1 { print("  {count} restorations in all") }
   if count > 0 { return :restored }
   print("line {line_number}: wrong: {row}")
+  if row.inputs() is some(inputs) {
+    print("  working:")
+    working.print_for(row.kind, inputs, row.entries[inputs.size], text => print("    {text}"))
+  }
+
   :wrong
 }
 
