@@ -102,3 +102,38 @@ test "every restoration is listed, with what was lost in brackets" with scenario
     expect run_command("check", input: input) == CommandResult { stdout }
   })
 }
+
+test "a wrong row gets its likely causes, and the working" with scenarios {
+  input = "1,1 x 7 = 7,0,7\n?7 x 2 = 35\n?,1 x 2 = 7,7,7,7,7\n"
+  stdout = """
+    line 1: wrong: 1,1 x 7 = 7,0,7
+      perhaps an empty place was omitted from 1,1: 1,0,1 x 7 = 7,0,7
+      perhaps an empty place was added to 7,0,7: 1,1 x 7 = 7,7
+      working:
+                    1  1
+        times          7
+        columns     7  7
+        answer      7  7
+        tablet   7  0  7
+                 ^  ^
+    line 2: wrong: ?7 x 2 = 35
+      perhaps a place was miscopied in 35: 7 x 2 = 14 (among other readings)
+      perhaps a place was miscopied in 2: 7 x 5 = 35
+      perhaps a place was omitted from ?7: 17,30 x 2 = 35
+      no filling of the gaps makes it true, so this is the working for the first suggestion:
+                  7
+        times     2
+        columns  14
+        answer   14
+        tablet   35
+                  ^
+    line 3: wrong: ?,1 x 2 = 7,7,7,7,7
+      no single slip explains it
+      no filling of the gaps makes it true
+    3 rows: 0 right, 0 restored, 3 wrong
+
+    """
+  with_tool(() => {
+    expect run_command("check", input: input) == CommandResult { exit_code: 1, stdout }
+  })
+}

@@ -1,7 +1,8 @@
 // What's said about each row of a table.
+import ./causes { Suggestion }
 import ./equation { Equation }
 import ./restore { Restorations }
-import ./row { Row }
+import ./row { Row, whole_text }
 import ./working
 
 pub type Verdict = right | restored | wrong
@@ -23,12 +24,32 @@ pub fn check(line_number: Int, row: Row, print: fn(Str)) -> Verdict {
   if count > 1 { print("  {count} restorations in all") }
   if count > 0 { return :restored }
   print("line {line_number}: wrong: {row}")
-  if row.inputs() is some(inputs) {
-    print("  working:")
-    working.print_for(row.kind, inputs, row.entries[inputs.size], text => print("    {text}"))
-  }
-
+  explain(row, text => print("  {text}"))
   :wrong
+}
+
+fn explain(row: Row, print: fn(Str)) {
+  suggestions = causes.suggest(row)
+  for suggestion in suggestions { print(describe(suggestion, row)) }
+  if suggestions.is_empty() { print("no single slip explains it") }
+
+  answer = row.entries[row.kind.input_count]
+  if row.inputs() is some(inputs) {
+    print("working:")
+    working.print_for(row.kind, inputs, answer, text => print("  {text}"))
+  } else if suggestions.first() is some(first) {
+    print("no filling of the gaps makes it true, so this is the working for the first suggestion:")
+    inputs = first.intended.numbers[..row.kind.input_count]
+    working.print_for(row.kind, inputs, answer, text => print("  {text}"))
+  } else {
+    print("no filling of the gaps makes it true")
+  }
+}
+
+fn describe(suggestion: Suggestion, row: Row) -> Text {
+  slip = "{suggestion.cause.wording} {row.entries[suggestion.position]}"
+  others = if suggestion.has_other_readings { " (among other readings)" } else { "" }
+  "perhaps {slip}: {whole_text(suggestion.intended)}{others}"
 }
 
 pub type Tally { verdicts: [Int; 3] = [0; 3], pub readonly skipped: Int = 0 }

@@ -34,6 +34,10 @@ pub fn Row.admits(self, equation: Equation) -> Bool {
   true
 }
 
+pub fn whole_text(equation: Equation) -> Text {
+  layout(equation.kind, equation.numbers.map(number => "{number}"))
+}
+
 // Writes an equation that the row admits, with what was unreadable in square brackets.
 pub fn Row.restored_text(self, equation: Equation) -> Text {
   layout(

@@ -107,6 +107,6 @@ fn inversion(original: Number, written: read Entry?, print: fn(Str)) {
   }
 
   if written?.number() is some(answer) {
-    print("the tablet's {answer} x {original} makes {original.times(answer)}, where 1 is needed")
+    print("as a check, {original} x the tablet's {answer} makes {original.times(answer)}")
   }
 }

@@ -48,7 +48,7 @@ test "a reciprocal shows each factor" {
     |   25 x 12 = 5      factors so far: 2,24
     |    5 x 12 = 1      factors so far: 28,48
     |1 is reached, so the reciprocal is 28,48
-    |the tablet's 28,47 x 2,5 makes 59,57,55, where 1 is needed
+    |as a check, 2,5 x the tablet's 28,47 makes 59,57,55
     """
   expect working("reciprocal 14 = ?") == """
     |14 x 30 = 7   factors so far: 30

@@ -1,0 +1,110 @@
+import random
+import ./equation { Kind }
+import ./number { Place }
+
+fn suggested(line: Str) -> List<Text> {
+  row = Row.parse(line) else panic("it's a row")
+  suggest(row).map(it => "{it.cause.name} {it.intended.numbers[it.position]}")
+}
+
+test suggested {
+  "square 1,25 = 2,25"            => ["empty_omitted 2,0,25"]
+  "1,1 x 7 = 7,0,7"               => ["empty_omitted 1,0,1", "empty_added 7,7"]
+  "2,53 x 7 = 20,1,1"             => []
+  "4,1 x 5 = 25"                  => ["run_together 20,5"]
+  "reciprocal 1,21 = 40,4,26,40"  => ["split 44,26,40"]
+  "reciprocal 1,21 = 44,40,26"    => ["swapped 44,26,40"]
+  "reciprocal 1,21 = 44,26,26,40" => ["repeated 44,26,40"]
+  "reciprocal 1,21 = 44,36,40"    => ["wedge 44,26,40"]
+  "reciprocal 1,23 = 44,26,40"    => ["miscopied 1,21"]
+  "reciprocal 1,21 = 44,40"       => ["omitted 44,26,40"]
+  "square 1,?5 = 2,25"            => ["empty_omitted 2,0,25"]
+}
+
+// Every way that a scribe could make one slip in copying these places, with the highest first.
+fn slips(places: [Int]) -> List<(Cause, List<Int>)> {
+  var all = List<(Cause, List<Int>)>()
+  for at in 0..=places.size {
+    for place in 0..60 {
+      is_repeat = places.get(at) == place or places.get(at - 1) == place
+      cause: Cause = if place == 0 { :empty_added } else if is_repeat { :repeated } else { :added }
+      all.push((cause, places[..at] + [place] + places[at..]))
+    }
+  }
+
+  for at, place in places {
+    before = places[..at]
+    after = places[at + 1..]
+    all.push((if place == 0 { :empty_omitted } else { :omitted }, before + after))
+    for other in 0..60 {
+      is_wedge =
+        (other - place).abs() == 10 or ((other - place).abs() == 1 and other / 10 == place / 10)
+      all.push((if is_wedge { :wedge } else { :miscopied }, before + [other] + after))
+    }
+
+    if place > 10 and place % 10 != 0 {
+      all.push((:split, before + [place / 10 * 10, place % 10] + after))
+    }
+
+    if after.first() is some(next) {
+      all.push((:swapped, before + [next, place] + after[1..]))
+      if place > 0 and place % 10 == 0 and 0 < next < 10 {
+        all.push((:run_together, before + [place + next] + after[1..]))
+      }
+    }
+  }
+
+  all.filter(((_, result)) => result.size > 0 and result.first() != 0 and result.last() != 0)
+}
+
+fn highest_first(number: Number) -> List<Int> { number.places.reversed().map(place => Int(place)) }
+
+fn to_entry(places: [Int]) -> Entry {
+  Entry { signs: places.reversed().map(place => Sign.of(Place(place))) }
+}
+
+fn draw_equation(edit rng: random.Rng, kind: Kind) -> Equation {
+  inputs = List.filled_by(kind.input_count, _ => {
+    var input = Number.single(1)
+    for _ in 0..1 + rng.below(8) {
+      factor = if kind is :reciprocal { [2, 3, 5][rng.below(3)] } else { 1 + rng.below(20) }
+      input = input.times(Number.single(Place(factor)))
+    }
+
+    input
+  })
+
+  Equation.work_out(kind, inputs) else panic("the input is regular")
+}
+
+test "a planted slip is suggested, and every suggestion gives the row" (kind: Kind, seed: u32) {
+  var rng = random.new(seed)
+  intended = draw_equation(edit rng, kind)
+  position = rng.below(intended.numbers.size)
+  possible = slips(highest_first(intended.numbers[position]))
+  for cause in Cause.all {
+    (_, spoiled) = rng.choice(possible.filter(slip => slip.0 == cause)) else continue
+    var row = Row { kind, entries: intended.numbers.map(it => to_entry(highest_first(it))) }
+    row.entries[position] = to_entry(spoiled)
+    if Restorations(row).next() is not none { continue }
+
+    suggestions = suggest(row)
+    expect suggestions.has(Suggestion { cause, position, intended })
+    for suggestion in suggestions { expect gives(suggestion, row) }
+  }
+}
+
+fn gives(suggestion: Suggestion, row: Row) -> Bool {
+  for position, meant in suggestion.intended.numbers {
+    written = highest_first(row.entries[position].number() else panic("it's legible"))
+    is_explained = if position == suggestion.position {
+      slips(highest_first(meant)).has((suggestion.cause, written))
+    } else {
+      highest_first(meant) == written
+    }
+
+    if not is_explained { return false }
+  }
+
+  true
+}
