@@ -1,12 +1,13 @@
 // Simple slips that would turn a true row into a wrong one.
 import ./entry { Entry, Sign }
 import ./equation { Equation }
-import ./number { Number }
+import ./number { Number, Place, carried, carries, column_sums }
+import ./reciprocal
 import ./restore { Restorations }
 import ./row { Row }
 
-// The more telling causes come first, which is the order that they're suggested in.
-pub table Cause | wording: Str {
+// Slips in copying. The more telling ones come first, which is the order that they're suggested in.
+pub table Slip  | wording: Str {
   empty_omitted | "an empty place was omitted from"
   run_together  | "tens and units of two places were run together in"
   split         | "one place's tens and units were written as two places in"
@@ -19,6 +20,12 @@ pub table Cause | wording: Str {
   added         | "a place was added to"
 }
 
+pub type Cause =
+  | lost_carry(column: Size, amount: Size)  // Columns are counted from the right, starting at 1.
+  | all_empties_omitted
+  | cut_short
+  | copying(Slip)
+
 pub data Suggestion {
   cause: Cause,
   // Which of the row's entries it spoiled.
@@ -30,10 +37,73 @@ pub data Suggestion {
 
 // Lists each single slip that explains a row that has no restoration.
 pub fn suggest(row: Row) -> List<Suggestion> {
-  var found = List<Suggestion>()
-  for position in reverse 0..row.entries.size { add_copying_slips(edit found, row, position) }
-  found.sort_by(suggestion => Int(suggestion.cause))
-  found
+  var copying = List<Suggestion>()
+  for position in reverse 0..row.entries.size { add_copying_slips(edit copying, row, position) }
+  copying.sort_by(it => if it.cause is :copying(slip) { Int(slip) } else { 0 })
+  calculating_slips(row) + copying
+}
+
+// These spoil the answer alone, and can only be tried if the true one is known.
+fn calculating_slips(row: Row) -> List<Suggestion> {
+  inputs = row.inputs() else return []
+  intended = Equation.work_out(row.kind, inputs) else return []
+  written = row.entries[inputs.size]
+  places = intended.numbers[inputs.size].places
+
+  var causes = List<Cause>()
+  if row.kind is not :reciprocal {
+    causes = lost_carries(inputs[0], inputs[inputs.size - 1], written)
+  }
+
+  // The loss of just one place is among the copying slips.
+  if written.signs.size <= places.size - 2 {
+    if shows(written, places.filter(place => place != 0)) { causes.push(:all_empties_omitted) }
+    if shows(written, places.last_items(written.signs.size)) { causes.push(:cut_short) }
+  }
+
+  causes.map(cause => Suggestion { cause, position: inputs.size, intended })
+}
+
+fn lost_carries(left: Number, right: Number, written: Entry) -> List<Cause> {
+  sums = column_sums(left.places, right.places)
+  places = carried(sums)
+  var causes = List<Cause>()
+  for at, amount in carries(sums) {
+    if amount > 0 and shows(written, places[..at] + carried(sums[at..])) {
+      causes.push(:lost_carry(at, amount))
+    }
+  }
+
+  causes
+}
+
+fn shows(written: Entry, take places: List<Place>) -> Bool {
+  Number.of(places) is some(number) and written.admits(number)
+}
+
+pub table Rounding | wording: Str {
+  down             | "cut short"
+  up               | "rounded up"
+}
+
+// Whether the row gives the first places of an irregular number's endless reciprocal.
+pub fn approximation(row: Row) -> Rounding? {
+  if row.kind is not :reciprocal { return none }
+  numbers = try row.numbers()
+  if reciprocal.of(numbers[0]) is :exact(_) { return none }
+
+  // It does if changing its last place by one takes the product past a power of sixty.
+  size = product_size(numbers[0], numbers[1], 0)
+  if product_size(numbers[0], numbers[1], 1) > size { return :down }
+  if not numbers[1].is_one() and product_size(numbers[0], numbers[1], -1) < size { return :up }
+  none
+}
+
+// How many places left * (right + change) has, counting the empty ones at its end.
+fn product_size(left: Number, right: Number, change: Int) -> Int {
+  var sums = column_sums(left.places, right.places)
+  for at, place in left.places { sums[at] += change * place }
+  (carried(sums).find_last_where(place => place != 0) else panic("neither is zero")) + 1
 }
 
 // Undoes each slip in turn, and asks whether the row can then be restored.
@@ -47,7 +117,7 @@ fn add_copying_slips(edit found: List<Suggestion>, row: Row, position: Size) {
 
     var readings = Restorations(mended)
     intended = readings.next() else continue
-    cause = refine(mend, signs, intended.numbers[position])
+    cause = Cause.copying(refine(mend, signs, intended.numbers[position]))
     has_other_readings = readings.next() is not none
 
     // One slip can often be undone in two places, as when a 5 is put back before or after another.
@@ -60,33 +130,33 @@ fn add_copying_slips(edit found: List<Suggestion>, row: Row, position: Size) {
 }
 
 // Undoes a slip, by putting `signs` where `replaces` of the tablet's signs begin at `at`.
-data Mend { cause: Cause, at: Size, replaces: Size, signs: List<Sign> }
+data Mend { slip: Slip, at: Size, replaces: Size, signs: List<Sign> }
 
 fn mends(signs: [Sign]) -> List<Mend> {
   var all = List<Mend>()
   for at in 0..=signs.size {
     below = signs.get(at - 1)
     if 0 < at < signs.size and below != entry.empty {
-      all.push(Mend { cause: :empty_omitted, at, replaces: 0, signs: [entry.empty] })
+      all.push(Mend { slip: :empty_omitted, at, replaces: 0, signs: [entry.empty] })
     }
 
     if below != entry.unreadable {
-      all.push(Mend { cause: :omitted, at, replaces: 0, signs: [entry.unreadable] })
+      all.push(Mend { slip: :omitted, at, replaces: 0, signs: [entry.unreadable] })
     }
   }
 
   for at, sign in signs {
     if sign != entry.unreadable {
-      all.push(Mend { cause: :miscopied, at, replaces: 1, signs: [entry.unreadable] })
+      all.push(Mend { slip: :miscopied, at, replaces: 1, signs: [entry.unreadable] })
       parts: List<Sign> = [Sign { tens: 0, units: sign.units }, Sign { tens: sign.tens, units: 0 }]
       if not parts.has(entry.empty) {
-        all.push(Mend { cause: :run_together, at, replaces: 1, signs: parts })
+        all.push(Mend { slip: :run_together, at, replaces: 1, signs: parts })
       }
     }
 
     above = signs.get(at + 1)
     if signs.size > 1 and signs.get(at - 1) != sign {
-      cause: Cause = if sign == entry.empty {
+      slip: Slip = if sign == entry.empty {
         :empty_added
       } else if above == sign and sign.place() is not none {
         :repeated
@@ -94,17 +164,17 @@ fn mends(signs: [Sign]) -> List<Mend> {
         :added
       }
 
-      all.push(Mend { cause, at, replaces: 1, signs: [] })
+      all.push(Mend { slip, at, replaces: 1, signs: [] })
     }
 
     if above is some(high) {
       if high != sign {
-        all.push(Mend { cause: :swapped, at, replaces: 2, signs: [high, sign] })
+        all.push(Mend { slip: :swapped, at, replaces: 2, signs: [high, sign] })
       }
 
       if high.units == 0 and sign.tens == 0 and high != entry.empty and sign != entry.empty {
         all.push(Mend {
-          cause: :split,
+          slip: :split,
           at,
           replaces: 2,
           signs: [Sign { tens: high.tens, units: sign.units }],
@@ -117,13 +187,13 @@ fn mends(signs: [Sign]) -> List<Mend> {
 }
 
 // Some mends leave a place open, and what was found there may point to a narrower cause.
-fn refine(mend: Mend, signs: [Sign], intended: Number) -> Cause {
-  if mend.cause is :omitted and intended.places[mend.at] == 0 { return :empty_omitted }
-  if mend.cause is :miscopied and signs[mend.at].place() is some(written) {
+fn refine(mend: Mend, signs: [Sign], intended: Number) -> Slip {
+  if mend.slip is :omitted and intended.places[mend.at] == 0 { return :empty_omitted }
+  if mend.slip is :miscopied and signs[mend.at].place() is some(written) {
     meant = intended.places[mend.at]
     wedges = (Int(written / 10) - meant / 10).abs() + (Int(written % 10) - meant % 10).abs()
     if wedges == 1 { return :wedge }
   }
 
-  mend.cause
+  mend.slip
 }

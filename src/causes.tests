@@ -1,13 +1,19 @@
 import random
 import ./equation { Kind }
-import ./number { Place }
 
 fn suggested(line: Str) -> List<Text> {
   row = Row.parse(line) else panic("it's a row")
-  suggest(row).map(it => "{it.cause.name} {it.intended.numbers[it.position]}")
+  suggest(row).map(it => {
+    name = if it.cause is :copying(slip) { "{slip.name}" } else { "{it.cause}" }
+    "{name} {it.intended.numbers[it.position]}"
+  })
 }
 
 test suggested {
+  "square 1,25 = 1,0,25"          => ["lost_carry(2, 1) 2,0,25", "wedge 2,0,25"]
+  "1,25 x 7 = 7,5?"               => ["lost_carry(1, 2) 9,55", "miscopied 9,55", "miscopied 1,8"]
+  "square 1,0,1 = 1,2,1"          => ["all_empties_omitted 1,0,2,0,1", "empty_added 1,1"]
+  "reciprocal 2,8 = 28"           => ["cut_short 28,7,30"]
   "square 1,25 = 2,25"            => ["empty_omitted 2,0,25"]
   "1,1 x 7 = 7,0,7"               => ["empty_omitted 1,0,1", "empty_added 7,7"]
   "2,53 x 7 = 20,1,1"             => []
@@ -22,13 +28,13 @@ test suggested {
 }
 
 // Every way that a scribe could make one slip in copying these places, with the highest first.
-fn slips(places: [Int]) -> List<(Cause, List<Int>)> {
-  var all = List<(Cause, List<Int>)>()
+fn slips(places: [Int]) -> List<(Slip, List<Int>)> {
+  var all = List<(Slip, List<Int>)>()
   for at in 0..=places.size {
     for place in 0..60 {
       is_repeat = places.get(at) == place or places.get(at - 1) == place
-      cause: Cause = if place == 0 { :empty_added } else if is_repeat { :repeated } else { :added }
-      all.push((cause, places[..at] + [place] + places[at..]))
+      slip: Slip = if place == 0 { :empty_added } else if is_repeat { :repeated } else { :added }
+      all.push((slip, places[..at] + [place] + places[at..]))
     }
   }
 
@@ -82,14 +88,14 @@ test "a planted slip is suggested, and every suggestion gives the row" (kind: Ki
   intended = draw_equation(edit rng, kind)
   position = rng.below(intended.numbers.size)
   possible = slips(highest_first(intended.numbers[position]))
-  for cause in Cause.all {
-    (_, spoiled) = rng.choice(possible.filter(slip => slip.0 == cause)) else continue
+  for slip in Slip.all {
+    (_, spoiled) = rng.choice(possible.filter(it => it.0 == slip)) else continue
     var row = Row { kind, entries: intended.numbers.map(it => to_entry(highest_first(it))) }
     row.entries[position] = to_entry(spoiled)
     if Restorations(row).next() is not none { continue }
 
     suggestions = suggest(row)
-    expect suggestions.has(Suggestion { cause, position, intended })
+    expect suggestions.has(Suggestion { cause: :copying(slip), position, intended })
     for suggestion in suggestions { expect gives(suggestion, row) }
   }
 }
@@ -98,7 +104,7 @@ fn gives(suggestion: Suggestion, row: Row) -> Bool {
   for position, meant in suggestion.intended.numbers {
     written = highest_first(row.entries[position].number() else panic("it's legible"))
     is_explained = if position == suggestion.position {
-      slips(highest_first(meant)).has((suggestion.cause, written))
+      spoils(suggestion, written)
     } else {
       highest_first(meant) == written
     }
@@ -107,4 +113,65 @@ fn gives(suggestion: Suggestion, row: Row) -> Bool {
   }
 
   true
+}
+
+// Whether making the suggested slip leaves these places.
+fn spoils(suggestion: Suggestion, written: [Int]) -> Bool {
+  meant = highest_first(suggestion.intended.numbers[suggestion.position])
+  match suggestion.cause {
+    :copying(slip) => slips(meant).has((slip, copy written))
+    :all_empties_omitted => meant.filter(place => place != 0) == written
+    :cut_short => meant.first_items(written.size) == written
+    :lost_carry(column, amount) =>
+      losing_carry(suggestion.intended, column) == (amount, copy written)
+  }
+}
+
+// Multiplies as a scribe would who forgets one column's carry. Returns that, and the answer.
+fn losing_carry(equation: Equation, column: Int) -> (Int, List<Int>) {
+  left = equation.numbers[0].places
+  right = equation.numbers[equation.numbers.size - 2].places
+  var answer = List<Int>(), carry = 0, lost = 0
+  for at in 0..left.size + right.size {
+    var sum = carry
+    for i, place in left { sum += Int(place) * (right.get(at - i) else 0) }
+    if sum % 60 != 0 or not answer.is_empty() { answer.push(sum % 60) }
+    carry = sum / 60
+    if at + 1 == column { lost = replace(edit carry, 0) }
+  }
+
+  while answer.last() == 0 { _ = answer.pop() }
+  (lost, answer.reversed())
+}
+
+test "each lost carry is suggested" (is_square: Bool, seed: u32) {
+  var rng = random.new(seed)
+  intended = draw_equation(edit rng, if is_square { :square } else { :product })
+  position = intended.numbers.size - 1
+  var row = Row {
+    kind: intended.kind,
+    entries: intended.numbers.map(it => to_entry(highest_first(it))),
+  }
+
+  for column in 1..12 {
+    (amount, spoiled) = losing_carry(intended, column)
+    if spoiled.is_empty() or spoiled == highest_first(intended.numbers[position]) { continue }
+    row.entries[position] = to_entry(spoiled)
+    suggestions = suggest(row)
+    expect suggestions.has(Suggestion { cause: :lost_carry(column, amount), position, intended })
+    for suggestion in suggestions { expect gives(suggestion, row) }
+  }
+}
+
+fn rounding(line: Str) -> Rounding? { approximation(Row.parse(line) else panic("it's a row")) }
+
+// The reciprocal of 7 is 8,34,17,8,34,17… and that of 59 is 1,1,1…
+test rounding {
+  "reciprocal 7 = 8,34,17" => :down
+  "reciprocal 7 = 8,34,18" => :up
+  "reciprocal 7 = 8,34,16" => none
+  "reciprocal 7 = 8,34,19" => none
+  "reciprocal 59 = 1,1,1"  => :down
+  "reciprocal 7 = 1"       => none
+  "reciprocal 8 = 7,29"    => none
 }

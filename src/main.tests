@@ -137,3 +137,22 @@ test "a wrong row gets its likely causes, and the working" with scenarios {
     expect run_command("check", input: input) == CommandResult { exit_code: 1, stdout }
   })
 }
+
+test "each slip in calculating is put into words" with scenarios {
+  (row, words) = each(
+    (
+      "square 1,25 = 1,0,25",
+      "a carry of 1 out of column 2 from the right was lost: square 1,25 = 2,0,25",
+    ),
+    (
+      "square 1,0,1 = 1,2,1",
+      "all the empty places were omitted from 1,2,1: square 1,0,1 = 1,0,2,0,1",
+    ),
+    ("reciprocal 2,8 = 28", "28 was cut short: reciprocal 2,8 = 28,7,30"),
+    ("reciprocal 7 = 8,34,17", "it's an approximation: the endless reciprocal of 7, cut short"),
+  )
+  with_tool(() => {
+    expect run_command("check", input: row).stdout
+      .starts_with("line 1: wrong: {row}\n  perhaps {words}\n")
+  })
+}

@@ -29,9 +29,16 @@ pub fn check(line_number: Int, row: Row, print: fn(Str)) -> Verdict {
 }
 
 fn explain(row: Row, print: fn(Str)) {
+  rounding = causes.approximation(row)
+  if rounding is some(how) {
+    print(
+      "perhaps it's an approximation: the endless reciprocal of {row.entries[0]}, {how.wording}"
+    )
+  }
+
   suggestions = causes.suggest(row)
   for suggestion in suggestions { print(describe(suggestion, row)) }
-  if suggestions.is_empty() { print("no single slip explains it") }
+  if rounding is none and suggestions.is_empty() { print("no single slip explains it") }
 
   answer = row.entries[row.kind.input_count]
   if row.inputs() is some(inputs) {
@@ -47,7 +54,15 @@ fn explain(row: Row, print: fn(Str)) {
 }
 
 fn describe(suggestion: Suggestion, row: Row) -> Text {
-  slip = "{suggestion.cause.wording} {row.entries[suggestion.position]}"
+  written = row.entries[suggestion.position]
+  slip = match suggestion.cause {
+    :lost_carry(column, amount) =>
+      "a carry of {amount} out of column {column} from the right was lost"
+    :all_empties_omitted => "all the empty places were omitted from {written}"
+    :cut_short => "{written} was cut short"
+    :copying(copying) => "{copying.wording} {written}"
+  }
+
   others = if suggestion.has_other_readings { " (among other readings)" } else { "" }
   "perhaps {slip}: {whole_text(suggestion.intended)}{others}"
 }
