@@ -109,16 +109,24 @@ fn product_size(left: Number, right: Number, change: Int) -> Int {
 // Undoes each slip in turn, and asks whether the row can then be restored.
 fn add_copying_slips(edit found: List<Suggestion>, row: Row, position: Size) {
   signs = row.entries[position].signs
+
+  // No mend touches the other entries, so what they allow is worked out just once.
+  shortlist = restore.shortlist(row, position)
+  var mended = copy row
   for mend in mends(signs) {
-    var mended = copy row
     mended.entries[position] = Entry {
       signs: signs[..mend.at] + mend.signs + signs[mend.at + mend.replaces..],
     }
 
-    var readings = Restorations(mended)
-    intended = readings.next() else continue
+    readings = if shortlist is some(rows) {
+      rows.filter(it => mended.admits(it))
+    } else {
+      first_two_restorations(mended)
+    }
+
+    intended = readings.first() else continue
     cause = Cause.copying(refine(mend, signs, intended.numbers[position]))
-    has_other_readings = readings.next() is not none
+    has_other_readings = readings.size > 1
 
     // One slip can often be undone in two places, as when a 5 is put back before or after another.
     is_new =
@@ -127,6 +135,12 @@ fn add_copying_slips(edit found: List<Suggestion>, row: Row, position: Size) {
       found.push(Suggestion { cause, position, intended, has_other_readings })
     }
   }
+}
+
+fn first_two_restorations(row: Row) -> List<Equation> {
+  var restorations = Restorations(row), found = List<Equation>()
+  while found.size < 2 and restorations.next() is some(equation) { found.push(equation) }
+  found
 }
 
 // Undoes a slip, by putting `signs` where `replaces` of the tablet's signs begin at `at`.

@@ -1,13 +1,14 @@
-// The restorations of a damaged row. The searches only propose inputs. The answer is worked out
-// afresh from those, and the whole row is compared with the tablet.
-import ./equation { Equation }
+// The restorations of a damaged row. The searches only propose: each true row that they lead to is
+// compared with the tablet here.
+import ./entry { Entry }
+import ./equation { Equation, Kind }
 import ./number { Number }
 import ./reciprocal
 import ./regular
 import ./row { Row, keeps_every_digit }
 import ./search { Search }
 
-type Proposals = listed(List<Number>) | searched(Search) | only(List<Number>?)
+type Proposals = listed(Deque<Equation>) | searched(Search)
 
 pub type Restorations { pub readonly row: Row, proposals: Proposals }
 
@@ -23,35 +24,55 @@ pub fn Restorations.next(edit self) -> Equation? {
   claim @row == old @row
   claim if result is some(found) { keeps_every_digit(@row, found) }
 
-  while @proposals.next() is some(inputs) {
-    if Equation.work_out(@row.kind, inputs) is some(found) and @row.admits(found) { return found }
+  while @proposals.next(@row.kind) is some(found) {
+    if @row.admits(found) { return found }
   }
 
   none
 }
 
-fn Proposals.next(edit self) -> List<Number>? {
+fn Proposals.next(edit self, kind: Kind) -> Equation? {
   match edit self {
-    :only(inputs) => inputs.take()
-    :listed(numbers) => [try numbers.pop()]
-    :searched(search) => search.next()
+    :listed(equations) => equations.pop_front()
+    :searched(search) => Equation.work_out(kind, try search.next())
   }
 }
 
 fn propose(row: Row) -> Proposals {
-  if row.inputs() is some(inputs) { return :only(inputs) }
+  entries = row.entries
+
+  // Each side of a row of reciprocals determines the other, so it's enough to use the better one.
+  ignored = if row.kind is :reciprocal and is_better(entries[1], entries[0]) {
+    0
+  } else {
+    entries.size - 1
+  }
+
+  if shortlist(row, ignored) is some(equations) { return :listed(Deque.of(equations)) }
   match row.kind {
-    :product => :searched(Search(row.entries[0], row.entries[1], row.entries[2]))
-    :square => :searched(Search(row.entries[0], none, row.entries[1]))
-    :reciprocal => :listed(propose_regular(row))
+    :product => :searched(Search(entries[0], entries[1], entries[2]))
+    :square => :searched(Search(entries[0], none, entries[1]))
+    :reciprocal => panic("a row of reciprocals always has a shortlist")
   }
 }
 
-// Each side of a row of reciprocals determines the other, so this starts from the better one.
-fn propose_regular(row: Row) -> List<Number> {
-  from_answer = row.entries[1].number() is not none
-    or row.entries[1].legible_digits() > row.entries[0].legible_digits()
-  entry = row.entries[Int(from_answer)]
+fn is_better(entry: Entry, other: Entry) -> Bool {
+  (entry.number() is not none, entry.legible_digits())
+    > (other.number() is not none, other.legible_digits())
+}
+
+// Lists the true rows that agree with all of a row's entries but one, if that takes no search.
+pub fn shortlist(row: Row, ignored: Size) -> List<Equation>? {
+  if row.kind is :reciprocal {
+    return reciprocal_rows(row.entries[1 - ignored], 1 - ignored)
+  }
+
+  if ignored != row.kind.input_count { return none }
+  [try Equation.work_out(row.kind, try row.inputs())]
+}
+
+// The rows of reciprocals that the entry admits at its position, in the order of a table.
+fn reciprocal_rows(entry: Entry, position: Size) -> List<Equation> {
   var numbers = List<Number>()
   if entry.number() is some(whole) {
     numbers.push(whole)
@@ -61,12 +82,10 @@ fn propose_regular(row: Row) -> List<Number> {
     })
   }
 
-  if from_answer {
+  if position == 1 {
     numbers = numbers.filter_map(number => reciprocal.of(number).number())
   }
 
-  // They're taken from the end, so this lists the smallest first.
   numbers.sort_by(number => number.places.reversed())
-  numbers.reverse()
-  numbers
+  numbers.filter_map(number => Equation.work_out(:reciprocal, [number]))
 }
