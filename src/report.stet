@@ -21,7 +21,7 @@ pub fn check(line_number: Int, row: Row, print: fn(Str)) -> Verdict {
     count += 1
   }
 
-  if count > 1 { print("  {count} restorations in all") }
+  if count > 1 { print("  {count.with_commas()} restorations in all") }
   if count > 0 { return :restored }
   print("line {line_number}: wrong: {row}")
   explain(row, text => print("  {text}"))
@@ -76,8 +76,8 @@ pub fn Tally.count(self, verdict: Verdict) -> Int { @verdicts[Int(verdict)] }
 
 pub Tally is Shown {
   fn text(self) -> Text {
-    var parts = Verdict.all.map(verdict => "{@count(verdict)} {verdict.name}")
-    if @skipped > 0 { parts.push("{@skipped} not understood") }
+    var parts = Verdict.all.map(verdict => "{@count(verdict).with_commas()} {verdict.name}")
+    if @skipped > 0 { parts.push("{@skipped.with_commas()} not understood") }
     "{(@verdicts.sum() + @skipped).with_noun("row", "rows")}: {parts.join(", ")}"
   }
 }
