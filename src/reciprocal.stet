@@ -22,6 +22,7 @@ pub fn Reciprocal.number(take self) -> Number? {
 }
 
 pub fn of(number: Number) -> Reciprocal {
+  claim terminates
   claim (result is :exact(_)) == is_regular(number)
   claim if result is :exact(inverse) {
     floating(value(number.places) * value(inverse.places)) == 1 and is_regular(inverse)
@@ -35,6 +36,8 @@ pub fn of(number: Number) -> Reciprocal {
       == floating(value(number.places) * value(progress.factors.places))
     invariant other_factors(value(progress.rest.places)) == other_factors(value(number.places))
     invariant is_regular(progress.factors)
+    decreases value(progress.rest.places)
+    proof step_shrinks(value(progress.rest.places), factor)
 
     proof step_keeps_product(value(number.places), value(progress.factors.places), factor)
     proof step_keeps_other_factors(value(progress.rest.places), factor)
@@ -56,7 +59,7 @@ pub fn Progress.start(number: Number) -> Progress {
 // Returns the smallest factor that empties the last place, or none if there isn't one below 60.
 pub fn Progress.next_factor(self) -> Place? {
   claim (result is none) == shares_nothing_with_sixty(value(@rest.places))
-  claim if result is some(factor) { divides_sixty(factor) }
+  claim if result is some(factor) { divides_sixty(factor) and value(@rest.places) * factor % 60 == 0 }
 
   last = @rest.places[0]
   twos: u8 = if last % 4 == 0 { 1 } else if last % 2 == 0 { 2 } else { 4 }

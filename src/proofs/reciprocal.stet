@@ -101,3 +101,15 @@ proof fn divisor_is_regular(a: Int, b: Int) {
     regular_has_no_other_divisor(a, b)
   }
 }
+
+proof fn floating_never_grows(n: Int) {
+  require n >= 0
+  claim 0 <= floating(n) <= n
+}
+
+proof fn step_shrinks(n: Int, factor: Int) {
+  require n > 0, 0 < factor < 60, n * factor % 60 == 0
+  claim 0 <= floating(n * factor) < n
+
+  floating_never_grows(n * factor / 60)
+}
