@@ -119,9 +119,9 @@ fn add_copying_slips(edit found: List<Suggestion>, row: Row, position: Size) {
     }
 
     readings = if shortlist is some(rows) {
-      rows.filter(it => mended.admits(it))
+      rows.filter(it => mended.admits(it) and mend.could_spoil(it.numbers[position]))
     } else {
-      first_two_restorations(mended)
+      first_two_restorations(mended, it => mend.could_spoil(it.numbers[position]))
     }
 
     intended = readings.first() else continue
@@ -137,9 +137,12 @@ fn add_copying_slips(edit found: List<Suggestion>, row: Row, position: Size) {
   }
 }
 
-fn first_two_restorations(row: Row) -> List<Equation> {
+fn first_two_restorations(row: Row, keep: fn(Equation) -> Bool) -> List<Equation> {
   var restorations = Restorations(row), found = List<Equation>()
-  while found.size < 2 and restorations.next() is some(equation) { found.push(equation) }
+  while found.size < 2 and restorations.next() is some(equation) {
+    if keep(equation) { found.push(equation) }
+  }
+
   found
 }
 
@@ -168,20 +171,12 @@ fn mends(signs: [Sign]) -> List<Mend> {
       }
     }
 
-    above = signs.get(at + 1)
     if signs.size > 1 and signs.get(at - 1) != sign {
-      slip: Slip = if sign == entry.empty {
-        :empty_added
-      } else if above == sign and sign.place() is not none {
-        :repeated
-      } else {
-        :added
-      }
-
+      slip: Slip = if sign == entry.empty { :empty_added } else { :added }
       all.push(Mend { slip, at, replaces: 1, signs: [] })
     }
 
-    if above is some(high) {
+    if signs.get(at + 1) is some(high) {
       if high != sign {
         all.push(Mend { slip: :swapped, at, replaces: 2, signs: [high, sign] })
       }
@@ -200,11 +195,32 @@ fn mends(signs: [Sign]) -> List<Mend> {
   all
 }
 
-// Some mends leave a place open, and what was found there may point to a narrower cause.
+// A gap may have been filled with an empty place that the slip has no room for. Slips that would
+// leave one at the end of the tablet's number are ruled out too, since it wouldn't be written.
+fn Mend.could_spoil(self, intended: Number) -> Bool {
+  places = intended.places
+  top = places.size - 1
+  match @slip {
+    :run_together => places[@at] != 0 and places[@at + 1] != 0
+    :split => places[@at] > 10 and places[@at] % 10 != 0
+    :swapped => (@at > 0 or places[1] != 0) and (@at + 1 < top or places[@at] != 0)
+    :omitted =>
+      places[@at] != 0 and (@at > 0 or places[1] != 0) and (@at < top or places[top - 1] != 0)
+    :empty_omitted | :repeated | :empty_added | :wedge | :miscopied | :added => true
+  }
+}
+
+// What was found in the mended row may point to a narrower slip.
 fn refine(mend: Mend, signs: [Sign], intended: Number) -> Slip {
-  if mend.slip is :omitted and intended.places[mend.at] == 0 { return :empty_omitted }
-  if mend.slip is :miscopied and signs[mend.at].place() is some(written) {
-    meant = intended.places[mend.at]
+  written = signs.get(mend.at)?.place() else return mend.slip
+  places = intended.places
+  if mend.slip is :added
+      and (places.get(mend.at) == written or places.get(mend.at - 1) == written) {
+    return :repeated
+  }
+
+  if mend.slip is :miscopied {
+    meant = places[mend.at]
     wedges = (Int(written / 10) - meant / 10).abs() + (Int(written % 10) - meant % 10).abs()
     if wedges == 1 { return :wedge }
   }

@@ -10,6 +10,7 @@ fn suggested(line: Str) -> List<Text> {
 }
 
 test suggested {
+  "1,0,1 x 7 = 7,0?"              => ["empty_omitted 7,0,7", "empty_added 1,1"]
   "square 1,25 = 1,0,25"          => ["lost_carry(2, 1) 2,0,25", "wedge 2,0,25"]
   "1,25 x 7 = 7,5?"               => ["lost_carry(1, 2) 9,55", "miscopied 9,55", "miscopied 1,8"]
   "square 1,0,1 = 1,2,1"          => ["all_empties_omitted 1,0,2,0,1", "empty_added 1,1"]
@@ -24,7 +25,7 @@ test suggested {
   "reciprocal 1,21 = 44,36,40"    => ["wedge 44,26,40"]
   "reciprocal 1,23 = 44,26,40"    => ["miscopied 1,21"]
   "reciprocal 1,21 = 44,40"       => ["omitted 44,26,40"]
-  "square 1,?5 = 2,25"            => ["empty_omitted 2,0,25"]
+  "square 1,?5 = 2,25"            => ["empty_omitted 2,0,25", "omitted 2,30,25"]
 }
 
 // Every way that a scribe could make one slip in copying these places, with the highest first.
@@ -100,30 +101,63 @@ test "a planted slip is suggested, and every suggestion gives the row" (kind: Ki
   }
 }
 
-fn gives(suggestion: Suggestion, row: Row) -> Bool {
-  for position, meant in suggestion.intended.numbers {
-    written = highest_first(row.entries[position].number() else panic("it's legible"))
-    is_explained = if position == suggestion.position {
-      spoils(suggestion, written)
-    } else {
-      highest_first(meant) == written
+test "with gaps too, every suggestion gives the row" (kind: Kind, seed: u32) {
+  var rng = random.new(seed)
+  intended = draw_equation(edit rng, kind)
+  position = rng.below(intended.numbers.size)
+  possible = slips(highest_first(intended.numbers[position]))
+  for slip in Slip.all {
+    (_, spoiled) = rng.choice(possible.filter(it => it.0 == slip)) else continue
+    var row = Row { kind, entries: intended.numbers.map(it => to_entry(highest_first(it))) }
+    row.entries[position] = to_entry(spoiled)
+    for _ in 0..3 {
+      edit signs = row.entries[rng.below(row.entries.size)].signs
+      edit sign = signs[rng.below(signs.size)]
+      if rng.below(2) == 0 { sign.tens = none } else { sign.units = none }
     }
 
-    if not is_explained { return false }
+    if Restorations(row).next() is not none { continue }
+    suggestions = suggest(row)
+    expect suggestions.any(it => it.position == position)
+    for suggestion in suggestions { expect ("{row}", gives(suggestion, row)) == ("{row}", true) }
+  }
+}
+
+// Whether making the suggested slip can leave what's legible in the row.
+fn gives(suggestion: Suggestion, row: Row) -> Bool {
+  for position, meant in suggestion.intended.numbers {
+    signs = row.entries[position].signs.reversed()
+    outcomes: List<List<Int>> = if position == suggestion.position {
+      outcomes_of(suggestion, signs.size)
+    } else {
+      [highest_first(meant)]
+    }
+
+    if not outcomes.any(places => agree(signs, places)) { return false }
   }
 
   true
 }
 
-// Whether making the suggested slip leaves these places.
-fn spoils(suggestion: Suggestion, written: [Int]) -> Bool {
+fn agree(signs: [Sign], places: [Int]) -> Bool {
+  if signs.size != places.size { return false }
+  for at, sign in signs {
+    if not sign.admits(Place(places[at])) { return false }
+  }
+
+  true
+}
+
+fn outcomes_of(suggestion: Suggestion, written_size: Size) -> List<List<Int>> {
   meant = highest_first(suggestion.intended.numbers[suggestion.position])
   match suggestion.cause {
-    :copying(slip) => slips(meant).has((slip, copy written))
-    :all_empties_omitted => meant.filter(place => place != 0) == written
-    :cut_short => meant.first_items(written.size) == written
-    :lost_carry(column, amount) =>
-      losing_carry(suggestion.intended, column) == (amount, copy written)
+    :copying(slip) => slips(meant).filter(it => it.0 == slip).map(it => it.1)
+    :all_empties_omitted => [meant.filter(place => place != 0)]
+    :cut_short => [copy meant.first_items(written_size)]
+    :lost_carry(column, amount) => {
+      (lost, answer) = losing_carry(suggestion.intended, column)
+      if lost == amount { [answer] } else { [] }
+    }
   }
 }
 

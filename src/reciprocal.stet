@@ -37,6 +37,7 @@ pub fn of(number: Number) -> Reciprocal {
     invariant other_factors(value(progress.rest.places)) == other_factors(value(number.places))
     invariant is_regular(progress.factors)
     decreases value(progress.rest.places)
+
     proof step_shrinks(value(progress.rest.places), factor)
 
     proof step_keeps_product(value(number.places), value(progress.factors.places), factor)
@@ -59,7 +60,9 @@ pub fn Progress.start(number: Number) -> Progress {
 // Returns the smallest factor that empties the last place, or none if there isn't one below 60.
 pub fn Progress.next_factor(self) -> Place? {
   claim (result is none) == shares_nothing_with_sixty(value(@rest.places))
-  claim if result is some(factor) { divides_sixty(factor) and value(@rest.places) * factor % 60 == 0 }
+  claim if result is some(factor) {
+    divides_sixty(factor) and value(@rest.places) * factor % 60 == 0
+  }
 
   last = @rest.places[0]
   twos: u8 = if last % 4 == 0 { 1 } else if last % 2 == 0 { 2 } else { 4 }
