@@ -31,8 +31,12 @@ pub type Board {
   history: List<(Spot, Choices)> = [],
 }
 
-// Every place has to have at least one choice. Without a right factor, the left one is squared.
+// Every place has to have a choice, and a factor's highest can't be empty. Without a right factor,
+// the left one is squared.
 pub fn Board.new(left: [Choices], right: List<Choices>?, take answer: List<Choices>) -> Board {
+  require answer.size == left.size + (right?.size else left.size)
+  require not left[left.size - 1].has(0), right is none or right?.last()?.has(0) == false
+
   factors: [List<Choices>; 2] = [copy left, right else copy left]
   least = column_sums(factors[0].map(it => it.least()), factors[1].map(it => it.least()))
   most = column_sums(factors[0].map(it => it.most()), factors[1].map(it => it.most()))

@@ -5,9 +5,15 @@ fn places(text: Str) -> List<Choices> {
   Entry.parse("1,{text},1").signs[1..text.count(",") + 2].map(sign => Choices.of(sign))
 }
 
+fn factor(text: Str) -> List<Choices> {
+  var choices = places(text)
+  choices[choices.size - 1] = choices[choices.size - 1].without(0)
+  choices
+}
+
 // What the carries alone leave of the left factor.
 fn settled(left: Str, right: Str?, answer: Str) -> Text? {
-  var board = Board(places(left), right.map(text => places(text)), places(answer))
+  var board = Board(factor(left), right.map(text => factor(text)), places(answer))
   if not board.settle() { return none }
   parts = board.factors[0].reversed().map(choices => {
     if choices.is_open() { "{choices.least()}-{choices.most()}" } else { "{choices.least()}" }
