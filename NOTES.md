@@ -16,3 +16,18 @@ SPEC.md is a short brief, so these were decided without the owner.
 4. A restoration satisfies its row exactly, and keeps every legible digit.
 5. Every restoration of a row is listed, once.
 6. A suggested cause really turns a true row into the one on the tablet.
+
+## Other rules
+- `0?` is a place below ten, `?0` is a whole number of tens or empty, and `??` is the same as `?`.
+- `*` and `×` can stand for `x`, and spaces around a place are ignored.
+- A number with a point or a semicolon, a place above 59, and zero are refused.
+- A written empty place at an end is refused if the place beside it might be empty too, as in
+  `1,?,0`. Dropping it would silently rule out some restorations.
+- A line that isn't understood is reported on standard error, and the rest are still checked.
+- An approximate reciprocal is a wrong row, however close it is.
+- Restorations of products and squares are printed as they're found, so they aren't always in order.
+- A lost carry is the whole carry out of one column, when the products of places are added by column.
+- A suggestion changes the tablet, so it isn't a restoration. If the row has gaps too, it shows one
+  reading for each slip, and says if there are others.
+- If a wrong row has gaps before its `=`, the working is that of the first suggestion. If there's no
+  suggestion either, there's no working.
