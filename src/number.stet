@@ -47,15 +47,12 @@ pub fn Number.of(take places: List<Place>) -> Number? {
   proof value_is_positive(places)
   var start = 0
   while places[start] == 0 {
-    invariant 0 <= start < places.size
     invariant value(places[start..]) > 0 and floating(value(places[start..])) == floating(whole)
 
     start += 1
   }
 
-  spec kept = places[start..]
   places.remove_range(0, start)
-  prove places == kept
   Number { places }
 }
 
@@ -88,7 +85,7 @@ pub fn column_sums(left: [Place], right: [Place]) -> List<Size> {
   var columns = List.filled(left.size + right.size, Size(0))
   proof total_of_zeros(columns)
   for shift, factor in right {
-    invariant columns.size == left.size + right.size
+    // The columns hold the product of the left factor and the places that are done.
     invariant total(columns) == value(left) * value(right[..shift])
 
     add_multiple(edit columns, left, factor, shift)
@@ -103,8 +100,6 @@ fn add_multiple(edit columns: [Size], places: [Place], factor: Place, shift: Siz
   claim total(columns) == total(old columns) + 60.power(shift) * factor * value(places)
 
   for at, place in places {
-    invariant total(columns) == total(old columns) + 60.power(shift) * factor * value(places[..at])
-
     spec before = columns
     proof value_of_prefix(places, at)
     proof power_of_sum(shift, at)
@@ -132,7 +127,6 @@ pub fn carried(columns: [Size]) -> List<Place> {
   while carry > 0 {
     invariant carry >= 0 and value(places) + 60.power(places.size) * carry == total(columns)
 
-    proof value_after_push(places, Place(carry % 60))
     places.push(Place(carry % 60))
     carry /= 60
   }

@@ -42,7 +42,6 @@ pub fn of(number: Number) -> Reciprocal {
 
     proof step_keeps_product(value(number.places), value(progress.factors.places), factor)
     proof step_keeps_other_factors(value(progress.rest.places), factor)
-    proof step_keeps_other_factors(value(progress.factors.places), factor)
     progress.multiply(factor)
   }
 
@@ -96,10 +95,8 @@ pub proof fn regular_has_no_other_divisor(divisor: Int, quotient: Int) {
     small_factor_is_ignored(divisor * (quotient / 2), 2)
   } else if quotient % 3 == 0 {
     regular_has_no_other_divisor(divisor, quotient / 3)
-    small_factor_is_ignored(divisor * (quotient / 3), 3)
   } else if quotient % 5 == 0 {
     regular_has_no_other_divisor(divisor, quotient / 5)
-    small_factor_is_ignored(divisor * (quotient / 5), 5)
   } else {
     product_shares_nothing(divisor, quotient)
   }

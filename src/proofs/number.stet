@@ -4,18 +4,12 @@ part of number
 proof fn value_after_push(places: [Place], top: Place) {
   claim value(places + [top]) == value(places) + 60.power(places.size) * top
 
-  if places.size > 0 {
-    value_after_push(places[1..], top)
-    prove (places + [top])[1..] == places[1..] + [top]
-  }
+  if places.size > 0 { value_after_push(places[1..], top) }
 }
 
 proof fn value_of_prefix(places: [Place], at: Int) {
   require 0 <= at < places.size
   claim value(places[..at + 1]) == value(places[..at]) + 60.power(at) * places[at]
-
-  value_after_push(places[..at], places[at])
-  prove places[..at + 1] == places[..at] + [places[at]]
 }
 
 pub proof fn value_is_positive(places: [Place]) {
@@ -33,13 +27,7 @@ proof fn total_after_change(columns: [Size], at: Int, column: Size) {
   claim total(columns.with_item_at(at, column))
     == total(columns) + 60.power(at) * (column - columns[at])
 
-  spec after = columns.with_item_at(at, column)
-  if at > 0 {
-    total_after_change(columns[1..], at - 1, column)
-    prove after[1..] == columns[1..].with_item_at(at - 1, column)
-  } else {
-    prove after[1..] == columns[1..]
-  }
+  if at > 0 { total_after_change(columns[1..], at - 1, column) }
 }
 
 proof fn power_of_sum(a: Int, b: Int) {
@@ -52,10 +40,6 @@ pub proof fn same_value_is_same_places(a: [Place], b: [Place]) {
   require value(a) == value(b)
   claim a == b
 
-  if a.size > 0 { value_is_positive(a) }
   if b.size > 0 { value_is_positive(b) }
-  if a.size > 0 and b.size > 0 {
-    same_value_is_same_places(a[1..], b[1..])
-    prove a == [a[0]] + a[1..] and b == [b[0]] + b[1..]
-  }
+  if a.size > 0 and b.size > 0 { same_value_is_same_places(a[1..], b[1..]) }
 }

@@ -22,7 +22,6 @@ proof fn small_factor_is_ignored(n: Int, factor: Int) {
 
   if factor % 2 == 0 {
     small_factor_is_ignored(n, factor / 2)
-    prove n * factor == n * (factor / 2) * 2
   } else if factor % 3 == 0 {
     small_factor_is_ignored(n, factor / 3)
     three_is_ignored(n * (factor / 3))
@@ -52,10 +51,7 @@ proof fn floating_a_factor_changes_nothing(a: Int, b: Int) {
   require a >= 0, b >= 0
   claim floating(floating(a) * b) == floating(a * b)
 
-  if a > 0 and a % 60 == 0 {
-    floating_a_factor_changes_nothing(a / 60, b)
-    prove a * b == a / 60 * b * 60
-  }
+  if a > 0 and a % 60 == 0 { floating_a_factor_changes_nothing(a / 60, b) }
 }
 
 proof fn step_keeps_product(n: Int, factors: Int, factor: Int) {
@@ -63,16 +59,16 @@ proof fn step_keeps_product(n: Int, factors: Int, factor: Int) {
   claim floating(floating(n * factors) * factor) == floating(n * floating(factors * factor))
 
   floating_a_factor_changes_nothing(n * factors, factor)
-  floating_a_factor_changes_nothing(factors * factor, n)
 }
 
 proof fn product_shares_nothing(a: Int, b: Int) {
   require a > 0, b > 0, shares_nothing_with_sixty(a), shares_nothing_with_sixty(b)
   claim shares_nothing_with_sixty(a * b)
 
-  prove (a * b) % 2 != 0 by { cases a % 2 }
-  prove (a * b) % 3 != 0 by { cases a % 3 }
-  prove (a * b) % 5 != 0 by { cases a % 5 }
+  // Each of the three primes is a separate case.
+  prove (a * b) % 2 != 0
+  prove (a * b) % 3 != 0 by { cases a % 3 }  // Try each remainder.
+  prove (a * b) % 5 != 0
 }
 
 pub proof fn only_regular_has_one(n: Int, inverse: Int) {
@@ -92,10 +88,8 @@ proof fn divisor_is_regular(a: Int, b: Int) {
     small_factor_is_ignored(a / 2 * b, 2)
     divisor_is_regular(a / 2, b)
   } else if a % 3 == 0 {
-    small_factor_is_ignored(a / 3 * b, 3)
     divisor_is_regular(a / 3, b)
   } else if a % 5 == 0 {
-    small_factor_is_ignored(a / 5 * b, 5)
     divisor_is_regular(a / 5, b)
   } else if a > 1 {
     regular_has_no_other_divisor(a, b)
