@@ -108,14 +108,22 @@ fn hide_some(edit rng: random.Rng, edit entry: Entry) {
   if choice != 1 { entry.signs[at].units = none }
 }
 
-// A true row with gaps in it, and sometimes with a mistake too.
-fn draw_row(edit rng: random.Rng, kind: Kind) -> Row {
+// A legible row that's true, or sometimes has a mistake.
+fn draw_entries(edit rng: random.Rng, kind: Kind) -> List<Entry> {
   inputs = List.filled_by(kind.input_count, _ => draw_input(edit rng, kind))
   var answer = model_answer(kind, inputs) else (1 + rng.below(4000))
   if rng.below(4) == 0 { answer = without_empty_end(answer + 60.pow(rng.below(4))) }
-  var entries = (inputs + [answer]).map(n => to_entry(n))
-  for _ in 0..rng.below(3) { hide_some(edit rng, edit entries[rng.below(inputs.size)]) }
-  for _ in 0..rng.below(10) { hide_some(edit rng, edit entries[inputs.size]) }
+  (inputs + [answer]).map(n => to_entry(n))
+}
+
+// The same, with gaps in it.
+fn draw_row(edit rng: random.Rng, kind: Kind) -> Row {
+  var entries = draw_entries(edit rng, kind)
+  for _ in 0..rng.below(3) {
+    hide_some(edit rng, edit entries[rng.below(kind.input_count)])
+  }
+
+  for _ in 0..rng.below(10) { hide_some(edit rng, edit entries[kind.input_count]) }
   Row { kind, entries }
 }
 
@@ -127,7 +135,68 @@ test "the restorations are the model's, each once" (kind: Kind, seed: u32) {
   }
 }
 
-test "so are those of rows with little left" {
+// Hides tens and units all over an entry, but leaves it at most `limit` fillings.
+fn hide_many(edit rng: random.Rng, edit entry: Entry, limit: Int) {
+  var fillings = 1
+  for _ in 0..12 {
+    at = rng.below(entry.signs.size)
+    if rng.below(2) == 0 {
+      if entry.signs[at].tens is none or fillings * 6 > limit { continue }
+      entry.signs[at].tens = none
+      fillings *= 6
+    } else {
+      if entry.signs[at].units is none or fillings * 10 > limit { continue }
+      entry.signs[at].units = none
+      fillings *= 10
+    }
+  }
+}
+
+test "so are those with several gaps in each factor" (is_square: Bool, seed: u32) {
+  var rng = random.new(seed)
+  kind: Kind = if is_square { :square } else { :product }
+  var entries = draw_entries(edit rng, kind)
+  for at in 0..kind.input_count {
+    hide_many(edit rng, edit entries[at], if is_square { 8000 } else { 400 })
+  }
+
+  for _ in 0..rng.below(8) { hide_some(edit rng, edit entries[kind.input_count]) }
+  row = Row { kind, entries }
+  expect ("{row}", restorations(row)) == ("{row}", model(row))
+}
+
+// Finds the second factor by division, so that it can have any number of gaps.
+fn model_by_division(first: Entry, second: Entry, answer: Entry) -> List<List<Int>> {
+  var found = List<List<Int>>()
+  divisors = model_values(first)
+  for written in model_values(answer) {
+    for empties in 0..=first.signs.size + second.signs.size - answer.signs.size {
+      whole = written * 60.pow(empties)
+      for divisor in divisors {
+        if whole % divisor == 0 and model_fits(second, whole / divisor) {
+          found.push([divisor, whole / divisor, written])
+        }
+      }
+    }
+  }
+
+  found.sorted()
+}
+
+test "with too many gaps to try every filling, they're what division finds" (seed: u32) {
+  var rng = random.new(seed)
+  var entries = draw_entries(edit rng, :product)
+  for at, limit in [4000, 60.pow(5), 100] { hide_many(edit rng, edit entries[at], limit) }
+  expected = model_by_division(entries[0], entries[1], entries[2])
+  var row = Row { kind: :product, entries }
+  expect ("{row}", restorations(row)) == ("{row}", expected)
+
+  row.entries.swap(0, 1)
+  swapped: List<List<Int>> = expected.map(it => [it[1], it[0], it[2]])
+  expect ("{row}", restorations(row)) == ("{row}", swapped.sorted())
+}
+
+test "rows with little left have the model's restorations too" {
   line = each(
     "? x ? = ?",
     "? x ? = ?,?",
