@@ -1,21 +1,30 @@
-import ./helpers { to_big }
+import big
+import ./helpers { from_big }
 
-test "each regular number of a length is listed once" {
-  size = each(1..=7)
-  low = 60.pow(size - 1)
-  high = 60.pow(size)
-  var expected: List<Int> = [1]
+// Multiplies out every product of twos, threes and fives that doesn't end in an empty place.
+fn model(size: Size) -> List<Number> {
+  limit = big.Integer.from_int(60).pow(size)
+  var found: List<big.Integer> = [big.Integer.from_int(1)]
   for prime in [2, 3, 5] {
-    for start in copy expected {
-      var n = start * prime
-      while n < high {
-        expected.push(n)
-        n *= prime
+    for start in copy found {
+      var n = start.mul_int(prime)
+      while n.compare(limit) < 0 and not ends_in_empty_place(n) {
+        found.push(n)
+        n = n.mul_int(prime)
       }
     }
   }
 
-  var found = List<Int>()
-  each_of_size(size, number => found.push(to_big(number).to_int() else panic("it's short")))
-  expect found.sorted() == expected.filter(n => n >= low and n % 60 != 0).sorted()
+  found.filter(n => n.mul_int(60).compare(limit) >= 0).map(n => from_big(n))
+}
+
+fn ends_in_empty_place(n: big.Integer) -> Bool {
+  n.div_rem_floor(big.Integer.from_int(60)) is some(division) and division.remainder.is_zero()
+}
+
+test "each regular number of a length is listed once" {
+  size = each(1, 2, 3, 4, 5, 6, 7, 8, 9, 10, 11, 12, 17, 22, 33, 65)
+  var found = List<Text>()
+  each_of_size(size, number => found.push("{number}"))
+  expect found.sorted() == model(size).map(number => "{number}").sorted()
 }
