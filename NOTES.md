@@ -28,6 +28,11 @@ SPEC.md is a short brief, so these were decided without the owner.
 - Restorations of products and squares are printed as they're found, so they aren't always in order.
 - A lost carry is the whole carry out of one column, when the products of places are added by column.
 - A suggestion changes the tablet, so it isn't a restoration. If the row has gaps too, it shows one
-  reading for each slip, and says if there are others.
+  reading for each slip, and says if there are others. The same slip at another place of the number
+  gets a line of its own.
+- "One wedge out" is a case of "miscopied", and "written twice" and "an empty place added" are cases
+  of "added". The narrower name is for the reading that's shown, and its others may be of the broader.
+- `20,5` for `25` is only suggested if the 0 and the lack of tens are legible, and `25` for `20,5`
+  only if some of that place is. Otherwise they count as a place that was added or omitted.
 - If a wrong row has gaps before its `=`, the working is that of the first suggestion. If there's no
   suggestion either, there's no working.

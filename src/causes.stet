@@ -119,9 +119,9 @@ fn add_copying_slips(edit found: List<Suggestion>, row: Row, position: Size) {
     }
 
     readings = if shortlist is some(rows) {
-      rows.filter(it => mended.admits(it) and mend.could_spoil(it.numbers[position]))
+      rows.filter(it => mended.admits(it) and mend.could_spoil(it.numbers[position], signs))
     } else {
-      first_two_restorations(mended, it => mend.could_spoil(it.numbers[position]))
+      first_two_restorations(mended, it => mend.could_spoil(it.numbers[position], signs))
     }
 
     intended = readings.first() else continue
@@ -129,9 +129,12 @@ fn add_copying_slips(edit found: List<Suggestion>, row: Row, position: Size) {
     has_other_readings = readings.size > 1
 
     // One slip can often be undone in two places, as when a 5 is put back before or after another.
-    is_new =
-      not found.any(it => it.cause == cause and it.position == position and it.intended == intended)
-    if is_new {
+    earlier = found.find_where(
+      it => it.cause == cause and it.position == position and it.intended == intended
+    )
+    if earlier is some(at) {
+      if has_other_readings { found[at].has_other_readings = true }
+    } else {
       found.push(Suggestion { cause, position, intended, has_other_readings })
     }
   }
@@ -197,17 +200,30 @@ fn mends(signs: [Sign]) -> List<Mend> {
 
 // A gap may have been filled with an empty place that the slip has no room for. Slips that would
 // leave one at the end of the tablet's number are ruled out too, since it wouldn't be written.
-fn Mend.could_spoil(self, intended: Number) -> Bool {
+fn Mend.could_spoil(self, intended: Number, signs: [Sign]) -> Bool {
   places = intended.places
   top = places.size - 1
   match @slip {
     :run_together => places[@at] != 0 and places[@at + 1] != 0
     :split => places[@at] > 10 and places[@at] % 10 != 0
     :swapped => (@at > 0 or places[1] != 0) and (@at + 1 < top or places[@at] != 0)
-    :omitted =>
-      places[@at] != 0 and (@at > 0 or places[1] != 0) and (@at < top or places[top - 1] != 0)
+    :omitted => could_omit(places, @at, signs)
     :empty_omitted | :repeated | :empty_added | :wedge | :miscopied | :added => true
   }
+}
+
+// A place that's put back below a run of gaps stands for one that's omitted anywhere in that run.
+fn could_omit(places: [Place], first: Size, signs: [Sign]) -> Bool {
+  top = places.size - 1
+  for at in first..=top {
+    if places[at] != 0 and (at > 0 or places[1] != 0) and (at < top or places[top - 1] != 0) {
+      return true
+    }
+
+    if signs.get(at) != entry.unreadable { break }
+  }
+
+  false
 }
 
 // What was found in the mended row may point to a narrower slip.

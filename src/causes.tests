@@ -101,6 +101,11 @@ test "a planted slip is suggested, and every suggestion gives the row" (kind: Ki
   }
 }
 
+fn hide_digit(edit rng: random.Rng, edit entry: Entry) {
+  at = rng.below(entry.signs.size)
+  if rng.below(2) == 0 { entry.signs[at].tens = none } else { entry.signs[at].units = none }
+}
+
 test "with gaps too, every suggestion gives the row" (kind: Kind, seed: u32) {
   var rng = random.new(seed)
   intended = draw_equation(edit rng, kind)
@@ -111,9 +116,7 @@ test "with gaps too, every suggestion gives the row" (kind: Kind, seed: u32) {
     var row = Row { kind, entries: intended.numbers.map(it => to_entry(highest_first(it))) }
     row.entries[position] = to_entry(spoiled)
     for _ in 0..3 {
-      edit signs = row.entries[rng.below(row.entries.size)].signs
-      edit sign = signs[rng.below(signs.size)]
-      if rng.below(2) == 0 { sign.tens = none } else { sign.units = none }
+      hide_digit(edit rng, edit row.entries[rng.below(row.entries.size)])
     }
 
     if Restorations(row).next() is not none { continue }
@@ -121,6 +124,88 @@ test "with gaps too, every suggestion gives the row" (kind: Kind, seed: u32) {
     expect suggestions.any(it => it.position == position)
     for suggestion in suggestions { expect ("{row}", gives(suggestion, row)) == ("{row}", true) }
   }
+}
+
+// The slip that a narrower one is a case of.
+fn broad(slip: Slip) -> Slip {
+  match slip {
+    :wedge => :miscopied
+    :repeated | :empty_added => :added
+    else => slip
+  }
+}
+
+// Makes every slip in every true row that agrees with the other entries, and keeps those that leave
+// what's on the tablet. Unlike the code, it never undoes a slip.
+fn model_readings(row: Row, position: Size) -> List<(Slip, Equation)> {
+  signs = row.entries[position].signs.reversed()
+  var found = List<(Slip, Equation)>(), blanked = copy row
+  for size in max(signs.size - 1, 1)..=signs.size + 1 {
+    blanked.entries[position] = Entry { signs: List.filled(size, entry.unreadable) }
+    var true_rows = Restorations(blanked)
+    while true_rows.next() is some(intended) {
+      for (slip, spoiled) in slips(highest_first(intended.numbers[position])) {
+        if agree(signs, spoiled) { found.push_unique((broad(slip), intended)) }
+      }
+    }
+  }
+
+  found
+}
+
+// Two slips are only named where the tablet shows a trace of them.
+fn is_tried(slip: Slip, entry: Entry) -> Bool {
+  match slip {
+    :split => entry.number() is not none
+    :run_together => entry.signs.all(sign => sign.tens is not none or sign.units is not none)
+    else => true
+  }
+}
+
+// What the suggestions for one entry get wrong, according to the model.
+fn misreported(row: Row, position: Size) -> List<Text> {
+  suggestions = suggest(row).filter(it => it.position == position)
+  model = model_readings(row, position)
+  var faults = List<Text>()
+  for slip in Slip.all {
+    readings = model.filter(it => it.0 == slip).map(it => it.1)
+    shown = suggestions.filter(it => it.cause is :copying(named) and broad(named) == slip)
+    says_more = shown.any(it => it.has_other_readings)
+    shows_all = readings.all(reading => shown.any(it => it.intended == reading))
+    if not shown.all(it => readings.has(it.intended)) { faults.push("{slip.name}: false reading") }
+    if says_more and readings.size < 2 { faults.push("{slip.name}: there's no other reading") }
+    if shown.is_empty() and not is_tried(slip, row.entries[position]) { continue }
+    if not says_more and not shows_all { faults.push("{slip.name}: a reading goes unmentioned") }
+  }
+
+  if suggestions.any(it => it.cause is not :copying(_) and it.has_other_readings) {
+    faults.push("legible inputs have only one answer")
+  }
+
+  faults.map(fault => "{row}: {fault}")
+}
+
+test "a slip's other readings are mentioned just when it has some" (kind: Kind, seed: u32) {
+  var rng = random.new(seed)
+  intended = draw_equation(edit rng, kind)
+  position = rng.below(intended.numbers.size)
+  slip = Slip.all[rng.below(Slip.all.size)]
+  possible = slips(highest_first(intended.numbers[position]))
+  (_, spoiled) = rng.choice(possible.filter(it => it.0 == slip)) else return
+  var row = Row { kind, entries: intended.numbers.map(it => to_entry(highest_first(it))) }
+  row.entries[position] = to_entry(spoiled)
+  for _ in 0..2 {
+    hide_digit(edit rng, edit row.entries[rng.below(row.entries.size)])
+  }
+
+  for _ in 0..rng.below(5) { hide_digit(edit rng, edit row.entries[position]) }
+  if Restorations(row).next() is none { expect misreported(row, position) == [] }
+}
+
+test "other readings aren't lost where a slip can be undone in two places" {
+  line = each("1,?,10 x 4 = ?4,40", "?1 x 4? = 8,3?,20", "3,?,5 x 7 = 21,14,0,35")
+  row = Row.parse(line) else panic("it's a row")
+  expect misreported(row, each(0..3)) == []
 }
 
 // Whether making the suggested slip can leave what's legible in the row.
