@@ -95,8 +95,15 @@ pub fn approximation(row: Row) -> Rounding? {
   // It does if changing its last place by one takes the product past a power of sixty.
   size = product_size(numbers[0], numbers[1], 0)
   if product_size(numbers[0], numbers[1], 1) > size { return :down }
-  if not numbers[1].is_one() and product_size(numbers[0], numbers[1], -1) < size { return :up }
-  none
+
+  // An answer of 1 is read as 1,0 here, which is one more than 59.
+  is_rounded_up = if numbers[1].is_one() {
+    product_size(numbers[0], Number.single(59), 0) < size + 1
+  } else {
+    product_size(numbers[0], numbers[1], -1) < size
+  }
+
+  if is_rounded_up { :up } else { none }
 }
 
 // How many places left * (right + change) has, counting the empty ones at its end.

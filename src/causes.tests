@@ -1,5 +1,7 @@
+import big
 import random
 import ./equation { Kind }
+import ./helpers { from_big, to_big }
 
 fn suggested(line: Str) -> List<Text> {
   row = Row.parse(line) else panic("it's a row")
@@ -292,5 +294,56 @@ test rounding {
   "reciprocal 7 = 8,34,19" => none
   "reciprocal 59 = 1,1,1"  => :down
   "reciprocal 7 = 1"       => none
+  "reciprocal 1,1 = 1"     => :up
+  "reciprocal 1,2 = 1"     => none
   "reciprocal 8 = 7,29"    => none
+  "reciprocal 7 = 8,3?,17" => none
+  "square 7 = 8,34,17"     => none
+}
+
+// The first `count` places of a number's reciprocal, by long division.
+fn reciprocal_places(n: Number, count: Int) -> big.Integer {
+  power = big.Integer.from_int(60).pow(n.places.size + count - 1)
+  (power.div_rem_floor(to_big(n)) else panic("a number isn't zero")).quotient
+}
+
+fn model_rounding(n: Number, answer: Number) -> Rounding? {
+  // A number has fewer than six twos for each place, so a regular one divides this power.
+  power = big.Integer.from_int(60).pow(6 * n.places.size)
+  if power.div_rem_floor(to_big(n))?.remainder.is_zero() == true { return none }
+  for count in 1..=answer.places.size + n.places.size {
+    first_places = reciprocal_places(n, count)
+    if answer == from_big(first_places) { return :down }
+    if answer == from_big(first_places.add_int(1)) { return :up }
+  }
+
+  none
+}
+
+fn expect_model_rounding(n: Number, answer: Number) {
+  row = Row { kind: :reciprocal, entries: [n, answer].map(it => to_entry(highest_first(it))) }
+  expect ("{row}", approximation(row)) == ("{row}", model_rounding(n, answer))
+}
+
+type ShortNumber = Number where it.places.size <= 8
+
+test "an approximation is what long division gives, and a near miss isn't" (
+  n: ShortNumber,
+  other: ShortNumber,
+) {
+  expect_model_rounding(n, other)
+  for count in [1, 2, 3, 5, 12] {
+    for change in -2..=2 {
+      near = reciprocal_places(n, count).add_int(change)
+      if near.sign() > 0 { expect_model_rounding(n, from_big(near)) }
+    }
+  }
+}
+
+test "so is each approximation by one place, for the numbers up to 3,0" {
+  for n in 1..=180 {
+    for place in 1..60 {
+      expect_model_rounding(from_big(big.Integer.from_int(n)), Number.single(Place(place)))
+    }
+  }
 }
