@@ -121,9 +121,9 @@ fn add_copying_slips(edit found: List<Suggestion>, row: Row, position: Size) {
   shortlist = restore.shortlist(row, position)
   var mended = copy row
   for mend in mends(signs) {
-    mended.entries[position] = Entry {
-      signs: signs[..mend.at] + mend.signs + signs[mend.at + mend.replaces..],
-    }
+    mended_signs = signs[..mend.at] + mend.signs + signs[mend.at + mend.replaces..]
+    if not entry.is_trimmed(mended_signs) { continue }
+    mended.entries[position] = Entry { signs: mended_signs }
 
     readings = if shortlist is some(rows) {
       rows.filter(it => mended.admits(it) and mend.could_spoil(it.numbers[position], signs))

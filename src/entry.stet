@@ -31,7 +31,16 @@ Sign is Shown {
   }
 }
 
-pub data Entry { signs: List<Sign> } where signs.size > 0
+// A scribe writes no empty place at either end.
+pub data Entry { signs: List<Sign> } where is_trimmed(signs)
+
+pub fn is_trimmed(signs: [Sign]) -> Bool {
+  signs.size > 0 and signs[0] != empty and signs[signs.size - 1] != empty
+}
+
+pub spec fn Entry.is_legible(self) -> Bool {
+  every sign in @signs { sign.tens is not none and sign.units is not none }
+}
 
 // Whether the number has as many places as the entry, and every digit that's legible there.
 pub spec fn keeps_digits(entry: Entry, number: Number) -> Bool {
@@ -54,10 +63,20 @@ pub fn Entry.admits(self, number: Number) -> Bool {
 
 // Returns none unless the whole entry is legible.
 pub fn Entry.number(self) -> Number? {
+  claim (result is not none) == @is_legible()
+  claim if result is some(number) { keeps_digits(self, number) }
+
   var places = List<Place>()
   places.reserve(@signs.size)
   for sign in @signs { places.push(try sign.place()) }
   Number.of(places)
+}
+
+pub proof fn legible_has_one_reading(entry: Entry, a: Number, b: Number) {
+  require entry.is_legible(), keeps_digits(entry, a), keeps_digits(entry, b)
+  claim a == b
+
+  prove every at in 0..a.places.size { a.places[at] == b.places[at] }
 }
 
 pub fn Entry.legible_digits(self) -> Int {

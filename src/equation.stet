@@ -30,6 +30,7 @@ pub Equation is Equal
 pub fn Equation.of(kind: Kind, take numbers: List<Number>) -> Equation? {
   require numbers.size == kind.input_count + 1
   claim (result is not none) == is_true(kind, old numbers)
+  claim if result is some(found) { found.kind == kind and found.numbers == old numbers }
 
   product = numbers[0].times(numbers[if kind is :square { 0 } else { 1 }])
   answer = numbers[kind.input_count]

@@ -34,6 +34,9 @@ pub spec fn floating(n: Int) -> Int {
 pub fn Number.of(take places: List<Place>) -> Number? {
   claim (result is none) == (value(old places) == 0)
   claim if result is some(number) { value(number.places) == floating(value(old places)) }
+  claim if old places.size > 0 and (old places).first() != 0 and (old places).last() != 0 {
+    result is some(number) and number.places == old places
+  }
 
   spec whole = value(places)
   while places.size > 0 and places[places.size - 1] == 0 {

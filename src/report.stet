@@ -2,14 +2,17 @@
 import ./causes { Suggestion }
 import ./equation { Equation }
 import ./restore { Restorations }
-import ./row { Row, whole_text }
+import ./row { Row, are_legible, whole_text }
 import ./working
 
 pub type Verdict = right | restored | wrong
 
 // Reports on one row, a line at a time.
 pub fn check(line_number: Int, row: Row, print: fn(Str)) -> Verdict {
-  if row.numbers() is some(numbers) and Equation.of(row.kind, numbers) is not none {
+  claim (result is :right) == (are_legible(row.entries) and row.can_be_true())
+  claim if result is :restored { row.can_be_true() }
+
+  if row.is_right() {
     print("line {line_number}: right: {row}")
     return :right
   }

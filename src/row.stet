@@ -1,26 +1,58 @@
 // One line of a transcribed table.
-import ./entry { Entry, keeps_digits }
+import ./entry { Entry, keeps_digits, legible_has_one_reading }
 import ./equation { Equation, Kind }
 import ./number { Number }
 
 pub data Row { kind: Kind, entries: List<Entry> } where entries.size == kind.input_count + 1
 
+pub spec fn are_legible(entries: [Entry]) -> Bool {
+  every entry in entries { entry.is_legible() }
+}
+
+pub spec fn all_keep_digits(entries: [Entry], numbers: [Number]) -> Bool {
+  numbers.size == entries.size and every at, entry in entries { keeps_digits(entry, numbers[at]) }
+}
+
 // Returns none unless the whole row is legible.
-pub fn Row.numbers(self) -> List<Number>? { legible(@entries) }
+pub fn Row.numbers(self) -> List<Number>? {
+  claim (result is not none) == are_legible(@entries)
+  claim if result is some(numbers) { all_keep_digits(@entries, numbers) }
+
+  legible(@entries)
+}
 
 // Returns none unless all but the answer is legible.
-pub fn Row.inputs(self) -> List<Number>? { legible(@entries[..@kind.input_count]) }
+pub fn Row.inputs(self) -> List<Number>? {
+  claim (result is not none) == are_legible(@entries[..@kind.input_count])
+  claim if result is some(numbers) { all_keep_digits(@entries[..@kind.input_count], numbers) }
+
+  legible(@entries[..@kind.input_count])
+}
 
 fn legible(entries: [Entry]) -> List<Number>? {
+  claim (result is not none) == are_legible(entries)
+  claim if result is some(numbers) { all_keep_digits(entries, numbers) }
+
   var numbers = List<Number>()
   for entry in entries { numbers.push(try entry.number()) }
   numbers
 }
 
+pub proof fn legible_have_one_reading(entries: [Entry], a: [Number], b: [Number]) {
+  require are_legible(entries), all_keep_digits(entries, a), all_keep_digits(entries, b)
+  claim a == b
+
+  prove every at in 0..a.size { a[at] == b[at] } by {
+    legible_has_one_reading(entries[at], a[at], b[at])
+  }
+}
+
 pub spec fn keeps_every_digit(row: Row, equation: Equation) -> Bool {
-  equation.kind == row.kind
-    and equation.numbers.size == row.entries.size
-    and every at, entry in row.entries { keeps_digits(entry, equation.numbers[at]) }
+  equation.kind == row.kind and all_keep_digits(row.entries, equation.numbers)
+}
+
+pub spec fn Row.can_be_true(self) -> Bool {
+  any equation: Equation { keeps_every_digit(self, equation) }
 }
 
 pub fn Row.admits(self, equation: Equation) -> Bool {
@@ -32,6 +64,19 @@ pub fn Row.admits(self, equation: Equation) -> Bool {
   }
 
   true
+}
+
+pub fn Row.is_right(self) -> Bool {
+  claim result == (are_legible(@entries) and @can_be_true())
+
+  numbers = @numbers() else return false
+  prove every equation: Equation {
+    if keeps_every_digit(self, equation) { equation.numbers == numbers }
+  } by {
+    legible_have_one_reading(@entries, equation.numbers, numbers)
+  }
+
+  Equation.of(@kind, numbers) is not none
 }
 
 pub fn whole_text(equation: Equation) -> Text {
