@@ -7,8 +7,10 @@
 // and nothing is carried into the lowest column or out of the highest. The board keeps a least and
 // a greatest value for every sum and carry. It only ever rules out a value that no filling has,
 // and once every place of the factors is chosen, its test is exact.
+part proofs/board
+
 import ./choices { Choices }
-import ./number { Place, column_sums }
+import ./number { Place, column_sum, column_sums, place_at }
 
 // Which factor.
 pub type Side = Int where 0 <= it <= 1
@@ -18,10 +20,28 @@ pub data Spot { side: Side, at: Size }
 
 data Bounds { least: Int, most: Int }
 
+pub type Factors = [List<Choices>; 2]
+
+spec fn lows(places: [Choices]) -> [Place] {
+  places.map(it => if it.is_empty() { Place(0) } else { it.least() })
+}
+
+spec fn highs(places: [Choices]) -> [Place] {
+  places.map(it => if it.is_empty() { Place(0) } else { it.most() })
+}
+
+// Each column's bounds are its sums with every gap at its least, and at its most.
+spec fn are_sums_of(sums: [Bounds], factors: Factors) -> Bool {
+  every at, sum in sums {
+    sum.least == column_sum(lows(factors[0]), lows(factors[1]), at)
+      and sum.most == column_sum(highs(factors[0]), highs(factors[1]), at)
+  }
+}
+
 pub type Board {
   // The factors of a square are always changed together.
   pub readonly is_square: Bool,
-  pub readonly factors: [List<Choices>; 2],
+  pub readonly factors: Factors,
   // One for each column, including the empty places that aren't written.
   pub readonly answer: List<Choices>,
   sums: List<Bounds>,
@@ -30,6 +50,10 @@ pub type Board {
   // What each change replaced, so that it can be undone.
   history: List<(Spot, Choices)> = [],
 }
+  claim @answer.size == @factors[0].size + @factors[1].size
+  claim @sums.size == @answer.size and @carries.size == @answer.size + 1
+  claim if @is_square { @factors[0] == @factors[1] }
+  claim are_sums_of(@sums, @factors)
 
 // Every place has to have a choice, and a factor's highest can't be empty. Without a right factor,
 // the left one is squared.
@@ -37,7 +61,7 @@ pub fn Board.new(left: [Choices], right: List<Choices>?, take answer: List<Choic
   require answer.size == left.size + (right?.size else left.size)
   require not left[left.size - 1].has(0), right is none or right?.last()?.has(0) == false
 
-  factors: [List<Choices>; 2] = [copy left, right else copy left]
+  factors: Factors = [copy left, right else copy left]
   least = column_sums(factors[0].map(it => it.least()), factors[1].map(it => it.least()))
   most = column_sums(factors[0].map(it => it.most()), factors[1].map(it => it.most()))
   Board {
@@ -80,20 +104,46 @@ pub fn Board.undo_to(edit self, change_count: Size) {
 }
 
 fn Board.set(edit self, spot: Spot, choices: Choices) {
-  @set_in_one_factor(spot, choices)
+  set_in_one_factor(edit @factors, edit @sums, spot, choices)
   if @is_square {
-    @set_in_one_factor(Spot { side: 1 - spot.side, at: spot.at }, choices)
+    set_in_one_factor(edit @factors, edit @sums, Spot { side: 1 - spot.side, at: spot.at }, choices)
   }
 }
 
-fn Board.set_in_one_factor(edit self, spot: Spot, choices: Choices) {
-  previous = replace(edit @factors[spot.side][spot.at], choices)
+fn set_in_one_factor(edit factors: Factors, edit sums: [Bounds], spot: Spot, choices: Choices) {
+  proved require are_sums_of(sums, factors)
+  claim are_sums_of(sums, factors)
+  claim spot.at < old factors[spot.side].size
+  claim factors[spot.side] == (old factors)[spot.side].with_item_at(spot.at, choices)
+  claim factors[1 - spot.side] == (old factors)[1 - spot.side]
+
+  previous = replace(edit factors[spot.side][spot.at], choices)
   least_change = Int(choices.least()) - previous.least()
   most_change = Int(choices.most()) - previous.most()
-  for at, other in @factors[1 - spot.side] {
-    edit sum = @sums[spot.at + at]
+  for at, other in factors[1 - spot.side] {
+    invariant every column, sum in sums {
+      if spot.at <= column < spot.at + at {
+        sum.least
+            == (old sums)[column].least
+              + least_change * lows(factors[1 - spot.side])[column - spot.at]
+          and sum.most
+            == (old sums)[column].most
+              + most_change * highs(factors[1 - spot.side])[column - spot.at]
+      } else {
+        sum == (old sums)[column]
+      }
+    }
+
+    edit sum = sums[spot.at + at]
     sum.least += least_change * other.least()
     sum.most += most_change * other.most()
+  }
+
+  prove every column, sum in sums {
+    sum.least == column_sum(lows(factors[0]), lows(factors[1]), column)
+      and sum.most == column_sum(highs(factors[0]), highs(factors[1]), column)
+  } by {
+    sums_after_change(old factors, factors, spot, choices, column)
   }
 }
 

@@ -45,6 +45,7 @@ pub fn Choices.is_open(self) -> Bool {
 
 pub fn Choices.least(self) -> Place {
   require not @is_empty()
+  claim never panics
   claim @has(result) and every place: Place {
     if @has(place) { result <= place }
   }
@@ -54,6 +55,7 @@ pub fn Choices.least(self) -> Place {
 
 pub fn Choices.most(self) -> Place {
   require not @is_empty()
+  claim never panics
   claim @has(result) and every place: Place {
     if @has(place) { place <= result }
   }

@@ -24,6 +24,20 @@ pub spec fn total(columns: [Size]) -> Int {
   if columns.size == 0 { 0 } else { columns[0] + 60 * total(columns[1..]) }
 }
 
+// Beyond its ends, a number's places are empty.
+pub spec fn place_at(places: [Place], at: Int) -> Int {
+  if 0 <= at < places.size { places[at] } else { 0 }
+}
+
+// The sum of the products that fall in one column of a long multiplication.
+pub spec fn column_sum(left: [Place], right: [Place], column: Int) -> Int {
+  claim result >= 0
+
+  if right.size == 0 { return 0 }
+  top = right.size - 1
+  column_sum(left, right[..top], column) + right[top] * place_at(left, column - top)
+}
+
 // A whole number without the empty places at its end. Two numbers are written alike exactly when
 // this is the same for both.
 pub spec fn floating(n: Int) -> Int {
@@ -84,12 +98,14 @@ pub fn Number.times(self, other: Number) -> Number {
 pub fn column_sums(left: [Place], right: [Place]) -> List<Size> {
   claim result.size == left.size + right.size
   claim total(result) == value(left) * value(right)
+  claim every at, sum in result { sum == column_sum(left, right, at) }
 
   var columns = List.filled(left.size + right.size, Size(0))
   proof total_of_zeros(columns)
   for shift, factor in right {
     // The columns hold the product of the left factor and the places that are done.
     invariant total(columns) == value(left) * value(right[..shift])
+    invariant every at, sum in columns { sum == column_sum(left, right[..shift], at) }
 
     add_multiple(edit columns, left, factor, shift)
     proof value_of_prefix(right, shift)
@@ -101,6 +117,9 @@ pub fn column_sums(left: [Place], right: [Place]) -> List<Size> {
 fn add_multiple(edit columns: [Size], places: [Place], factor: Place, shift: Size) {
   require shift + places.size <= columns.size
   claim total(columns) == total(old columns) + 60.power(shift) * factor * value(places)
+  claim every at, sum in columns {
+    sum == (old columns)[at] + factor * place_at(places, at - shift)
+  }
 
   for at, place in places {
     spec before = columns

@@ -43,3 +43,61 @@ pub proof fn same_value_is_same_places(a: [Place], b: [Place]) {
   if b.size > 0 { value_is_positive(b) }
   if a.size > 0 and b.size > 0 { same_value_is_same_places(a[1..], b[1..]) }
 }
+
+proof fn column_sum_by_left(left: [Place], right: [Place], column: Int) {
+  claim if left.size == 0 {
+    column_sum(left, right, column) == 0
+  } else {
+    column_sum(left, right, column)
+      == column_sum(left[..left.size - 1], right, column)
+        + left[left.size - 1] * place_at(right, column - (left.size - 1))
+  }
+
+  if right.size > 0 { column_sum_by_left(left, right[..right.size - 1], column) }
+}
+
+pub proof fn column_sum_commutes(left: [Place], right: [Place], column: Int) {
+  claim column_sum(left, right, column) == column_sum(right, left, column)
+
+  column_sum_by_left(left, right, column)
+  if left.size > 0 { column_sum_commutes(left[..left.size - 1], right, column) }
+}
+
+pub proof fn column_sum_after_change(
+  left: [Place],
+  right: [Place],
+  column: Int,
+  at: Int,
+  place: Place,
+) {
+  require 0 <= at < right.size
+  claim column_sum(left, right.with_item_at(at, place), column)
+    == column_sum(left, right, column) + (Int(place) - right[at]) * place_at(left, column - at)
+
+  if at < right.size - 1 {
+    column_sum_after_change(left, right[..right.size - 1], column, at, place)
+  }
+}
+
+// No place of `low` is above that of `high`, as far up as one column.
+pub spec fn is_under(low: [Place], high: [Place], column: Int) -> Bool {
+  low.size == high.size and every at, place in low {
+    if at <= column { place <= high[at] }
+  }
+}
+
+pub proof fn column_sum_grows(
+  left: [Place],
+  right: [Place],
+  more_left: [Place],
+  more_right: [Place],
+  column: Int,
+) {
+  require is_under(left, more_left, column), is_under(right, more_right, column)
+  claim column_sum(left, right, column) <= column_sum(more_left, more_right, column)
+
+  top = right.size - 1
+  if top >= 0 {
+    column_sum_grows(left, right[..top], more_left, more_right[..top], column)
+  }
+}
