@@ -10,6 +10,7 @@
 part proofs/board
 
 import ./choices { Choices }
+import ./filling { Filling, carry_into, gives, is_among, place_of, sum_of }
 import ./number { Place, column_sum, column_sums, place_at }
 
 // Which factor.
@@ -54,6 +55,30 @@ pub type Board {
   claim @sums.size == @answer.size and @carries.size == @answer.size + 1
   claim if @is_square { @factors[0] == @factors[1] }
   claim are_sums_of(@sums, @factors)
+
+// Whether the factors can still be filled in this way, whatever their product is.
+pub spec fn Board.offers(self, filling: Filling) -> Bool {
+  is_among(filling[0], @factors[0])
+    and is_among(filling[1], @factors[1])
+    and (not @is_square or filling[0] == filling[1])
+}
+
+pub spec fn Board.is_solved_by(self, filling: Filling) -> Bool {
+  @offers(filling) and gives(filling, @answer)
+}
+
+spec fn Bounds.has(self, n: Int) -> Bool { @least <= n <= @most }
+
+// The carries of every solution are within the board's bounds.
+spec fn Board.has_true_carries(self) -> Bool {
+  every filling: Filling {
+    if @is_solved_by(filling) { are_carries_of(@carries, filling) }
+  }
+}
+
+spec fn are_carries_of(carries: [Bounds], filling: Filling) -> Bool {
+  every column, carry in carries { carry.has(carry_into(filling, column)) }
+}
 
 // Every place has to have a choice, and a factor's highest can't be empty. Without a right factor,
 // the left one is squared.
@@ -149,7 +174,14 @@ fn set_in_one_factor(edit factors: Factors, edit sums: [Bounds], spot: Spot, cho
 
 // Narrows the gaps at both ends until the carries say no more. Returns false if no filling works.
 pub fn Board.settle(edit self) -> Bool {
+  // The carries never rule out a solution.
+  claim every filling: Filling {
+    (old self).is_solved_by(filling) == (result and @is_solved_by(filling))
+  }
+
   loop {
+    invariant every filling: Filling { @is_solved_by(filling) == (old self).is_solved_by(filling) }
+
     if not (@carry_upward() and @carry_downward()) { return false }
     changes = @change_count()
     for side in 0..@side_count() {
@@ -166,7 +198,23 @@ pub fn Board.settle(edit self) -> Bool {
   }
 }
 
+// These are some of the spot's choices, and include all that a solution has there.
+spec fn Board.can_narrow(self, spot: Spot, choices: Choices) -> Bool {
+  spot.at < @factors[spot.side].size
+    and (every place: Place {
+      if choices.has(place) { @factors[spot.side][spot.at].has(place) }
+    })
+    and every filling: Filling {
+      if @is_solved_by(filling) { choices.has(filling[spot.side][spot.at]) }
+    }
+}
+
 fn Board.narrow(edit self, spot: Spot, choices: Choices) -> Bool {
+  proved require @can_narrow(spot, choices)
+  claim every filling: Filling {
+    (old self).is_solved_by(filling) == (result and @is_solved_by(filling))
+  }
+
   if choices.is_empty() { return false }
   if choices != @choices(spot) { @restrict(spot, choices) }
   true
@@ -174,10 +222,33 @@ fn Board.narrow(edit self, spot: Spot, choices: Choices) -> Bool {
 
 // Works out what each column can carry into the next, from the lowest up.
 fn Board.carry_upward(edit self) -> Bool {
+  claim if result {
+    @has_true_carries()
+  } else {
+    every filling: Filling { not @is_solved_by(filling) }
+  }
+
   var carry = Bounds { least: 0, most: 0 }
+  @carries[0] = carry
   for at, place in @answer {
+    invariant @carries.size == @answer.size + 1 and carry == @carries[at]
+    invariant every filling: Filling {
+      if @is_solved_by(filling) {
+        every column in 0..=at { @carries[column].has(carry_into(filling, column)) }
+      }
+    }
+
     least = place.round_up(@sums[at].least + carry.least)
     most = place.round_down(@sums[at].most + carry.most)
+    prove every filling: Filling {
+      if @is_solved_by(filling) {
+        least <= sum_of(filling, at) + carry_into(filling, at) <= most
+      }
+    } by {
+      sum_is_in_bounds(self, filling, at)
+      prove place.has(place_of(filling, at)) and carry.has(carry_into(filling, at))
+    }
+
     if least > most { return false }
     carry = Bounds { least: least / 60, most: most / 60 }
     @carries[at + 1] = carry
@@ -188,7 +259,20 @@ fn Board.carry_upward(edit self) -> Bool {
 
 // Keeps just the carries that each column needs from the one below, from the highest down.
 fn Board.carry_downward(edit self) -> Bool {
+  proved require @has_true_carries()
+  claim if result {
+    @has_true_carries()
+  } else {
+    every filling: Filling { not @is_solved_by(filling) }
+  }
+
   for at, place in reverse @answer {
+    invariant @carries.size == @answer.size + 1
+    invariant every filling: Filling {
+      if (old self).is_solved_by(filling) { are_carries_of(@carries, filling) }
+    }
+
+    proof column_adds_up(old self, at)
     out = @carries[at + 1]
     edit carry = @carries[at]
     carry.least = max(carry.least, 60 * out.least + place.least() - @sums[at].most)
@@ -201,6 +285,11 @@ fn Board.carry_downward(edit self) -> Bool {
 
 // The values of a factor's lowest gap that leave the right place in the first column it's in.
 fn Board.fitting_below(self, spot: Spot) -> Choices {
+  proved require spot.at < @factors[spot.side].size
+  proved require every at in 0..spot.at { not @factors[spot.side][at].is_open() }
+  proved require @has_true_carries()
+  claim @can_narrow(spot, result)
+
   choices = @choices(spot)
   carry = @carries[spot.at]
   other = @factors[1 - spot.side]
@@ -209,17 +298,37 @@ fn Board.fitting_below(self, spot: Spot) -> Choices {
 
   wanted = @answer[spot.at]
   if @is_square and spot.at == 0 {
+    prove every filling: Filling {
+      if @offers(filling) {
+        place_of(filling, 0) == Int(filling[0][0]) * filling[0][0] % 60
+      }
+    } by {
+      number.lowest_column_sum(filling[0], filling[1])
+    }
+
     return choices.filter(place => wanted.has(Place(Int(place) * place % 60)))
   }
 
   step = Int(other[0].least()) * if @is_square { 2 } else { 1 }
   rest = @sums[spot.at].least + carry.least - step * choices.least()
+  prove every filling: Filling {
+    if @is_solved_by(filling) {
+      sum_of(filling, spot.at) + carry_into(filling, spot.at)
+        == rest + step * filling[spot.side][spot.at]
+    }
+  } by {
+    only_gap_decides_column(self, filling, spot)
+  }
+
   choices.filter(place => wanted.has(Place((rest + step * place) % 60)))
 }
 
 // The values of a gap that make the product neither too large nor too small. As in long division,
 // this goes by the top three columns that the gap is in, read as one number.
 fn Board.fitting_above(self, spot: Spot) -> Choices {
+  proved require @has_true_carries()
+  claim @can_narrow(spot, result)
+
   choices = @choices(spot)
   other = @factors[1 - spot.side]
   top = spot.at + other.size - 1
@@ -227,12 +336,34 @@ fn Board.fitting_above(self, spot: Spot) -> Choices {
 
   // How far the sums can rise from their least, and fall from their most, and the least that one
   // step in the gap moves them by.
-  var headroom = @carries[top + 1].most * 60, slack = @carries[top + 1].least * -60
+  var headroom = @carries[top + 1].most, slack = -@carries[top + 1].least
   var rise = 0, fall = 0
   for column in reverse bottom..top + 1 {
-    if column < top { (headroom, slack) = (headroom * 60, slack * 60) }
-    headroom += Int(@answer[column].most()) - @sums[column].least
-    slack += @sums[column].most - @answer[column].least()
+    invariant rise >= 0 and fall >= 0
+    invariant every filling: Filling {
+      if @is_solved_by(filling) {
+        @above_least(filling, spot) * rise <= headroom - carry_into(filling, column)
+          and @below_most(filling, spot) * fall <= slack + carry_into(filling, column)
+      }
+    }
+
+    proof column_adds_up(self, column)
+    prove every filling: Filling {
+      if @is_solved_by(filling) {
+        sum_of(filling, column)
+            >= @sums[column].least + @above_least(filling, spot) * @rise_in(spot, column)
+          and sum_of(filling, column)
+            <= @sums[column].most - @below_most(filling, spot) * @fall_in(spot, column)
+      }
+    } by {
+      sum_rises_with_gap(self, filling, spot, column)
+      sum_falls_with_gap(self, filling, spot, column)
+    }
+
+    spec before = (rise, fall)
+
+    headroom = headroom * 60 + @answer[column].most() - @sums[column].least
+    slack = slack * 60 + @sums[column].most - @answer[column].least()
     partner = other[column - spot.at]
     rise = rise * 60 + partner.least()
     fall = fall * 60 + partner.most()
@@ -241,6 +372,9 @@ fn Board.fitting_above(self, spot: Spot) -> Choices {
       rise += partner.least()
       fall += if column == 2 * spot.at { partner.least() } else { partner.most() }
     }
+
+    prove rise == before.0 * 60 + @rise_in(spot, column)
+      and fall == before.1 * 60 + @fall_in(spot, column)
   }
 
   headroom -= @carries[bottom].least

@@ -101,3 +101,7 @@ pub proof fn column_sum_grows(
     column_sum_grows(left, right[..top], more_left, more_right[..top], column)
   }
 }
+
+pub proof fn lowest_column_sum(left: [Place], right: [Place]) {
+  claim column_sum(left, right, 0) == place_at(left, 0) * place_at(right, 0)
+}
