@@ -57,14 +57,81 @@ pub type Board {
   claim are_sums_of(@sums, @factors)
 
 // Whether the factors can still be filled in this way, whatever their product is.
-pub spec fn Board.offers(self, filling: Filling) -> Bool {
-  is_among(filling[0], @factors[0])
-    and is_among(filling[1], @factors[1])
-    and (not @is_square or filling[0] == filling[1])
+pub spec fn Board.offers(self, filling: Filling) -> Bool { fills(filling, @factors, @is_square) }
+
+pub spec fn fills(filling: Filling, factors: Factors, is_square: Bool) -> Bool {
+  is_among(filling[0], factors[0])
+    and is_among(filling[1], factors[1])
+    and (not is_square or filling[0] == filling[1])
 }
 
 pub spec fn Board.is_solved_by(self, filling: Filling) -> Bool {
   @offers(filling) and gives(filling, @answer)
+}
+
+pub spec fn Board.is_filled(self) -> Bool {
+  (every choices in @factors[0] { not choices.is_open() })
+    and every choices in @factors[1] { not choices.is_open() }
+}
+
+// If no gap is left, the one filling that remains is a solution.
+pub spec fn Board.is_solved_if_filled(self) -> Bool {
+  if @is_filled() {
+    every filling: Filling {
+      if @offers(filling) { gives(filling, @answer) }
+    }
+  }
+}
+
+pub spec fn replaced(factors: Factors, is_square: Bool, spot: Spot, choices: Choices) -> Factors {
+  left = factors[0]
+  right = factors[1]
+  [
+    if (is_square or spot.side == 0) and spot.at < left.size {
+      left.with_item_at(spot.at, choices)
+    } else {
+      left
+    },
+    if (is_square or spot.side == 1) and spot.at < right.size {
+      right.with_item_at(spot.at, choices)
+    } else {
+      right
+    },
+  ]
+}
+
+spec fn rewound(
+  factors: Factors,
+  is_square: Bool,
+  history: [(Spot, Choices)],
+  count: Int,
+) -> Factors {
+  decreases history.size
+
+  if history.size <= max(count, 0) { return factors }
+  (spot, choices) = history[history.size - 1]
+  rewound(
+    replaced(factors, is_square, spot, choices),
+    is_square,
+    history[..history.size - 1],
+    count,
+  )
+}
+
+// The factors as they were after this many changes.
+pub spec fn Board.factors_at(self, change_count: Int) -> Factors {
+  claim if change_count == @change_count() { result == @factors }
+
+  rewound(@factors, @is_square, @history, change_count)
+}
+
+// Whether undoing this board's latest changes would give the earlier one.
+pub spec fn Board.follows(self, earlier: Board) -> Bool {
+  @is_square == earlier.is_square
+    and @answer == earlier.answer
+    and @change_count() >= earlier.change_count()
+    and @factors_at(earlier.change_count()) == earlier.factors
+    and every count in 0..earlier.change_count() { @factors_at(count) == earlier.factors_at(count) }
 }
 
 spec fn Bounds.has(self, n: Int) -> Bool { @least <= n <= @most }
@@ -85,6 +152,8 @@ spec fn are_carries_of(carries: [Bounds], filling: Filling) -> Bool {
 pub fn Board.new(left: [Choices], right: List<Choices>?, take answer: List<Choices>) -> Board {
   require answer.size == left.size + (right?.size else left.size)
   require not left[left.size - 1].has(0), right is none or right?.last()?.has(0) == false
+  claim result.is_square == (right is none) and result.answer == old answer
+  claim result.factors[0] == left and result.factors[1] == (right else left)
 
   factors: Factors = [copy left, right else copy left]
   least = column_sums(factors[0].map(it => it.least()), factors[1].map(it => it.least()))
@@ -117,18 +186,27 @@ pub fn Board.change_count(self) -> Size { @history.size }
 
 pub fn Board.restrict(edit self, spot: Spot, choices: Choices) {
   require not choices.is_empty()
+  claim @follows(old self)
+  claim @factors == replaced(old @factors, @is_square, spot, choices)
 
   @history.push((spot, @choices(spot)))
   @set(spot, choices)
 }
 
 pub fn Board.undo_to(edit self, change_count: Size) {
+  require change_count <= @change_count()
+  claim @change_count() == change_count and (old self).follows(self)
+
   while @history.size > change_count and @history.pop() is some((spot, choices)) {
+    invariant @history.size >= change_count and (old self).follows(self)
+
     @set(spot, choices)
   }
 }
 
 fn Board.set(edit self, spot: Spot, choices: Choices) {
+  claim @factors == replaced(old @factors, @is_square, spot, choices)
+
   set_in_one_factor(edit @factors, edit @sums, spot, choices)
   if @is_square {
     set_in_one_factor(edit @factors, edit @sums, Spot { side: 1 - spot.side, at: spot.at }, choices)
@@ -174,17 +252,25 @@ fn set_in_one_factor(edit factors: Factors, edit sums: [Bounds], spot: Spot, cho
 
 // Narrows the gaps at both ends until the carries say no more. Returns false if no filling works.
 pub fn Board.settle(edit self) -> Bool {
+  claim @follows(old self)
+  claim if result { @is_solved_if_filled() }
+
   // The carries never rule out a solution.
   claim every filling: Filling {
     (old self).is_solved_by(filling) == (result and @is_solved_by(filling))
   }
 
   loop {
+    invariant @follows(old self)
     invariant every filling: Filling { @is_solved_by(filling) == (old self).is_solved_by(filling) }
 
     if not (@carry_upward() and @carry_downward()) { return false }
     changes = @change_count()
+    spec carried = self
     for side in 0..@side_count() {
+      invariant @follows(carried) and @has_true_carries()
+      invariant every filling: Filling { @is_solved_by(filling) == carried.is_solved_by(filling) }
+
       if @lowest_gap(side) is some(spot) and not @narrow(spot, @fitting_below(spot)) {
         return false
       }
@@ -211,6 +297,7 @@ spec fn Board.can_narrow(self, spot: Spot, choices: Choices) -> Bool {
 
 fn Board.narrow(edit self, spot: Spot, choices: Choices) -> Bool {
   proved require @can_narrow(spot, choices)
+  claim @follows(old self)
   claim every filling: Filling {
     (old self).is_solved_by(filling) == (result and @is_solved_by(filling))
   }
@@ -222,6 +309,7 @@ fn Board.narrow(edit self, spot: Spot, choices: Choices) -> Bool {
 
 // Works out what each column can carry into the next, from the lowest up.
 fn Board.carry_upward(edit self) -> Bool {
+  claim if result { @is_solved_if_filled() }
   claim if result {
     @has_true_carries()
   } else {
@@ -233,6 +321,14 @@ fn Board.carry_upward(edit self) -> Bool {
   for at, place in @answer {
     invariant @carries.size == @answer.size + 1 and carry == @carries[at]
     invariant every filling: Filling {
+      if @is_filled() and @offers(filling) {
+        carry.least == carry_into(filling, at)
+          and carry.most == carry.least
+          and gives(filling, @answer[..at])
+      }
+    }
+
+    invariant every filling: Filling {
       if @is_solved_by(filling) {
         every column in 0..=at { @carries[column].has(carry_into(filling, column)) }
       }
@@ -240,6 +336,7 @@ fn Board.carry_upward(edit self) -> Bool {
 
     least = place.round_up(@sums[at].least + carry.least)
     most = place.round_down(@sums[at].most + carry.most)
+    proof filled_sum_is_exact(old self, at)
     prove every filling: Filling {
       if @is_solved_by(filling) {
         least <= sum_of(filling, at) + carry_into(filling, at) <= most

@@ -64,6 +64,19 @@ proof fn sum_is_in_bounds(board: Board, filling: Filling, column: Int) {
   number.column_sum_grows(filling[0], filling[1], highs(left), highs(right), column)
 }
 
+proof fn filled_sum_is_exact(board: Board, column: Int) {
+  require 0 <= column < board.sums.size
+  claim every filling: Filling {
+    if board.is_filled() and board.offers(filling) {
+      board.sums[column].least == sum_of(filling, column)
+        and board.sums[column].most == sum_of(filling, column)
+    }
+  } by {
+    prove lows(board.factors[0]) == filling[0] and lows(board.factors[1]) == filling[1]
+    prove highs(board.factors[0]) == filling[0] and highs(board.factors[1]) == filling[1]
+  }
+}
+
 proof fn column_adds_up(board: Board, column: Int) {
   require 0 <= column < board.sums.size
   claim every filling: Filling {
