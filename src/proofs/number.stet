@@ -7,7 +7,7 @@ proof fn value_after_push(places: [Place], top: Place) {
   if places.size > 0 { value_after_push(places[1..], top) }
 }
 
-proof fn value_of_prefix(places: [Place], at: Int) {
+pub proof fn value_of_prefix(places: [Place], at: Int) {
   require 0 <= at < places.size
   claim value(places[..at + 1]) == value(places[..at]) + 60.power(at) * places[at]
 }
@@ -104,4 +104,19 @@ pub proof fn column_sum_grows(
 
 pub proof fn lowest_column_sum(left: [Place], right: [Place]) {
   claim column_sum(left, right, 0) == place_at(left, 0) * place_at(right, 0)
+}
+
+// A number of n places is at least 60^(n - 1), and less than 60^n.
+pub proof fn size_bounds_value(places: [Place]) {
+  require places.size > 0, places[places.size - 1] != 0
+  claim 60.power(places.size - 1) <= value(places) < 60.power(places.size)
+
+  if places.size > 1 { size_bounds_value(places[1..]) }
+}
+
+pub proof fn powers_are_in_order(low: Int, high: Int) {
+  require low >= 0, high >= 0
+  claim (60.power(low) < 60.power(high)) == (low < high)
+
+  if low > 0 and high > 0 { powers_are_in_order(low - 1, high - 1) }
 }
