@@ -182,6 +182,17 @@ pub fn Board.highest_gap(self, side: Side) -> Spot? {
   Spot { side, at: try @factors[side].find_last_where(choices => choices.is_open()) }
 }
 
+// The one filling that's left once there are no gaps.
+pub fn Board.filling(self) -> (List<Place>, List<Place>) {
+  proved require @is_filled()
+  claim @offers([result.0, result.1])
+  claim every other: Filling {
+    if @offers(other) { other[0] == result.0 and other[1] == result.1 }
+  }
+
+  (@factors[0].map(it => it.least()), @factors[1].map(it => it.least()))
+}
+
 pub fn Board.change_count(self) -> Size { @history.size }
 
 pub fn Board.restrict(edit self, spot: Spot, choices: Choices) {

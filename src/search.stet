@@ -4,9 +4,9 @@
 // whichever end of the row promises less guessing.
 import ./board { Board, Spot, fills }
 import ./choices { Choices }
-import ./entry { Entry }
-import ./filling { Filling, gives }
-import ./number { Number, Place }
+import ./entry { Entry, keeps_digits }
+import ./filling { Filling, empties, gives, is_among, place_of, true_answer_is_in_columns }
+import ./number { Number, Place, floating, value }
 
 // The values that are still to be tried at one spot, and the board to go back to for each.
 data Guess { spot: Spot, untried: Choices, change_count: Size }
@@ -64,43 +64,153 @@ spec fn Attempt.accounts_for(self, filling: Filling, is_owed: Bool) -> Bool {
   }
 }
 
-pub type Search { attempts: List<Attempt> }
+pub type Search { pub readonly is_square: Bool, attempts: List<Attempt> }
+  claim every attempt in @attempts {
+    attempt.board.is_square == @is_square and attempt.owes_only_numbers()
+  }
+  claim every filling: Filling {
+    every later in 0..@attempts.size {
+      every earlier in 0..later {
+        not (@attempts[earlier].owes(filling) and @attempts[later].owes(filling))
+      }
+    }
+  }
+
+spec fn is_number(places: [Place]) -> Bool {
+  places.size > 0 and places[0] != 0 and places[places.size - 1] != 0
+}
+
+spec fn Attempt.owes_only_numbers(self) -> Bool {
+  every filling: Filling {
+    if @owes(filling) { is_number(filling[0]) and is_number(filling[1]) }
+  }
+}
+
+// Whether `next` has yet to return these factors.
+pub spec fn Search.owes(self, factors: [Number]) -> Bool {
+  factors.size == (if @is_square { 1 } else { 2 }) and any attempt in @attempts {
+    attempt.owes([factors[0].places, factors[factors.size - 1].places])
+  }
+}
 
 // Without a right factor, the left one is squared.
 pub fn Search.new(left: Entry, right: read Entry?, answer: Entry) -> Search {
-  var attempts = List<Attempt>()
-  left_places = written_places(left) else return Search { attempts }
-  right_places = written_places(right else left) else return Search { attempts }
-  answer_places = written_places(answer) else return Search { attempts }
+  claim result.is_square == (right is none)
+
+  // It owes the factors of every true row that keeps the entries' digits.
+  claim every a: Number {
+    every b: Number {
+      every product: Number {
+        if keeps_digits(left, a) and keeps_digits(answer, product) and is_product(a, b, product) {
+          if right is some(entry) {
+            if keeps_digits(entry, b) { result.owes([a, b]) }
+          } else if a == b {
+            result.owes([a])
+          }
+        }
+      }
+    }
+  }
+
+  left_places = written_places(left)
+  right_places = right.map(entry => written_places(entry))
+  answer_places = written_places(answer)
 
   // A product has as many places as its factors together, or one fewer. Those that the answer
   // lacks have to be empty ones at its end. No filling fits both alignments.
-  column_count = left_places.size + right_places.size
-  for size in [column_count, column_count - 1] {
-    if size < answer_places.size { continue }
-    var columns = List.filled(column_count, Choices.only(0))
-    columns[size - answer_places.size..size].copy_from(answer_places)
-    board = Board(left_places, if right is none { none } else { right_places }, columns)
-    attempts.push(Attempt { board, top: size - 1 })
+  column_count = left_places.size + (right_places?.size else left_places.size)
+  var attempts = List<Attempt>()
+  if answer_places.size <= column_count {
+    attempts.push(Attempt(left_places, right_places, answer_places, column_count))
   }
 
-  Search { attempts }
+  if answer_places.size < column_count {
+    attempts.push(Attempt(left_places, right_places, answer_places, column_count - 1))
+  }
+
+  Search { is_square: right is none, attempts }
 }
 
-// A number's first and last places are never empty. Returns none if one would have to be.
-fn written_places(entry: Entry) -> List<Choices>? {
-  var places = entry.signs.map(sign => Choices.of(sign))
-  for end in [0, places.size - 1] {
-    places[end] = places[end].without(0)
-    if places[end].is_empty() { return none }
+pub spec fn is_product(left: Number, right: Number, answer: Number) -> Bool {
+  claim if result {
+    left.places.size + right.places.size - full_size(left, right, answer) is 0 | 1
+  } by {
+    true_answer_is_in_columns(left, right, answer)
   }
 
+  floating(value(left.places) * value(right.places)) == value(answer.places)
+}
+
+// How many places a product has, with the empty ones at its end.
+spec fn full_size(left: Number, right: Number, answer: Number) -> Int {
+  answer.places.size + empties(value(left.places) * value(right.places))
+}
+
+// Looks for products that have `size` places, with the empty ones at their end.
+fn Attempt.new(left: [Choices], right: List<Choices>?, answer: [Choices], size: Size) -> Attempt {
+  spec second = right else left
+  proved require is_written(left), is_written(second), is_written(answer)
+  claim result.board.is_square == (right is none) and result.owes_only_numbers()
+  claim every filling: Filling {
+    if result.owes(filling) {
+      (place_of(filling, left.size + second.size - 1) != 0) == (size == left.size + second.size)
+    }
+  }
+
+  claim every a: Number {
+    every b: Number {
+      every product: Number {
+        if is_among(a.places, left)
+            and is_among(b.places, second)
+            and is_among(product.places, answer)
+            and (right is not none or a == b)
+            and is_product(a, b, product)
+            and full_size(a, b, product) == size {
+          result.owes([a.places, b.places])
+        }
+      }
+    }
+  } by {
+    true_answer_is_in_columns(a, b, product)
+  }
+
+  var columns = List.filled(left.size + (right?.size else left.size), Choices.only(0))
+  columns[size - answer.size..size].copy_from(answer)
+  Attempt { board: Board(left, right, columns), top: size - 1 }
+}
+
+// A number's first and last places are never empty.
+spec fn is_written(places: [Choices]) -> Bool {
+  places.size > 0 and not places[0].has(0) and not places[places.size - 1].has(0)
+}
+
+fn written_places(entry: Entry) -> List<Choices> {
+  claim is_written(result)
+  claim every number: Number {
+    if keeps_digits(entry, number) { is_among(number.places, result) }
+  }
+
+  var places = entry.signs.map(sign => Choices.of(sign))
+  for end in [0, places.size - 1] { places[end] = places[end].without(0) }
   places
 }
 
 // Returns the next filling's factors, or just the one for a square.
 pub fn Search.next(edit self) -> List<Number>? {
+  claim every factors: List<Number> {
+    (old self).owes(factors) == (result == factors or @owes(factors))
+  }
+
+  claim if result is some(factors) {
+    not @owes(factors)
+  } else {
+    every factors: List<Number> { not @owes(factors) }
+  }
+
   while not @attempts.is_empty() {
+    invariant @attempts.is_prefix_of(old @attempts)
+    invariant every factors: List<Number> { @owes(factors) == (old self).owes(factors) }
+
     edit attempt = @attempts[@attempts.size - 1]
     if attempt.advance() { return attempt.factors() }
     @attempts.truncate(@attempts.size - 1)
@@ -226,9 +336,25 @@ fn Attempt.try_next_value(edit self) {
 }
 
 fn Attempt.factors(self) -> List<Number> {
-  List.filled_by(@board.side_count(), side => {
-    Number.of(@board.factors[side].map(it => it.least())) else panic("its ends aren't empty")
-  })
+  proved require @board.is_filled()
+  proved require every filling: Filling {
+    if @board.offers(filling) { is_number(filling[0]) and is_number(filling[1]) }
+  }
+
+  claim result.size == @board.side_count()
+  claim @board.offers([result[0].places, result[result.size - 1].places])
+  claim every filling: Filling {
+    if @board.offers(filling) {
+      filling[0] == result[0].places and filling[1] == result[result.size - 1].places
+    }
+  }
+
+  (left, right) = @board.filling()
+  if @board.is_square { [to_number(left)] } else { [to_number(left), to_number(right)] }
+}
+
+fn to_number(take places: List<Place>) -> Number {
+  Number.of(places) else panic("its ends aren't empty")
 }
 
 type End = low | high
