@@ -1,41 +1,110 @@
-// Lists the regular numbers of one length. There are only some 55 for each place of that length, so
-// trying them all is far quicker than guessing at the gaps of a row of reciprocals.
-import ./number { Number, Place }
+// Lists the regular numbers that an entry admits. There are only some 55 for each place of its
+// length, so trying them all is far quicker than guessing at the gaps of a row of reciprocals.
+part proofs/regular
 
-// The numbers start * p^i * q^j, for all i and j.
-data Family { start: Place, p: Place, q: Place }
+import ./entry { Entry, keeps_digits }
+import ./number { Number, Place, floating, value }
+import ./reciprocal { is_regular, other_factors }
 
-// A regular number that doesn't end in an empty place has no 5, or no 3, or at most one 2. Each is
-// in just one of these families.
-const families = [
-  Family { start: 1, p: 2, q: 3 },
-  Family { start: 5, p: 2, q: 5 },
-  Family { start: 15, p: 3, q: 5 },
-  Family { start: 30, p: 3, q: 5 },
-]
+// A regular number that doesn't end in an empty place is in just one of these families. Each has
+// the numbers start * p^i * q^j, for all i and j.
+table Family | start: Place | p: Place | q: Place {
+  no_five    | 1            | 2        | 3
+  no_three   | 5            | 2        | 5
+  no_two     | 15           | 3        | 5
+  one_two    | 30           | 3        | 5
+}
 
-pub fn each_of_size(size: Size, visit: fn(Number)) {
-  for family in families {
-    p = Number.single(family.p)
-    q = Number.single(family.q)
-
-    // Multiplying by this divides a multiple of q by q, since the empty place is dropped.
-    inverse_of_q = Number.single(60 / family.q)
-    var smallest = Number.single(family.start), q_count = 0
-    while smallest.places.size <= size {
-      smallest = smallest.times(q)
-      q_count += 1
-    }
-
-    // Each q that's taken out makes room for more of p.
-    for _ in 0..q_count {
-      smallest = smallest.times(inverse_of_q)
-      while smallest.places.size < size { smallest = smallest.times(p) }
-      var current = copy smallest
-      while current.places.size == size {
-        visit(current)
-        current = current.times(p)
-      }
-    }
+pub spec fn has_no_repeats<T: Exact + Equal>(items: [T]) -> Bool {
+  every later in 0..items.size {
+    every earlier in 0..later { items[earlier] != items[later] }
   }
+}
+
+pub fn admitted_by(entry: Entry) -> List<Number> {
+  claim every number: Number {
+    result.has(number) == (is_regular(number) and keeps_digits(entry, number))
+  }
+
+  claim has_no_repeats(result)
+
+  var found = List<Number>()
+  for done, family in Family.all {
+    invariant every number: Number {
+      found.has(number)
+        == (is_regular(number)
+          and keeps_digits(entry, number)
+          and Int(family_of(value(number.places))) < done)
+    }
+
+    invariant has_no_repeats(found)
+
+    found.append(family.admitted_by(entry))
+  }
+
+  found
+}
+
+fn Family.admitted_by(self, entry: Entry) -> List<Number> {
+  claim every number: Number { result.has(number) == @wants(entry, number) }
+  claim has_no_repeats(result)
+
+  size = entry.signs.size
+  p = Number.single(@p)
+  q = Number.single(@q)
+
+  // Multiplying by this divides a multiple of q by q, since the empty place is dropped.
+  inverse_of_q = Number.single(60 / @q)
+  var smallest = Number.single(@start), q_count = 0
+  proof start_is_first(self, smallest)
+  while smallest.places.size <= size {
+    invariant @is_at(smallest, 0, q_count)
+
+    proof neighbors(self, smallest)
+    smallest = smallest.times(q)
+    q_count += 1
+  }
+
+  // Each q that's taken out makes room for more of p.
+  var found = List<Number>()
+  proof sizes_are_in_order(self, smallest)
+  for qs_left in reverse 0..q_count {
+    invariant @has(smallest) and @qs(smallest) == qs_left and @is_low_enough(entry, smallest)
+    invariant every number: Number {
+      found.has(number) == (@wants(entry, number) and @qs(number) >= qs_left)
+    }
+
+    invariant has_no_repeats(found)
+
+    proof neighbors(self, smallest)
+    smallest = smallest.times(inverse_of_q)
+    while smallest.places.size < size {
+      invariant @has(smallest) and @qs(smallest) == qs_left and @is_low_enough(entry, smallest)
+
+      proof neighbors(self, smallest)
+      proof sizes_are_in_order(self, smallest)
+      smallest = smallest.times(p)
+    }
+
+    var current = copy smallest
+    while current.places.size <= size {
+      invariant @has(current) and @qs(current) == qs_left
+      invariant every number: Number {
+        found.has(number)
+          == (@wants(entry, number)
+            and (@qs(number) > qs_left or (@qs(number) == qs_left and @ps(number) < @ps(current))))
+      }
+
+      invariant has_no_repeats(found)
+
+      proof neighbors(self, current)
+      proof sizes_are_in_order(self, current)
+      if entry.admits(current) { found.push(current) }
+      current = current.times(p)
+    }
+
+    proof sizes_are_in_order(self, current)
+  }
+
+  found
 }

@@ -24,7 +24,6 @@ fn ends_in_empty_place(n: big.Integer) -> Bool {
 
 test "each regular number of a length is listed once" {
   size = each(1, 2, 3, 4, 5, 6, 7, 8, 9, 10, 11, 12, 17, 22, 33, 65)
-  var found = List<Text>()
-  each_of_size(size, number => found.push("{number}"))
-  expect found.sorted() == model(size).map(number => "{number}").sorted()
+  found = admitted_by(Entry { signs: List.filled(size, entry.unreadable) }).map(it => "{it}")
+  expect found.sorted() == model(size).map(it => "{it}").sorted()
 }

@@ -77,9 +77,7 @@ fn reciprocal_rows(entry: Entry, position: Size) -> List<Equation> {
   if entry.number() is some(whole) {
     numbers.push(whole)
   } else {
-    regular.each_of_size(entry.signs.size, number => {
-      if entry.admits(number) { numbers.push(number) }
-    })
+    numbers = regular.admitted_by(entry)
   }
 
   if position == 1 {

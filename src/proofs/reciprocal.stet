@@ -15,7 +15,7 @@ proof fn five_is_ignored(n: Int) {
   if n % 2 == 0 { five_is_ignored(n / 2) } else if n % 3 == 0 { five_is_ignored(n / 3) }
 }
 
-proof fn small_factor_is_ignored(n: Int, factor: Int) {
+pub proof fn small_factor_is_ignored(n: Int, factor: Int) {
   require n > 0, divides_sixty(factor)
   claim other_factors(n * factor) == other_factors(n)
   decreases factor
