@@ -69,3 +69,28 @@ pub proof fn true_reciprocals_are_regular(numbers: [Number]) {
   reciprocal.only_regular_has_one(value(numbers[0].places), value(numbers[1].places))
   reciprocal.only_regular_has_one(value(numbers[1].places), value(numbers[0].places))
 }
+
+pub spec fn Equation.inputs(self) -> [Number] { @numbers[..@kind.input_count] }
+
+pub proof fn inputs_decide_answer(a: Equation, b: Equation) {
+  require a.kind == b.kind, a.inputs() == b.inputs()
+  claim a == b
+
+  last = a.kind.input_count
+  prove a.numbers[0] == b.numbers[0] and a.numbers[last - 1] == b.numbers[last - 1]
+  if a.kind is :reciprocal {
+    either_side_decides_reciprocals(a, b, 0)
+  } else {
+    same_value_is_same_places(a.numbers[last].places, b.numbers[last].places)
+  }
+}
+
+pub proof fn either_side_decides_reciprocals(a: Equation, b: Equation, side: Size) {
+  require a.kind is :reciprocal,
+    b.kind is :reciprocal,
+    side <= 1,
+    a.numbers[side] == b.numbers[side]
+  claim a == b
+
+  reciprocal.has_only_one(a.numbers[side], a.numbers[1 - side], b.numbers[1 - side])
+}

@@ -1,19 +1,43 @@
 // The restorations of a damaged row. The searches only propose: each true row that they lead to is
 // compared with the tablet here.
-import ./entry { Entry }
-import ./equation { Equation, Kind }
+import ./entry { Entry, keeps_digits, legible_has_one_reading }
+import ./equation {
+  Equation, Kind, either_side_decides_reciprocals, inputs_decide_answer,
+  true_reciprocals_are_regular,
+}
 import ./number { Number }
 import ./reciprocal
-import ./regular
-import ./row { Row, keeps_every_digit }
-import ./search { Search }
+import ./regular { has_no_repeats }
+import ./row { Row, keeps_every_digit, legible_have_one_reading }
+import ./search { Search, is_product }
 
 type Proposals = listed(Deque<Equation>) | searched(Search)
 
 pub type Restorations { pub readonly row: Row, proposals: Proposals }
+  claim @proposals.suit(@row.kind)
+
+spec fn Proposals.suit(self, kind: Kind) -> Bool {
+  match self {
+    :listed(equations) => has_no_repeats(equations.items())
+    :searched(_) => kind is not :reciprocal
+  }
+}
+
+spec fn Proposals.owe(self, equation: Equation) -> Bool {
+  match self {
+    :listed(equations) => equations.items().has(equation)
+    :searched(search) => search.owes(equation.inputs())
+  }
+}
+
+// Whether `next` has yet to return this restoration.
+pub spec fn Restorations.owe(self, equation: Equation) -> Bool {
+  keeps_every_digit(@row, equation) and @proposals.owe(equation)
+}
 
 pub fn Restorations.new(take row: Row) -> Restorations {
   claim result.row == old row
+  claim every equation: Equation { result.owe(equation) == keeps_every_digit(old row, equation) }
 
   proposals = propose(row)
   Restorations { row, proposals }
@@ -24,7 +48,20 @@ pub fn Restorations.next(edit self) -> Equation? {
   claim @row == old @row
   claim if result is some(found) { keeps_every_digit(@row, found) }
 
+  // Each restoration stays owed until it's returned, and no longer.
+  claim every equation: Equation {
+    (old self).owe(equation) == (result == equation or @owe(equation))
+  }
+
+  claim if result is some(found) {
+    not @owe(found)
+  } else {
+    every equation: Equation { not @owe(equation) }
+  }
+
   while @proposals.next(@row.kind) is some(found) {
+    invariant every equation: Equation { @owe(equation) == (old self).owe(equation) }
+
     if @row.admits(found) { return found }
   }
 
@@ -32,6 +69,24 @@ pub fn Restorations.next(edit self) -> Equation? {
 }
 
 fn Proposals.next(edit self, kind: Kind) -> Equation? {
+  proved require @suit(kind)
+  claim @suit(kind)
+  claim every equation: Equation {
+    if equation.kind == kind {
+      (old self).owe(equation) == (result == equation or @owe(equation))
+    }
+  } by {
+    if result is some(found) and found.kind == kind and found.inputs() == equation.inputs() {
+      inputs_decide_answer(found, equation)
+    }
+  }
+
+  claim if result is some(found) {
+    not @owe(found)
+  } else {
+    every equation: Equation { not @owe(equation) }
+  }
+
   match edit self {
     :listed(equations) => equations.pop_front()
     :searched(search) => Equation.work_out(kind, try search.next())
@@ -39,6 +94,16 @@ fn Proposals.next(edit self, kind: Kind) -> Equation? {
 }
 
 fn propose(row: Row) -> Proposals {
+  claim result.suit(row.kind)
+  claim every equation: Equation {
+    if keeps_every_digit(row, equation) { result.owe(equation) }
+  } by {
+    (numbers, last) = (equation.numbers, row.kind.input_count)
+    prove row.kind is :reciprocal or is_product(numbers[0], numbers[last - 1], numbers[last])
+    prove equation.inputs()
+      == if row.kind is :product { [numbers[0], numbers[1]] } else { [numbers[0]] }
+  }
+
   entries = row.entries
 
   // Each side of a row of reciprocals determines the other, so it's enough to use the better one.
@@ -61,29 +126,93 @@ fn is_better(entry: Entry, other: Entry) -> Bool {
     > (other.number() is not none, other.legible_digits())
 }
 
+pub spec fn keeps_digits_except(row: Row, equation: Equation, ignored: Int) -> Bool {
+  equation.kind == row.kind and every at, entry in row.entries {
+    at == ignored or keeps_digits(entry, equation.numbers[at])
+  }
+}
+
 // Lists the true rows that agree with all of a row's entries but one, if that takes no search.
 pub fn shortlist(row: Row, ignored: Size) -> List<Equation>? {
+  claim if result is some(rows) {
+    has_no_repeats(rows) and every equation: Equation {
+      if keeps_digits_except(row, equation, ignored) { rows.has(equation) }
+    }
+  }
+
   if row.kind is :reciprocal {
     return reciprocal_rows(row.entries[1 - ignored], 1 - ignored)
   }
 
   if ignored != row.kind.input_count { return none }
-  [try Equation.work_out(row.kind, try row.inputs())]
+  only = try Equation.work_out(row.kind, try row.inputs())
+  prove every equation: Equation {
+    if keeps_digits_except(row, equation, ignored) { equation == only }
+  } by {
+    legible_have_one_reading(row.entries[..ignored], equation.inputs(), only.inputs())
+    inputs_decide_answer(equation, only)
+  }
+
+  [only]
 }
 
 // The rows of reciprocals that the entry admits at its position, in the order of a table.
 fn reciprocal_rows(entry: Entry, position: Size) -> List<Equation> {
-  var numbers = List<Number>()
-  if entry.number() is some(whole) {
-    numbers.push(whole)
-  } else {
-    numbers = regular.admitted_by(entry)
+  require position <= 1
+  claim has_no_repeats(result)
+  claim every equation: Equation {
+    if equation.kind is :reciprocal and keeps_digits(entry, equation.numbers[position]) {
+      result.has(equation)
+    }
+  } by {
+    true_reciprocals_are_regular(equation.numbers)
   }
 
-  if position == 1 {
-    numbers = numbers.filter_map(number => reciprocal.of(number).number())
+  numbers = candidates(entry)
+  var rows = List<Equation>()
+  for done, number in numbers {
+    invariant has_no_repeats(rows)
+    invariant every equation: Equation {
+      rows.has(equation)
+        == (equation.kind is :reciprocal and numbers[..done].has(equation.numbers[position]))
+    }
+
+    if reciprocal_row(number, position) is some(found) { rows.push(found) }
   }
 
-  numbers.sort_by(number => number.places.reversed())
-  numbers.filter_map(number => Equation.work_out(:reciprocal, [number]))
+  rows.sort_by(found => found.numbers[0].places.reversed())
+  rows
+}
+
+fn candidates(entry: Entry) -> List<Number> {
+  claim has_no_repeats(result)
+  claim every number: Number {
+    if reciprocal.is_regular(number) and keeps_digits(entry, number) { result.has(number) }
+  } by {
+    if entry.is_legible() { legible_has_one_reading(entry, number, result[0]) }
+  }
+
+  if entry.number() is some(whole) { [whole] } else { regular.admitted_by(entry) }
+}
+
+// The one row of reciprocals that has this number at this position. It's none for an irregular one.
+fn reciprocal_row(number: Number, position: Size) -> Equation? {
+  require position <= 1
+  claim if result is some(found) {
+    found.kind is :reciprocal and found.numbers[position] == number
+  } by {
+    if position == 1 and result is some(found) {
+      reciprocal.has_only_one(found.numbers[0], found.numbers[1], number)
+    }
+  }
+
+  claim every equation: Equation {
+    if equation.kind is :reciprocal and equation.numbers[position] == number { result == equation }
+  } by {
+    true_reciprocals_are_regular(equation.numbers)
+    if result is some(found) { either_side_decides_reciprocals(found, equation, position) }
+  }
+
+  input = if position == 0 { number } else { try reciprocal.of(number).number() }
+  Equation.work_out(:reciprocal, [input])
 }

@@ -107,3 +107,14 @@ proof fn step_shrinks(n: Int, factor: Int) {
 
   floating_never_grows(n * factor / 60)
 }
+
+pub proof fn has_only_one(n: Number, a: Number, b: Number) {
+  require floating(value(n.places) * value(a.places)) == 1
+  require floating(value(n.places) * value(b.places)) == 1
+  claim a == b
+
+  // Both are the same as n * a * b.
+  floating_a_factor_changes_nothing(value(n.places) * value(a.places), value(b.places))
+  floating_a_factor_changes_nothing(value(n.places) * value(b.places), value(a.places))
+  number.same_value_is_same_places(a.places, b.places)
+}
