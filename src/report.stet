@@ -2,7 +2,7 @@
 import ./causes { Suggestion }
 import ./equation { Equation }
 import ./restore { Restorations }
-import ./row { Row, are_legible, whole_text }
+import ./row { Row, are_legible, keeps_every_digit, whole_text }
 import ./working
 
 pub type Verdict = right | restored | wrong
@@ -10,25 +10,61 @@ pub type Verdict = right | restored | wrong
 // Reports on one row, a line at a time.
 pub fn check(line_number: Int, row: Row, print: fn(Str)) -> Verdict {
   claim (result is :right) == (are_legible(row.entries) and row.can_be_true())
-  claim if result is :restored { row.can_be_true() }
+  claim (result is :restored) == (not are_legible(row.entries) and row.can_be_true())
+  claim (result is :wrong) == not row.can_be_true()
+
+  // That's the one verdict that's printed.
+  claim print_verdict.calls.size == 1 and print_verdict(line_number, result, row) called
+
+  // Every restoration is printed, none twice, and nothing else is printed as one.
+  claim every equation: Equation {
+    if not are_legible(row.entries) and keeps_every_digit(row, equation) {
+      print_restoration(row, equation) called
+    }
+  }
+
+  claim before print_restoration(shown, found, _) {
+    shown == row and keeps_every_digit(row, found) and not print_restoration(row, found) called
+  }
 
   if row.is_right() {
-    print("line {line_number}: right: {row}")
+    print_verdict(line_number, :right, row, print)
     return :right
   }
 
   var restorations = Restorations(row), count = 0
   while restorations.next() is some(found) {
-    if count == 0 { print("line {line_number}: restored: {row}") }
-    print("  {row.restored_text(found)}")
+    invariant restorations.row == row and count >= 0 and print_verdict.calls.size == min(count, 1)
+    invariant if count > 0 {
+      row.can_be_true() and print_verdict(line_number, Verdict.restored, row) called
+    }
+
+    invariant every equation: Equation {
+      if keeps_every_digit(row, equation) {
+        restorations.owe(equation) == not print_restoration(row, equation) called
+      }
+    }
+
+    invariant if count == 0 { print_restoration never called }
+
+    if count == 0 { print_verdict(line_number, :restored, row, print) }
+    print_restoration(row, found, print)
     count += 1
   }
 
   if count > 1 { print("  {count.with_commas()} restorations in all") }
   if count > 0 { return :restored }
-  print("line {line_number}: wrong: {row}")
+  print_verdict(line_number, :wrong, row, print)
   explain(row, text => print("  {text}"))
   :wrong
+}
+
+fn print_verdict(line_number: Int, verdict: Verdict, row: Row, print: fn(Str)) {
+  print("line {line_number}: {verdict.name}: {row}")
+}
+
+fn print_restoration(row: Row, found: Equation, print: fn(Str)) {
+  print("  {row.restored_text(found)}")
 }
 
 fn explain(row: Row, print: fn(Str)) {
