@@ -1,7 +1,7 @@
 // Simple slips that would turn a true row into a wrong one.
 import ./entry { Entry, Sign }
 import ./equation { Equation }
-import ./number { Number, Place, carried, carries, column_sums }
+import ./number { Number, Place, carried, carries, column_sums, total, value }
 import ./reciprocal
 import ./restore { Restorations }
 import ./row { Row }
@@ -86,14 +86,39 @@ pub table Rounding | wording: Str {
   up               | "rounded up"
 }
 
+// Whether some power of sixty, divided by n, lies between the answer and its neighbor.
+spec fn approximates(answer: Int, n: Int, how: Rounding) -> Bool {
+  below = if how is :down { answer } else if answer == 1 { 59 } else { answer - 1 }
+  any places: Size { n * below < 60.power(places) <= n * (below + 1) }
+}
+
 // Whether the row gives the first places of an irregular number's endless reciprocal.
 pub fn approximation(row: Row) -> Rounding? {
+  claim if result is some(how) {
+    row.kind is :reciprocal
+      and row.numbers() is some(written)
+      and not reciprocal.is_regular(written[0])
+      and approximates(value(written[1].places), value(written[0].places), how)
+  }
+
   if row.kind is not :reciprocal { return none }
   numbers = try row.numbers()
   if reciprocal.of(numbers[0]) is :exact(_) { return none }
 
   // It does if changing its last place by one takes the product past a power of sixty.
   size = product_size(numbers[0], numbers[1], 0)
+  prove every other: Size {
+    if other > size { 60.power(size) <= 60.power(other - 1) }
+  } by {
+    power_grows_with_exponent(60, size, other - 1)
+  }
+
+  prove every other: Size {
+    if other < size { 60.power(other) <= 60.power(size - 1) }
+  } by {
+    power_grows_with_exponent(60, other, size - 1)
+  }
+
   if product_size(numbers[0], numbers[1], 1) > size { return :down }
 
   // An answer of 1 is read as 1,0 here, which is one more than 59.
@@ -107,10 +132,28 @@ pub fn approximation(row: Row) -> Rounding? {
 }
 
 // How many places left * (right + change) has, counting the empty ones at its end.
-fn product_size(left: Number, right: Number, change: Int) -> Int {
+fn product_size(left: Number, right: Number, change: Int) -> Size {
+  claim result > 0
+  claim 60.power(result - 1)
+    <= value(left.places) * (value(right.places) + change)
+    < 60.power(result)
+
   var sums = column_sums(left.places, right.places)
-  for at, place in left.places { sums[at] += change * place }
-  (carried(sums).find_last_where(place => place != 0) else panic("neither is zero")) + 1
+  for at, place in left.places {
+    invariant total(sums)
+      == value(left.places) * value(right.places) + change * value(left.places[..at])
+
+    spec before = sums
+    sums[at] += change * place
+    proof number.total_after_change(before, at, sums[at])
+    proof number.value_of_prefix(left.places, at)
+  }
+
+  places = carried(sums)
+  size = (places.find_last_where(place => place != 0) else panic("neither is zero")) + 1
+  proof number.empty_top_is_ignored(places, size)
+  proof number.size_bounds_value(places[..size])
+  size
 }
 
 // Undoes each slip in turn, and asks whether the row can then be restored.

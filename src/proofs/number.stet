@@ -22,7 +22,7 @@ proof fn total_of_zeros(columns: [Size]) {
   claim total(columns) == 0
 }
 
-proof fn total_after_change(columns: [Size], at: Int, column: Size) {
+pub proof fn total_after_change(columns: [Size], at: Int, column: Size) {
   require 0 <= at < columns.size
   claim total(columns.with_item_at(at, column))
     == total(columns) + 60.power(at) * (column - columns[at])
@@ -119,4 +119,15 @@ pub proof fn powers_are_in_order(low: Int, high: Int) {
   claim (60.power(low) < 60.power(high)) == (low < high)
 
   if low > 0 and high > 0 { powers_are_in_order(low - 1, high - 1) }
+}
+
+pub proof fn empty_top_is_ignored(places: [Place], size: Int) {
+  require 0 <= size <= places.size, every at in size..places.size { places[at] == 0 }
+  claim value(places[..size]) == value(places)
+  decreases places.size - size
+
+  if size < places.size {
+    value_of_prefix(places, size)
+    empty_top_is_ignored(places, size + 1)
+  }
 }
