@@ -150,9 +150,42 @@ test "each slip in calculating is put into words" with scenarios {
     ),
     ("reciprocal 2,8 = 28", "28 was cut short: reciprocal 2,8 = 28,7,30"),
     ("reciprocal 7 = 8,34,17", "it's an approximation: the endless reciprocal of 7, cut short"),
+    ("reciprocal 7 = 8,35", "it's an approximation: the endless reciprocal of 7, rounded up"),
   )
   with_tool(() => {
     expect run_command("check", input: row).stdout
       .starts_with("line 1: wrong: {row}\n  perhaps {words}\n")
+  })
+}
+
+table Sample | line: Str {
+  right      | "2 x 3 = 6"
+  restored   | "2 x ? = 6"
+  wrong      | "2 x 3 = 7"
+  unclear    | "2 x 3"
+  blank      | "# edge"
+}
+
+type Samples = List<Sample> where it.size <= 12
+
+test "the tally and the exit code follow from the rows" (samples: Samples) with scenarios {
+  (right, restored, wrong, unclear) = (
+    samples.count(it => it is :right),
+    samples.count(it => it is :restored),
+    samples.count(it => it is :wrong),
+    samples.count(it => it is :unclear),
+  )
+  rows = right + restored + wrong + unclear
+  noun = if rows == 1 { "row" } else { "rows" }
+  var tally = "{rows} {noun}: {right} right, {restored} restored, {wrong} wrong"
+  if unclear > 0 { tally.add(", {unclear} not understood") }
+  with_tool(() => {
+    result = run_command("check", input: samples.map(it => it.line).join("\n"))
+    expect result.stdout.lines().last() == tally
+    expect result.exit_code == if unclear > 0 { 2 } else if wrong > 0 { 1 } else { 0 }
+    for at, sample in samples {
+      if sample is :unclear | :blank { continue }
+      expect result.stdout.contains("line {at + 1}: {sample.name}: {sample.line}\n")
+    }
   })
 }

@@ -18,3 +18,5 @@ test "what isn't a row is refused" {
     each("2 x 3 x 4 = 24", "2 x 3 = 6 = 6", "square = 4", "2 x 3 =")
   ) fails BadEntry { .. }
 }
+
+test "a printed row reads back the same" (row: Row) { expect Row.parse("{row}") == row }

@@ -1,0 +1,100 @@
+// Checks the printed words, where the proofs stop.
+import ./entry { Entry, Sign }
+import ./equation { Kind }
+import ./number { Number }
+
+type ShortNumber = Number where it.places.size <= 3
+
+data Damage { entry: u8, at: u8, takes_tens: Bool }
+type Damages = List<Damage> where it.size <= 4
+
+fn damaged(kind: Kind, numbers: [Number], damages: Damages) -> Row {
+  var entries = numbers.map(number => Entry { signs: number.places.map(place => Sign.of(place)) })
+  for damage in damages {
+    edit entry = entries[Int(damage.entry) % entries.size]
+    at = Int(damage.at) % entry.signs.size
+    if damage.takes_tens { entry.signs[at].tens = none } else { entry.signs[at].units = none }
+  }
+
+  Row { kind, entries }
+}
+
+fn printed(row: Row) -> List<Text> {
+  var lines = List<Text>()
+  _ = check(7, row, line => lines.push(line))
+  lines
+}
+
+// Puts a ? back in place of each digit that's in brackets.
+fn hide_brackets(line: Str) -> Text {
+  var hidden = "", is_inside = false
+  for letter in line.chars {
+    if letter is '[' | ']' {
+      expect is_inside == (letter == ']')
+      is_inside = not is_inside
+    } else {
+      hidden.push_char(if is_inside and letter != ',' { '?' } else { letter })
+    }
+  }
+
+  hidden
+}
+
+test "a printed restoration reads as a true row, with just its gaps in brackets" (
+  kind: Kind,
+  inputs: [ShortNumber; 2],
+  damages: Damages,
+) {
+  original = Equation.work_out(kind, inputs[..kind.input_count]) else return
+  row = damaged(kind, original.numbers, damages)
+  lines = printed(row)
+  if damages.is_empty() {
+    expect lines == ["line 7: right: {row}"]
+    return
+  }
+
+  listed = lines.filter(line => line.has('['))
+  var readings = Set<Text>()
+  for line in listed {
+    expect Row.parse(hide_brackets(line)) == row
+    whole = Row.parse(line.replace("[", "").replace("]", "")) else panic("it isn't blank")
+    expect whole.is_right()
+    readings.add("{whole}")
+  }
+
+  expect readings.has(whole_text(original)) and readings.size == listed.size
+  var expected: List<Text> = ["line 7: restored: {row}"]
+  expected.extend(listed)
+  if listed.size > 1 {
+    expected.push("  {listed.size.with_commas()} restorations in all")
+  }
+
+  expect lines == expected
+}
+
+test "a wrong row shows each suggestion's reading, and the right working" (
+  kind: Kind,
+  numbers: [ShortNumber; 3],
+  damages: Damages,
+) {
+  row = damaged(kind, numbers[..kind.input_count + 1], damages)
+  lines = printed(row)
+  if lines[0] != "line 7: wrong: {row}" { return }
+
+  suggestions = causes.suggest(row)
+  shown = lines.filter(line => line.starts_with("  perhaps") and line.has('='))
+  expect shown.size == suggestions.size
+  for at, suggestion in suggestions {
+    reading = shown[at].trim_suffix(" (among other readings)")
+    expect (reading != shown[at]) == suggestion.has_other_readings
+    expect Row.parse(reading.cut(':').1 else "")?.numbers() == suggestion.intended.numbers
+  }
+
+  var steps = List<Text>()
+  if (row.inputs() else suggestions.first()?.intended.numbers) is some(known) {
+    answer = row.entries[kind.input_count]
+    working.print_for(kind, known[..kind.input_count], answer, line => steps.push("    {line}"))
+  }
+
+  expect lines.filter(line => line.starts_with("    ")) == steps
+}
