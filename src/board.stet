@@ -209,8 +209,6 @@ pub fn Board.undo_to(edit self, change_count: Size) {
   claim @change_count() == change_count and (old self).follows(self)
 
   while @history.size > change_count and @history.pop() is some((spot, choices)) {
-    invariant @history.size >= change_count and (old self).follows(self)
-
     @set(spot, choices)
   }
 }
@@ -280,7 +278,6 @@ pub fn Board.settle(edit self) -> Bool {
     spec carried = self
     for side in 0..@side_count() {
       invariant @follows(carried) and @has_true_carries()
-      invariant every filling: Filling { @is_solved_by(filling) == carried.is_solved_by(filling) }
 
       if @lowest_gap(side) is some(spot) and not @narrow(spot, @fitting_below(spot)) {
         return false
@@ -331,17 +328,19 @@ fn Board.carry_upward(edit self) -> Bool {
   @carries[0] = carry
   for at, place in @answer {
     invariant @carries.size == @answer.size + 1 and carry == @carries[at]
+
+    // The bounds so far hold the carries of every solution.
+    invariant every filling: Filling {
+      if @is_solved_by(filling) {
+        every column in 0..=at { @carries[column].has(carry_into(filling, column)) }
+      }
+    }
+
     invariant every filling: Filling {
       if @is_filled() and @offers(filling) {
         carry.least == carry_into(filling, at)
           and carry.most == carry.least
           and gives(filling, @answer[..at])
-      }
-    }
-
-    invariant every filling: Filling {
-      if @is_solved_by(filling) {
-        every column in 0..=at { @carries[column].has(carry_into(filling, column)) }
       }
     }
 
@@ -375,7 +374,6 @@ fn Board.carry_downward(edit self) -> Bool {
   }
 
   for at, place in reverse @answer {
-    invariant @carries.size == @answer.size + 1
     invariant every filling: Filling {
       if (old self).is_solved_by(filling) { are_carries_of(@carries, filling) }
     }

@@ -72,13 +72,6 @@ pub fn Entry.number(self) -> Number? {
   Number.of(places)
 }
 
-pub proof fn legible_has_one_reading(entry: Entry, a: Number, b: Number) {
-  require entry.is_legible(), keeps_digits(entry, a), keeps_digits(entry, b)
-  claim a == b
-
-  prove every at in 0..a.places.size { a.places[at] == b.places[at] }
-}
-
 pub fn Entry.legible_digits(self) -> Int {
   @signs.sum(sign => Int(sign.tens is not none) + Int(sign.units is not none))
 }

@@ -77,7 +77,6 @@ pub proof fn inputs_decide_answer(a: Equation, b: Equation) {
   claim a == b
 
   last = a.kind.input_count
-  prove a.numbers[0] == b.numbers[0] and a.numbers[last - 1] == b.numbers[last - 1]
   if a.kind is :reciprocal {
     either_side_decides_reciprocals(a, b, 0)
   } else {

@@ -101,11 +101,9 @@ pub fn column_sums(left: [Place], right: [Place]) -> List<Size> {
   claim every at, sum in result { sum == column_sum(left, right, at) }
 
   var columns = List.filled(left.size + right.size, Size(0))
-  proof total_of_zeros(columns)
   for shift, factor in right {
     // The columns hold the product of the left factor and the places that are done.
     invariant total(columns) == value(left) * value(right[..shift])
-    invariant every at, sum in columns { sum == column_sum(left, right[..shift], at) }
 
     add_multiple(edit columns, left, factor, shift)
     proof value_of_prefix(right, shift)

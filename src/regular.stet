@@ -37,8 +37,6 @@ pub fn admitted_by(entry: Entry) -> List<Number> {
           and Int(family_of(value(number.places))) < done)
     }
 
-    invariant has_no_repeats(found)
-
     found.append(family.admitted_by(entry))
   }
 
@@ -94,8 +92,6 @@ fn Family.admitted_by(self, entry: Entry) -> List<Number> {
           == (@wants(entry, number)
             and (@qs(number) > qs_left or (@qs(number) == qs_left and @ps(number) < @ps(current))))
       }
-
-      invariant has_no_repeats(found)
 
       proof neighbors(self, current)
       proof sizes_are_in_order(self, current)

@@ -34,7 +34,6 @@ pub fn check(line_number: Int, row: Row, print: fn(Str)) -> Verdict {
 
   var restorations = Restorations(row), count = 0
   while restorations.next() is some(found) {
-    invariant restorations.row == row and count >= 0 and print_verdict.calls.size == min(count, 1)
     invariant if count > 0 {
       row.can_be_true() and print_verdict(line_number, Verdict.restored, row) called
     }

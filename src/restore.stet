@@ -1,6 +1,6 @@
 // The restorations of a damaged row. The searches only propose: each true row that they lead to is
 // compared with the tablet here.
-import ./entry { Entry, keeps_digits, legible_has_one_reading }
+import ./entry { Entry, keeps_digits }
 import ./equation {
   Equation, Kind, either_side_decides_reciprocals, inputs_decide_answer,
   true_reciprocals_are_regular,
@@ -8,8 +8,8 @@ import ./equation {
 import ./number { Number }
 import ./reciprocal
 import ./regular { has_no_repeats }
-import ./row { Row, keeps_every_digit, legible_have_one_reading }
-import ./search { Search, is_product }
+import ./row { Row, keeps_every_digit }
+import ./search { Search }
 
 type Proposals = listed(Deque<Equation>) | searched(Search)
 
@@ -97,11 +97,6 @@ fn propose(row: Row) -> Proposals {
   claim result.suit(row.kind)
   claim every equation: Equation {
     if keeps_every_digit(row, equation) { result.owe(equation) }
-  } by {
-    (numbers, last) = (equation.numbers, row.kind.input_count)
-    prove row.kind is :reciprocal or is_product(numbers[0], numbers[last - 1], numbers[last])
-    prove equation.inputs()
-      == if row.kind is :product { [numbers[0], numbers[1]] } else { [numbers[0]] }
   }
 
   entries = row.entries
@@ -149,7 +144,6 @@ pub fn shortlist(row: Row, ignored: Size) -> List<Equation>? {
   prove every equation: Equation {
     if keeps_digits_except(row, equation, ignored) { equation == only }
   } by {
-    legible_have_one_reading(row.entries[..ignored], equation.inputs(), only.inputs())
     inputs_decide_answer(equation, only)
   }
 
@@ -188,8 +182,6 @@ fn candidates(entry: Entry) -> List<Number> {
   claim has_no_repeats(result)
   claim every number: Number {
     if reciprocal.is_regular(number) and keeps_digits(entry, number) { result.has(number) }
-  } by {
-    if entry.is_legible() { legible_has_one_reading(entry, number, result[0]) }
   }
 
   if entry.number() is some(whole) { [whole] } else { regular.admitted_by(entry) }

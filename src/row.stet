@@ -1,5 +1,5 @@
 // One line of a transcribed table.
-import ./entry { Entry, keeps_digits, legible_has_one_reading }
+import ./entry { Entry, keeps_digits }
 import ./equation { Equation, Kind }
 import ./number { Number }
 
@@ -38,15 +38,6 @@ fn legible(entries: [Entry]) -> List<Number>? {
   numbers
 }
 
-pub proof fn legible_have_one_reading(entries: [Entry], a: [Number], b: [Number]) {
-  require are_legible(entries), all_keep_digits(entries, a), all_keep_digits(entries, b)
-  claim a == b
-
-  prove every at in 0..a.size { a[at] == b[at] } by {
-    legible_has_one_reading(entries[at], a[at], b[at])
-  }
-}
-
 pub spec fn keeps_every_digit(row: Row, equation: Equation) -> Bool {
   equation.kind == row.kind and all_keep_digits(row.entries, equation.numbers)
 }
@@ -70,12 +61,6 @@ pub fn Row.is_right(self) -> Bool {
   claim result == (are_legible(@entries) and @can_be_true())
 
   numbers = @numbers() else return false
-  prove every equation: Equation {
-    if keeps_every_digit(self, equation) { equation.numbers == numbers }
-  } by {
-    legible_have_one_reading(@entries, equation.numbers, numbers)
-  }
-
   Equation.of(@kind, numbers) is not none
 }
 

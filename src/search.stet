@@ -234,7 +234,7 @@ fn Attempt.advance(edit self) -> Bool {
   is_first = not replace(edit @has_begun, true)
   if not is_first and not @guess_again() { return false }
   loop {
-    invariant @has_begun and @board.is_square == old @board.is_square
+    // Neither settling nor guessing loses a solution, or makes a second way to one.
     invariant every filling: Filling { @accounts_for(filling, (old self).owes(filling)) }
 
     if @settle() {
@@ -268,12 +268,7 @@ fn Attempt.begin_guessing(edit self, spot: Spot) {
     @has_put_off(filling) == (@board.is_solved_by(filling) or (old self).has_put_off(filling))
   }
 
-  guess = Guess { spot, untried: @board.choices(spot), change_count: @board.change_count() }
-  prove every filling: Filling {
-    guess.leads_to(@board, filling) == @board.is_solved_by(filling)
-  }
-
-  @guesses.push(guess)
+  @guesses.push(Guess { spot, untried: @board.choices(spot), change_count: @board.change_count() })
 }
 
 // Tries the next value of the latest guess that has one left.
@@ -297,9 +292,6 @@ fn Attempt.drop_spent_guesses(edit self) {
   claim every filling: Filling { @has_put_off(filling) == (old self).has_put_off(filling) }
 
   while @guesses.last() is some(guess) and guess.untried.is_empty() {
-    invariant @guesses.is_prefix_of(old @guesses)
-    invariant every spent in (old @guesses)[@guesses.size..] { spent.untried.is_empty() }
-
     @guesses.truncate(@guesses.size - 1)
   }
 }
@@ -320,18 +312,8 @@ fn Attempt.try_next_value(edit self) {
   }
 
   prove every filling: Filling {
-    every at in 0..latest {
-      @guesses[at].leads_to(@board, filling) == (old @guesses)[at].leads_to(old @board, filling)
-    }
-  }
-
-  prove every filling: Filling {
     (old @guesses)[latest].leads_to(old @board, filling)
       == (@board.is_solved_by(filling) or @guesses[latest].leads_to(@board, filling))
-  }
-
-  prove every filling: Filling {
-    not (@board.is_solved_by(filling) and @guesses[latest].leads_to(@board, filling))
   }
 }
 

@@ -8,7 +8,6 @@ proof fn sides_commute(factors: Factors, side: Side, column: Int) {
     == column_sum(highs(factors[1 - side]), highs(factors[side]), column)
 
   number.column_sum_commutes(lows(factors[0]), lows(factors[1]), column)
-  number.column_sum_commutes(highs(factors[0]), highs(factors[1]), column)
 }
 
 proof fn sums_after_change(was: Factors, now: Factors, spot: Spot, choices: Choices, column: Int) {
@@ -31,7 +30,6 @@ proof fn sums_after_change(was: Factors, now: Factors, spot: Spot, choices: Choi
   (own, other) = (was[spot.side], was[1 - spot.side])
   (low, high) = (lows(now[spot.side])[spot.at], highs(now[spot.side])[spot.at])
   sides_commute(was, spot.side, column)
-  sides_commute(now, spot.side, column)
   prove lows(now[spot.side]) == lows(own).with_item_at(spot.at, low)
   prove highs(now[spot.side]) == highs(own).with_item_at(spot.at, high)
   number.column_sum_after_change(lows(other), lows(own), column, spot.at, low)
@@ -59,8 +57,9 @@ proof fn sum_is_in_bounds(board: Board, filling: Filling, column: Int) {
 
   (left, right) = (board.factors[0], board.factors[1])
   lies_between(filling[0], left, column)
-  lies_between(filling[1], right, column)
   number.column_sum_grows(lows(left), lows(right), filling[0], filling[1], column)
+
+  // The upper bound holds for the same reason.
   number.column_sum_grows(filling[0], filling[1], highs(left), highs(right), column)
 }
 
@@ -117,7 +116,6 @@ proof fn sum_with_gap_filled(
       }
 
   number.column_sum_after_change(other, own, column, at, place)
-  number.column_sum_after_change(own.with_item_at(at, place), own, column, at, place)
   number.column_sum_commutes(own.with_item_at(at, place), own, column)
 }
 
@@ -150,12 +148,7 @@ proof fn sum_rises_with_gap(board: Board, filling: Filling, spot: Spot, column: 
     number.column_sum_grows(other_filled, own_filled, filling[1 - side], filling[side], column)
   }
 
-  prove board.sums[column].least == column_sum(other, own, column) by {
-    sides_commute(board.factors, side, column)
-  }
-
   sum_with_gap_filled(is_square, own, other, at, place, column)
-  prove place >= own[at] and board.above_least(filling, spot) == Int(place) - own[at]
   prove (Int(place) - own[at]) * place_at(own_filled, column - at)
     >= (Int(place) - own[at]) * place_at(own, column - at)
 }
@@ -174,10 +167,6 @@ proof fn sum_falls_with_gap(board: Board, filling: Filling, spot: Spot, column: 
   prove sum_of(filling, column) <= column_sum(other_filled, own_filled, column) by {
     number.column_sum_commutes(filling[0], filling[1], column)
     number.column_sum_grows(filling[1 - side], filling[side], other_filled, own_filled, column)
-  }
-
-  prove board.sums[column].most == column_sum(other, own, column) by {
-    sides_commute(board.factors, side, column)
   }
 
   sum_with_gap_filled(is_square, own, other, at, place, column)
@@ -210,7 +199,6 @@ proof fn only_gap_decides_column(board: Board, filling: Filling, spot: Spot) {
     (lows(board.factors[side]), lows(board.factors[1 - side]), filling[side][at])
   (own_filled, other_filled) =
     (own.with_item_at(at, place), opposite(is_square, own, other, at, place))
-  sides_commute(board.factors, side, at)
   number.column_sum_commutes(filling[0], filling[1], at)
   sum_with_gap_filled(is_square, own, other, at, place, at)
   number.column_sum_grows(other_filled, own_filled, filling[1 - side], filling[side], at)

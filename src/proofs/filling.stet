@@ -91,15 +91,11 @@ proof fn product_fills_its_columns(left: Number, right: Number, answer: Number, 
   (columns, size) = (left.places.size + right.places.size, answer.places.size + shift)
   prove 60.power(columns - 2) <= product < 60.power(columns) by {
     number.size_bounds_value(left.places)
-    number.size_bounds_value(right.places)
     power_of_sum(60, left.places.size, right.places.size)
-    power_of_sum(60, left.places.size - 1, right.places.size - 1)
   }
 
   prove 60.power(size - 1) <= product < 60.power(size) by {
-    number.size_bounds_value(answer.places)
     power_of_sum(60, answer.places.size, shift)
-    power_of_sum(60, answer.places.size - 1, shift)
   }
 
   number.powers_are_in_order(size - 1, columns)

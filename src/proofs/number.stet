@@ -17,11 +17,6 @@ pub proof fn value_is_positive(places: [Place]) {
   claim value(places) > 0
 }
 
-proof fn total_of_zeros(columns: [Size]) {
-  require every column in columns { column == 0 }
-  claim total(columns) == 0
-}
-
 pub proof fn total_after_change(columns: [Size], at: Int, column: Size) {
   require 0 <= at < columns.size
   claim total(columns.with_item_at(at, column))

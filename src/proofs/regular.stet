@@ -86,19 +86,16 @@ proof fn member_is_in_family(family: Family, ps: Int, qs: Int) {
   } else if ps > 0 {
     member_is_in_family(family, ps - 1, 0)
     multiples_are_in_family(family, family.member(ps - 1, 0))
-  } else {
-    reciprocal.small_factor_is_ignored(1, family.start)
   }
 }
 
 proof fn multiples_are_in_family(family: Family, n: Int) {
   require family.has_value(n)
-  claim family.has_value(n * family.q) and family.has_a_q(n * family.q) by { cases family }
-  claim family.has_value(n * family.p) and family.has_a_p(n * family.p) by { cases family }
-  claim family.has_a_q(n * family.p) == family.has_a_q(n) by { cases family }
+  claim family.has_value(n * family.q) and family.has_a_q(n * family.q)
+  claim family.has_value(n * family.p) and family.has_a_p(n * family.p)
+  claim family.has_a_q(n * family.p) == family.has_a_q(n)
 
   reciprocal.small_factor_is_ignored(n, family.p)
-  reciprocal.small_factor_is_ignored(n, family.q)
 }
 
 proof fn each_is_a_member(family: Family, n: Int) {
@@ -107,19 +104,14 @@ proof fn each_is_a_member(family: Family, n: Int) {
   decreases n
 
   if family.has_a_q(n) {
-    reciprocal.small_factor_is_ignored(n / family.q, family.q)
-    prove n / family.q * family.q == n and family.has_value(n / family.q) by { cases family }
     each_is_a_member(family, n / family.q)
   } else if family.has_a_p(n) {
     reciprocal.small_factor_is_ignored(n / family.p, family.p)
-    prove n / family.p * family.p == n and family.has_value(n / family.p) by { cases family }
-    multiples_are_in_family(family, n / family.p)
+    prove n / family.p * family.p == n and family.has_value(n / family.p)
     each_is_a_member(family, n / family.p)
   } else {
     prove n / family.start * family.start == n
-        and reciprocal.shares_nothing_with_sixty(n / family.start) by {
-      cases family
-    }
+      and reciprocal.shares_nothing_with_sixty(n / family.start)
 
     reciprocal.small_factor_is_ignored(n / family.start, family.start)
   }
@@ -141,15 +133,12 @@ proof fn members_grow(family: Family, ps: Int, qs: Int, more_ps: Int, more_qs: I
     members_grow(family, ps, qs, more_ps, more_qs - 1)
   } else if ps < more_ps {
     members_grow(family, ps, qs, more_ps - 1, qs)
-    one_more_p(family, more_ps - 1, qs)
   }
 }
 
 proof fn start_is_first(family: Family, start: Number) {
   require value(start.places) == family.start
   claim family.is_at(start, 0, 0)
-
-  member_is_in_family(family, 0, 0)
 }
 
 // Where a number moves to when it's multiplied by p or q, or divided by q.
@@ -177,7 +166,7 @@ proof fn neighbors(family: Family, from: Number) {
   member_is_in_family(family, ps, qs + 1)
   if qs > 0 {
     member_is_in_family(family, ps, qs - 1)
-    prove n * (60 / family.q) == 60 * family.member(ps, qs - 1) by { cases family }
+    prove n * (60 / family.q) == 60 * family.member(ps, qs - 1)
     prove floating(n * (60 / family.q)) == family.member(ps, qs - 1)
   }
 }
@@ -191,7 +180,6 @@ proof fn sizes_are_in_order(family: Family, one: Number) {
     }
   } by {
     pair_is_in_order(family, one, other)
-    pair_is_in_order(family, other, one)
   }
 }
 
@@ -205,11 +193,9 @@ proof fn pair_is_in_order(family: Family, low: Number, high: Number) {
   claim family.are_in_order(low, high)
 
   each_is_a_member(family, value(low.places))
-  each_is_a_member(family, value(high.places))
   if family.ps(low) <= family.ps(high) and family.qs(low) <= family.qs(high) {
     members_grow(family, family.ps(low), family.qs(low), family.ps(high), family.qs(high))
     number.size_bounds_value(low.places)
-    number.size_bounds_value(high.places)
     number.powers_are_in_order(low.places.size - 1, high.places.size)
   }
 
