@@ -111,7 +111,7 @@ fn hide_some(edit rng: random.Rng, edit entry: Entry) {
 // A legible row that's true, or sometimes has a mistake.
 fn draw_entries(edit rng: random.Rng, kind: Kind) -> List<Entry> {
   inputs = List.filled_by(kind.input_count, _ => draw_input(edit rng, kind))
-  var answer = model_answer(kind, inputs) else (1 + rng.below(4000))
+  var answer = model_answer(kind, inputs) else without_empty_end(1 + rng.below(4000))
   if rng.below(4) == 0 { answer = without_empty_end(answer + 60.pow(rng.below(4))) }
   (inputs + [answer]).map(n => to_entry(n))
 }
