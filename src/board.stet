@@ -23,22 +23,6 @@ data Bounds { least: Int, most: Int }
 
 pub type Factors = [List<Choices>; 2]
 
-spec fn lows(places: [Choices]) -> [Place] {
-  places.map(it => if it.is_empty() { Place(0) } else { it.least() })
-}
-
-spec fn highs(places: [Choices]) -> [Place] {
-  places.map(it => if it.is_empty() { Place(0) } else { it.most() })
-}
-
-// Each column's bounds are its sums with every gap at its least, and at its most.
-spec fn are_sums_of(sums: [Bounds], factors: Factors) -> Bool {
-  every at, sum in sums {
-    sum.least == column_sum(lows(factors[0]), lows(factors[1]), at)
-      and sum.most == column_sum(highs(factors[0]), highs(factors[1]), at)
-  }
-}
-
 pub type Board {
   // The factors of a square are always changed together.
   pub readonly is_square: Bool,
@@ -100,24 +84,6 @@ pub spec fn replaced(factors: Factors, is_square: Bool, spot: Spot, choices: Cho
   ]
 }
 
-spec fn rewound(
-  factors: Factors,
-  is_square: Bool,
-  history: [(Spot, Choices)],
-  count: Int,
-) -> Factors {
-  decreases history.size
-
-  if history.size <= max(count, 0) { return factors }
-  (spot, choices) = history[history.size - 1]
-  rewound(
-    replaced(factors, is_square, spot, choices),
-    is_square,
-    history[..history.size - 1],
-    count,
-  )
-}
-
 // The factors as they were after this many changes.
 pub spec fn Board.factors_at(self, change_count: Int) -> Factors {
   claim if change_count == @change_count() { result == @factors }
@@ -132,19 +98,6 @@ pub spec fn Board.follows(self, earlier: Board) -> Bool {
     and @change_count() >= earlier.change_count()
     and @factors_at(earlier.change_count()) == earlier.factors
     and every count in 0..earlier.change_count() { @factors_at(count) == earlier.factors_at(count) }
-}
-
-spec fn Bounds.has(self, n: Int) -> Bool { @least <= n <= @most }
-
-// The carries of every solution are within the board's bounds.
-spec fn Board.has_true_carries(self) -> Bool {
-  every filling: Filling {
-    if @is_solved_by(filling) { are_carries_of(@carries, filling) }
-  }
-}
-
-spec fn are_carries_of(carries: [Bounds], filling: Filling) -> Bool {
-  every column, carry in carries { carry.has(carry_into(filling, column)) }
 }
 
 // Every place has to have a choice, and a factor's highest can't be empty. Without a right factor,

@@ -129,6 +129,7 @@ pub spec fn keeps_digits_except(row: Row, equation: Equation, ignored: Int) -> B
 
 // Lists the true rows that agree with all of a row's entries but one, if that takes no search.
 pub fn shortlist(row: Row, ignored: Size) -> List<Equation>? {
+  require ignored < row.entries.size
   claim if result is some(rows) {
     has_no_repeats(rows) and every equation: Equation {
       if keeps_digits_except(row, equation, ignored) { rows.has(equation) }

@@ -42,6 +42,7 @@ pub spec fn keeps_every_digit(row: Row, equation: Equation) -> Bool {
   equation.kind == row.kind and all_keep_digits(row.entries, equation.numbers)
 }
 
+// Whether some true row keeps every legible digit.
 pub spec fn Row.can_be_true(self) -> Bool {
   any equation: Equation { keeps_every_digit(self, equation) }
 }

@@ -2,6 +2,8 @@
 //
 // The carries fill what they can. Where they leave a choice, each value is tried in turn, at
 // whichever end of the row promises less guessing.
+part proofs/search
+
 import ./board { Board, Spot, fills }
 import ./choices { Choices }
 import ./entry { Entry, keeps_digits }
@@ -30,44 +32,11 @@ type Attempt { board: Board, top: Size, guesses: List<Guess> = [], has_begun: Bo
     }
   }
 
-spec fn Guess.was_made_on(self, board: Board) -> Bool {
-  @change_count <= board.change_count()
-    and board.factors_at(@change_count)[@spot.side].get(@spot.at) is some(choices)
-    and every place: Place {
-      if @untried.has(place) { choices.has(place) }
-    }
-}
-
-// Whether one of the untried values leads to this solution.
-spec fn Guess.leads_to(self, board: Board, filling: Filling) -> Bool {
-  fills(filling, board.factors_at(@change_count), board.is_square)
-    and gives(filling, board.answer)
-    and filling[@spot.side].get(@spot.at) is some(place)
-    and @untried.has(place)
-}
-
-spec fn Attempt.has_put_off(self, filling: Filling) -> Bool {
-  any guess in @guesses { guess.leads_to(@board, filling) }
-}
-
-// Whether this is a solution that's still to be found.
-spec fn Attempt.owes(self, filling: Filling) -> Bool {
-  if @has_begun { @has_put_off(filling) } else { @board.is_solved_by(filling) }
-}
-
-// Each solution that's owed is either on the board, or behind a guess.
-spec fn Attempt.accounts_for(self, filling: Filling, is_owed: Bool) -> Bool {
-  if @board.is_solved_by(filling) {
-    is_owed and not @has_put_off(filling)
-  } else {
-    is_owed == @has_put_off(filling)
-  }
-}
-
 pub type Search { pub readonly is_square: Bool, attempts: List<Attempt> }
   claim every attempt in @attempts {
     attempt.board.is_square == @is_square and attempt.owes_only_numbers()
   }
+  // No filling fits both alignments.
   claim every filling: Filling {
     every later in 0..@attempts.size {
       every earlier in 0..later {
@@ -75,16 +44,6 @@ pub type Search { pub readonly is_square: Bool, attempts: List<Attempt> }
       }
     }
   }
-
-spec fn is_number(places: [Place]) -> Bool {
-  places.size > 0 and places[0] != 0 and places[places.size - 1] != 0
-}
-
-spec fn Attempt.owes_only_numbers(self) -> Bool {
-  every filling: Filling {
-    if @owes(filling) { is_number(filling[0]) and is_number(filling[1]) }
-  }
-}
 
 // Whether `next` has yet to return these factors.
 pub spec fn Search.owes(self, factors: [Number]) -> Bool {
@@ -117,7 +76,7 @@ pub fn Search.new(left: Entry, right: read Entry?, answer: Entry) -> Search {
   answer_places = written_places(answer)
 
   // A product has as many places as its factors together, or one fewer. Those that the answer
-  // lacks have to be empty ones at its end. No filling fits both alignments.
+  // lacks have to be empty ones at its end.
   column_count = left_places.size + (right_places?.size else left_places.size)
   var attempts = List<Attempt>()
   if answer_places.size <= column_count {
@@ -139,11 +98,6 @@ pub spec fn is_product(left: Number, right: Number, answer: Number) -> Bool {
   }
 
   floating(value(left.places) * value(right.places)) == value(answer.places)
-}
-
-// How many places a product has, with the empty ones at its end.
-spec fn full_size(left: Number, right: Number, answer: Number) -> Int {
-  answer.places.size + empties(value(left.places) * value(right.places))
 }
 
 // Looks for products that have `size` places, with the empty ones at their end.
@@ -179,11 +133,7 @@ fn Attempt.new(left: [Choices], right: List<Choices>?, answer: [Choices], size: 
   Attempt { board: Board(left, right, columns), top: size - 1 }
 }
 
-// A number's first and last places are never empty.
-spec fn is_written(places: [Choices]) -> Bool {
-  places.size > 0 and not places[0].has(0) and not places[places.size - 1].has(0)
-}
-
+// A gap at either end can't be an empty place.
 fn written_places(entry: Entry) -> List<Choices> {
   claim is_written(result)
   claim every number: Number {

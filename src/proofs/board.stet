@@ -1,6 +1,53 @@
 // Lemmas about the columns of a multiplication with gaps.
 part of board
 
+spec fn lows(places: [Choices]) -> [Place] {
+  places.map(it => if it.is_empty() { Place(0) } else { it.least() })
+}
+
+spec fn highs(places: [Choices]) -> [Place] {
+  places.map(it => if it.is_empty() { Place(0) } else { it.most() })
+}
+
+// Each column's bounds are its sums with every gap at its least, and at its most.
+spec fn are_sums_of(sums: [Bounds], factors: Factors) -> Bool {
+  every at, sum in sums {
+    sum.least == column_sum(lows(factors[0]), lows(factors[1]), at)
+      and sum.most == column_sum(highs(factors[0]), highs(factors[1]), at)
+  }
+}
+
+spec fn rewound(
+  factors: Factors,
+  is_square: Bool,
+  history: [(Spot, Choices)],
+  count: Int,
+) -> Factors {
+  decreases history.size
+
+  if history.size <= max(count, 0) { return factors }
+  (spot, choices) = history[history.size - 1]
+  rewound(
+    replaced(factors, is_square, spot, choices),
+    is_square,
+    history[..history.size - 1],
+    count,
+  )
+}
+
+spec fn Bounds.has(self, n: Int) -> Bool { @least <= n <= @most }
+
+// The carries of every solution are within the board's bounds.
+spec fn Board.has_true_carries(self) -> Bool {
+  every filling: Filling {
+    if @is_solved_by(filling) { are_carries_of(@carries, filling) }
+  }
+}
+
+spec fn are_carries_of(carries: [Bounds], filling: Filling) -> Bool {
+  every column, carry in carries { carry.has(carry_into(filling, column)) }
+}
+
 proof fn sides_commute(factors: Factors, side: Side, column: Int) {
   claim column_sum(lows(factors[0]), lows(factors[1]), column)
     == column_sum(lows(factors[1 - side]), lows(factors[side]), column)

@@ -11,6 +11,7 @@ spec fn Family.has_value(self, n: Int) -> Bool {
   n > 0 and n % 60 != 0 and other_factors(n) == 1 and family_of(n) == self
 }
 
+// The number start * p^ps * q^qs.
 spec fn Family.member(self, ps: Int, qs: Int) -> Int {
   claim result > 0
   decreases max(ps, 0) + max(qs, 0)
@@ -21,6 +22,7 @@ spec fn Family.member(self, ps: Int, qs: Int) -> Int {
 spec fn Family.has_a_p(self, n: Int) -> Bool { n > 0 and n % (Int(@start) * @p) == 0 }
 spec fn Family.has_a_q(self, n: Int) -> Bool { n > 0 and n % (Int(@start) * @q) == 0 }
 
+// These two count the factors p and q that a member has beyond those of `start`.
 spec fn Family.ps_in(self, n: Int) -> Int {
   claim result >= 0
   decreases n
