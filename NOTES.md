@@ -24,14 +24,17 @@ SPEC.md is a short brief, so these were decided without the owner.
 - A written empty place at an end is refused if the place beside it might be empty too, as in
   `1,?,0`. Dropping it would silently rule out some restorations.
 - A line that isn't understood is reported on standard error, and the rest are still checked.
-- An approximate reciprocal is a wrong row, however close it is.
+- An approximate reciprocal is a wrong row, however close it is. It's named if it's the first places
+  of the endless reciprocal, or those with 1 added to the last, so that 59 rounds up to 1.
 - Restorations of products and squares are printed as they're found, so they aren't always in order.
-- A lost carry is the whole carry out of one column, when the products of places are added by column.
+- A lost carry is the whole carry out of one column, when the products of places are added by
+  column.
 - A suggestion changes the tablet, so it isn't a restoration. If the row has gaps too, it shows one
   reading for each slip, and says if there are others. The same slip at another place of the number
   gets a line of its own.
 - "One wedge out" is a case of "miscopied", and "written twice" and "an empty place added" are cases
-  of "added". The narrower name is for the reading that's shown, and its others may be of the broader.
+  of "added". The narrower name is for the reading that's shown, and its others may be of the
+  broader.
 - `20,5` for `25` is only suggested if the 0 and the lack of tens are legible, and `25` for `20,5`
   only if some of that place is. Otherwise they count as a place that was added or omitted.
 - If a wrong row has gaps before its `=`, the working is that of the first suggestion. If there's no
