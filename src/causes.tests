@@ -210,6 +210,11 @@ test "other readings aren't lost where a slip can be undone in two places" {
   expect misreported(row, each(0..3)) == []
 }
 
+test "a wrong row with a long break is explained without listing its readings" {
+  expect suggested("?,?,?,?,?,?,?,? x 7 = 3,5,?,?,?,?,?,?")
+    .any(it => it.starts_with("omitted 3,1,5"))
+}
+
 // Whether making the suggested slip can leave what's legible in the row.
 fn gives(suggestion: Suggestion, row: Row) -> Bool {
   for position, meant in suggestion.intended.numbers {
