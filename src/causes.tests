@@ -215,6 +215,26 @@ test "a wrong row with a long break is explained without listing its readings" {
     .any(it => it.starts_with("omitted 3,1,5"))
 }
 
+// A long break, with up to `most` signs left at each end.
+fn draw_broken(edit rng: random.Rng, size: Size, most: Size) -> Entry {
+  var signs = List.filled(size, entry.unreadable)
+  for at in 0..rng.below(most + 1) { signs[at] = Sign.of(Place(1 + rng.below(59))) }
+  for at in 0..rng.below(most + 1) { signs[size - 1 - at] = Sign.of(Place(1 + rng.below(59))) }
+  Entry { signs }
+}
+
+// A slip can leave these rows billions of readings, so a search that went through them wouldn't
+// end. The seeds are fixed, since a rare row is slow for another reason, which README.md gives.
+test "a long break doesn't hold up the suggestions" {
+  var rng = random.new(each(0..400))
+  lost = draw_broken(edit rng, 10 + rng.below(3), 1)
+  legible = to_entry(List.filled_by(1 + rng.below(2), _ => 1 + rng.below(59)))
+  answer = draw_broken(edit rng, lost.signs.size + legible.signs.size - rng.below(3), 2)
+  row = Row { kind: :product, entries: [lost, legible, answer] }
+  if Restorations(row).next() is not none { return }
+  for suggestion in suggest(row) { expect ("{row}", gives(suggestion, row)) == ("{row}", true) }
+}
+
 // Whether making the suggested slip can leave what's legible in the row.
 fn gives(suggestion: Suggestion, row: Row) -> Bool {
   for position, meant in suggestion.intended.numbers {
