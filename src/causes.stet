@@ -1,10 +1,13 @@
 // Simple slips that would turn a true row into a wrong one.
+import ./choices { Choices }
 import ./entry { Entry, Sign }
 import ./equation { Equation }
 import ./number { Number, Place, carried, carries, column_sums, total, value }
 import ./reciprocal
-import ./restore { Restorations }
+import ./restore
 import ./row { Row }
+import ./search { Search }
+import ./shape { Shape }
 
 // Slips in copying. The more telling ones come first, which is the order that they're suggested in.
 pub table Slip  | wording: Str {
@@ -162,16 +165,13 @@ fn add_copying_slips(edit found: List<Suggestion>, row: Row, position: Size) {
 
   // No mend touches the other entries, so what they allow is worked out just once.
   shortlist = restore.shortlist(row, position)
-  var mended = copy row
-  for mend in mends(signs) {
-    mended_signs = signs[..mend.at] + mend.signs + signs[mend.at + mend.replaces..]
-    if not entry.is_trimmed(mended_signs) { continue }
-    mended.entries[position] = Entry { signs: mended_signs }
-
+  written = Shape.of(row.entries[position]).places
+  for mend in mends(signs, written) {
+    shapes = mend.shapes(written)
     readings = if shortlist is some(rows) {
-      rows.filter(it => mended.admits(it) and mend.could_spoil(it.numbers[position], signs))
+      rows.filter(it => is_reading(it, row, position, shapes))
     } else {
-      first_two_restorations(mended, it => mend.could_spoil(it.numbers[position], signs))
+      first_two_readings(row, position, shapes)
     }
 
     intended = readings.first() else continue
@@ -190,57 +190,75 @@ fn add_copying_slips(edit found: List<Suggestion>, row: Row, position: Size) {
   }
 }
 
-fn first_two_restorations(row: Row, keep: fn(Equation) -> Bool) -> List<Equation> {
-  var restorations = Restorations(row), found = List<Equation>()
-  while found.size < 2 and restorations.next() is some(equation) {
-    if keep(equation) { found.push(equation) }
+// Whether the number at `position` has one of these shapes, and the others are the row's.
+fn is_reading(equation: Equation, row: Row, position: Size, shapes: [Shape]) -> Bool {
+  if not shapes.any(shape => shape.admits(equation.numbers[position])) { return false }
+  for at, entry in row.entries {
+    if at != position and not entry.admits(equation.numbers[at]) { return false }
+  }
+
+  true
+}
+
+// The shapes say all that a slip needs, so the search never has to wade through rows to reject.
+fn first_two_readings(row: Row, position: Size, shapes: [Shape]) -> List<Equation> {
+  var found = List<Equation>(), known = row.entries.map(entry => Shape.of(entry))
+  for shape in shapes {
+    known[position] = shape
+    right: Shape? = if row.kind is :product { known[1] } else { none }
+    var search = Search.among(known[0], right, known[row.kind.input_count])
+    while search.next() is some(factors) {
+      equation = Equation.work_out(row.kind, factors) else panic("reciprocals have a shortlist")
+      if not is_reading(equation, row, position, shapes) { panic("the search keeps to its shapes") }
+      found.push_unique(equation)
+      if found.size == 2 { return found }
+    }
   }
 
   found
 }
 
-// Undoes a slip, by putting `signs` where `replaces` of the tablet's signs begin at `at`.
-data Mend { slip: Slip, at: Size, replaces: Size, signs: List<Sign> }
+// Undoes a slip, by putting `places` where `replaces` of the tablet's begin at `at`.
+data Mend { slip: Slip, at: Size, replaces: Size, places: List<Choices> }
 
-fn mends(signs: [Sign]) -> List<Mend> {
+const any_place = Choices.of(entry.unreadable)
+const empty_place = Choices.only(0)
+
+fn mends(signs: [Sign], written: [Choices]) -> List<Mend> {
   var all = List<Mend>()
   for at in 0..=signs.size {
     below = signs.get(at - 1)
     if 0 < at < signs.size and below != entry.empty {
-      all.push(Mend { slip: :empty_omitted, at, replaces: 0, signs: [entry.empty] })
+      all.push(Mend { slip: :empty_omitted, at, replaces: 0, places: [empty_place] })
     }
 
     if below != entry.unreadable {
-      all.push(Mend { slip: :omitted, at, replaces: 0, signs: [entry.unreadable] })
+      all.push(Mend { slip: :omitted, at, replaces: 0, places: [any_place.without(0)] })
     }
   }
 
   for at, sign in signs {
     if sign != entry.unreadable {
-      all.push(Mend { slip: :miscopied, at, replaces: 1, signs: [entry.unreadable] })
-      parts: List<Sign> = [Sign { tens: 0, units: sign.units }, Sign { tens: sign.tens, units: 0 }]
-      if not parts.has(entry.empty) {
-        all.push(Mend { slip: :run_together, at, replaces: 1, signs: parts })
-      }
+      all.push(Mend { slip: :miscopied, at, replaces: 1, places: [any_place] })
+      units = Choices.of(Sign { tens: 0, units: sign.units }).without(0)
+      tens = Choices.of(Sign { tens: sign.tens, units: 0 }).without(0)
+      all.push(Mend { slip: :run_together, at, replaces: 1, places: [units, tens] })
     }
 
-    if signs.size > 1 and signs.get(at - 1) != sign {
+    if signs.get(at - 1) != sign {
       slip: Slip = if sign == entry.empty { :empty_added } else { :added }
-      all.push(Mend { slip, at, replaces: 1, signs: [] })
+      all.push(Mend { slip, at, replaces: 1, places: [] })
     }
 
     if signs.get(at + 1) is some(high) {
       if high != sign {
-        all.push(Mend { slip: :swapped, at, replaces: 2, signs: [high, sign] })
+        all.push(Mend { slip: :swapped, at, replaces: 2, places: [written[at + 1], written[at]] })
       }
 
-      if high.units == 0 and sign.tens == 0 and high != entry.empty and sign != entry.empty {
-        all.push(Mend {
-          slip: :split,
-          at,
-          replaces: 2,
-          signs: [Sign { tens: high.tens, units: sign.units }],
-        })
+      if high.units == 0 and sign.tens == 0 {
+        joined = Choices.of(Sign { tens: high.tens, units: sign.units })
+        has_both = joined.filter(place => place > 10 and place % 10 != 0)
+        all.push(Mend { slip: :split, at, replaces: 2, places: [has_both] })
       }
     }
   }
@@ -248,32 +266,22 @@ fn mends(signs: [Sign]) -> List<Mend> {
   all
 }
 
-// A gap may have been filled with an empty place that the slip has no room for. Slips that would
-// leave one at the end of the tablet's number are ruled out too, since it wouldn't be written.
-fn Mend.could_spoil(self, intended: Number, signs: [Sign]) -> Bool {
-  places = intended.places
-  top = places.size - 1
-  match @slip {
-    :run_together => places[@at] != 0 and places[@at + 1] != 0
-    :split => places[@at] > 10 and places[@at] % 10 != 0
-    :swapped => (@at > 0 or places[1] != 0) and (@at + 1 < top or places[@at] != 0)
-    :omitted => could_omit(places, @at, signs)
-    :empty_omitted | :repeated | :empty_added | :wedge | :miscopied | :added => true
-  }
-}
+// The numbers that this slip would turn into what's written.
+fn Mend.shapes(self, written: [Choices]) -> List<Shape> {
+  var all = List<List<Choices>>(), below = copy written[..@at]
+  all.push(below + @places + written[@at + @replaces..])
 
-// A place that's put back below a run of gaps stands for one that's omitted anywhere in that run.
-fn could_omit(places: [Place], first: Size, signs: [Sign]) -> Bool {
-  top = places.size - 1
-  for at in first..=top {
-    if places[at] != 0 and (at > 0 or places[1] != 0) and (at < top or places[top - 1] != 0) {
-      return true
+  // A place that's put back below a run of gaps stands for one that's omitted anywhere in that run.
+  // It only has to move up past a gap that's empty, so no number is searched for again and again.
+  if @slip is :omitted {
+    for at in @at..written.size {
+      if written[at].without(0) != any_place.without(0) { break }
+      below.push(if written[at].has(0) { empty_place } else { written[at] })
+      all.push(below + @places + written[at + 1..])
     }
-
-    if signs.get(at) != entry.unreadable { break }
   }
 
-  false
+  all.filter_map(places => Shape.with_places(places))
 }
 
 // What was found in the mended row may point to a narrower slip.

@@ -2,6 +2,7 @@ import big
 import random
 import ./equation { Kind }
 import ./helpers { from_big, to_big }
+import ./restore { Restorations }
 
 fn suggested(line: Str) -> List<Text> {
   row = Row.parse(line) else panic("it's a row")

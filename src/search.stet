@@ -9,6 +9,7 @@ import ./choices { Choices }
 import ./entry { Entry, keeps_digits }
 import ./filling { Filling, empties, gives, is_among, place_of, true_answer_is_in_columns }
 import ./number { Number, Place, floating, value }
+import ./shape { Shape, is_written }
 
 // The values that are still to be tried at one spot, and the board to go back to for each.
 data Guess { spot: Spot, untried: Choices, change_count: Size }
@@ -71,20 +72,35 @@ pub fn Search.new(left: Entry, right: read Entry?, answer: Entry) -> Search {
     }
   }
 
-  left_places = written_places(left)
-  right_places = right.map(entry => written_places(entry))
-  answer_places = written_places(answer)
+  Search.among(Shape.of(left), right.map(entry => Shape.of(entry)), Shape.of(answer))
+}
+
+pub fn Search.among(left: Shape, right: Shape?, answer: Shape) -> Search {
+  claim result.is_square == (right is none)
+  claim every a: Number {
+    every b: Number {
+      every product: Number {
+        if left.holds(a) and answer.holds(product) and is_product(a, b, product) {
+          if right is some(shape) {
+            if shape.holds(b) { result.owes([a, b]) }
+          } else if a == b {
+            result.owes([a])
+          }
+        }
+      }
+    }
+  }
 
   // A product has as many places as its factors together, or one fewer. Those that the answer
   // lacks have to be empty ones at its end.
-  column_count = left_places.size + (right_places?.size else left_places.size)
+  column_count = left.places.size + (right?.places.size else left.places.size)
   var attempts = List<Attempt>()
-  if answer_places.size <= column_count {
-    attempts.push(Attempt(left_places, right_places, answer_places, column_count))
+  if answer.places.size <= column_count {
+    attempts.push(Attempt(left.places, right?.places, answer.places, column_count))
   }
 
-  if answer_places.size < column_count {
-    attempts.push(Attempt(left_places, right_places, answer_places, column_count - 1))
+  if answer.places.size < column_count {
+    attempts.push(Attempt(left.places, right?.places, answer.places, column_count - 1))
   }
 
   Search { is_square: right is none, attempts }
@@ -131,18 +147,6 @@ fn Attempt.new(left: [Choices], right: List<Choices>?, answer: [Choices], size: 
   var columns = List.filled(left.size + (right?.size else left.size), Choices.only(0))
   columns[size - answer.size..size].copy_from(answer)
   Attempt { board: Board(left, right, columns), top: size - 1 }
-}
-
-// A gap at either end can't be an empty place.
-fn written_places(entry: Entry) -> List<Choices> {
-  claim is_written(result)
-  claim every number: Number {
-    if keeps_digits(entry, number) { is_among(number.places, result) }
-  }
-
-  var places = entry.signs.map(sign => Choices.of(sign))
-  for end in [0, places.size - 1] { places[end] = places[end].without(0) }
-  places
 }
 
 // Returns the next filling's factors, or just the one for a square.

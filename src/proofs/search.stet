@@ -45,11 +45,6 @@ spec fn Attempt.owes_only_numbers(self) -> Bool {
   }
 }
 
-// A number's first and last places are never empty.
-spec fn is_written(places: [Choices]) -> Bool {
-  places.size > 0 and not places[0].has(0) and not places[places.size - 1].has(0)
-}
-
 // How many places a product has, with the empty ones at its end.
 spec fn full_size(left: Number, right: Number, answer: Number) -> Int {
   answer.places.size + empties(value(left.places) * value(right.places))

@@ -1,0 +1,46 @@
+// What's known of a number: its length, and the values that each of its places may have.
+import ./choices { Choices }
+import ./entry { Entry, keeps_digits }
+import ./filling { is_among }
+import ./number { Number }
+
+pub type Shape { pub readonly places: List<Choices> }
+  claim is_written(@places)
+
+// A number's first and last places are never empty.
+pub spec fn is_written(places: [Choices]) -> Bool {
+  places.size > 0 and not places[0].has(0) and not places[places.size - 1].has(0)
+}
+
+pub spec fn Shape.holds(self, number: Number) -> Bool { is_among(number.places, @places) }
+
+// A gap at either end can't be an empty place.
+pub fn Shape.of(entry: Entry) -> Shape {
+  claim every number: Number {
+    if keeps_digits(entry, number) { result.holds(number) }
+  }
+
+  Shape.with_places(entry.signs.map(sign => Choices.of(sign))) else panic("an entry is trimmed")
+}
+
+// Returns none if no number has such places.
+pub fn Shape.with_places(take places: List<Choices>) -> Shape? {
+  claim every number: Number {
+    is_among(number.places, old places) == (result is some(shape) and shape.holds(number))
+  }
+
+  if places.is_empty() { return none }
+  for end in [0, places.size - 1] { places[end] = places[end].without(0) }
+  if places.any(it => it.is_empty()) { none } else { Shape { places } }
+}
+
+pub fn Shape.admits(self, number: Number) -> Bool {
+  claim result == @holds(number)
+
+  if number.places.size != @places.size { return false }
+  for at, choices in @places {
+    if not choices.has(number.places[at]) { return false }
+  }
+
+  true
+}
