@@ -1,7 +1,7 @@
 import big
 import random
 import ./equation { Kind }
-import ./helpers { from_big, to_big }
+import ./helpers { from_big, number, to_big }
 import ./restore { Restorations }
 
 fn suggested(line: Str) -> List<Text> {
@@ -38,7 +38,7 @@ test "an end place that's omitted takes the empty places beside it along" {
 }
 
 // Every way that a scribe could make one slip in copying these places, with the highest first.
-fn slips(places: [Int]) -> List<(Slip, List<Int>)> {
+fn raw_slips(places: [Int]) -> List<(Slip, List<Int>)> {
   var all = List<(Slip, List<Int>)>()
   for at in 0..=places.size {
     for place in 0..60 {
@@ -70,7 +70,18 @@ fn slips(places: [Int]) -> List<(Slip, List<Int>)> {
     }
   }
 
-  all.filter(((_, result)) => result.size > 0 and result.first() != 0 and result.last() != 0)
+  all
+}
+
+// The same, as they're named and written. Where another slip leaves an empty place at an end, it
+// looks like no slip or like an omission, and goes by that name.
+fn slips(places: [Int]) -> List<(Slip, List<Int>)> {
+  raw_slips(places).filter_map(((slip, result)) => {
+    first = try result.find_where(place => place != 0)
+    last = try result.find_last_where(place => place != 0)
+    if slip is not :omitted and last - first + 1 < result.size { return none }
+    (slip, copy result[first..last + 1])
+  })
 }
 
 fn highest_first(number: Number) -> List<Int> { number.places.reversed().map(place => Int(place)) }
@@ -107,6 +118,52 @@ test "a planted slip is suggested, and every suggestion gives the row" (kind: Ki
     suggestions = suggest(row)
     expect suggestions.has(Suggestion { cause: :copying(slip), position, intended })
     for suggestion in suggestions { expect gives(suggestion, row) }
+  }
+}
+
+// Has runs of empty places. A product's first factor may end in the reciprocal of its second, which
+// makes the answer as short as it can be.
+fn draw_sparse(edit rng: random.Rng, kind: Kind) -> Equation {
+  if kind is :reciprocal {
+    input = number(["1,0,45", "41,0,22,30", "3,37,0,50", "3,0,50,41,40"][rng.below(4)])
+    return Equation.work_out(kind, [input]) else panic("it's regular")
+  }
+
+  var second = number("1")
+  prime = [2, 3, 5][rng.below(3)]
+  for _ in 0..rng.below(12) { second = second.times(Number.single(Place(prime))) }
+  var places = List<Place>()
+  if rng.below(2) == 0 {
+    places = reciprocal.of(second).number()?.places else panic("it's regular")
+  }
+
+  for _ in 0..1 + rng.below(2) {
+    places.grow_by(rng.below(6), 0)
+    places.push(Place(1 + rng.below(59)))
+  }
+
+  inputs: List<Number> = [Number.of(places) else panic("it isn't zero"), second]
+  Equation.work_out(kind, inputs[..kind.input_count]) else panic("it has an answer")
+}
+
+test "however one slip is transcribed, the true row is suggested" (kind: Kind, seed: u32) {
+  var rng = random.new(seed)
+  intended = draw_sparse(edit rng, kind)
+  for position, meant in intended.numbers {
+    // The slips that put an empty place at an end, or take a place away.
+    for (_, spoiled) in raw_slips(highest_first(meant)) {
+      if spoiled.all(place => place == 0) { continue }
+      is_short = spoiled.size < meant.places.size
+      is_odd = spoiled.size == meant.places.size and (spoiled.first() == 0 or spoiled.last() == 0)
+      if not (is_short or is_odd) { continue }
+      var row = Row { kind, entries: intended.numbers.map(it => to_entry(highest_first(it))) }
+      row.entries[position] = Entry.parse(spoiled.map(place => "{place}").join(","))
+      if row.is_right() { continue }
+      suggestions = suggest(row)
+      is_found = suggestions.any(it => it.position == position and it.intended == intended)
+      expect ("{row}", is_found) == ("{row}", true)
+      for suggestion in suggestions { expect gives(suggestion, row) }
+    }
   }
 }
 
@@ -149,7 +206,8 @@ fn broad(slip: Slip) -> Slip {
 fn model_readings(row: Row, position: Size) -> List<(Slip, Equation)> {
   signs = row.entries[position].signs.reversed()
   var found = List<(Slip, Equation)>(), blanked = copy row
-  for size in max(signs.size - 1, 1)..=signs.size + 1 {
+  place_count = row.entries.sum(entry => entry.signs.size)
+  for size in max(signs.size - 1, 1)..=4 * place_count {
     blanked.entries[position] = Entry { signs: List.filled(size, entry.unreadable) }
     var true_rows = Restorations(blanked)
     while true_rows.next() is some(intended) {
