@@ -32,6 +32,8 @@ SPEC.md is a short brief, so these were decided without the owner.
 - A suggestion changes the tablet, so it isn't a restoration. If the row has gaps too, it shows one
   reading for each slip, and says if there are others. The same slip at another place of the number
   gets a line of its own.
+- An omitted first or last place takes any empty places beside it along, so `25` may be `2,0,25`. An
+  end place that's miscopied as empty counts as omitted.
 - "One wedge out" is a case of "miscopied", and "written twice" and "an empty place added" are cases
   of "added". The narrower name is for the reading that's shown, and its others may be of the
   broader.

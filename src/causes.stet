@@ -3,7 +3,7 @@ import ./choices { Choices }
 import ./entry { Entry, Sign }
 import ./equation { Equation }
 import ./number { Number, Place, carried, carries, column_sums, total, value }
-import ./reciprocal
+import ./reciprocal { Progress }
 import ./restore
 import ./row { Row }
 import ./search { Search }
@@ -166,8 +166,14 @@ fn add_copying_slips(edit found: List<Suggestion>, row: Row, position: Size) {
   // No mend touches the other entries, so what they allow is worked out just once.
   shortlist = restore.shortlist(row, position)
   written = Shape.of(row.entries[position]).places
+  longest = if shortlist is some(rows) {
+    rows.map(it => it.numbers[position].places.size).max() else 0
+  } else {
+    most_places(row, position)
+  }
+
   for mend in mends(signs, written) {
-    shapes = mend.shapes(written)
+    shapes = mend.shapes(written, longest)
     readings = if shortlist is some(rows) {
       rows.filter(it => is_reading(it, row, position, shapes))
     } else {
@@ -222,6 +228,7 @@ fn first_two_readings(row: Row, position: Size, shapes: [Shape]) -> List<Equatio
 data Mend { slip: Slip, at: Size, replaces: Size, places: List<Choices> }
 
 const any_place = Choices.of(entry.unreadable)
+const full_place = any_place.without(0)
 const empty_place = Choices.only(0)
 
 fn mends(signs: [Sign], written: [Choices]) -> List<Mend> {
@@ -233,7 +240,7 @@ fn mends(signs: [Sign], written: [Choices]) -> List<Mend> {
     }
 
     if below != entry.unreadable {
-      all.push(Mend { slip: :omitted, at, replaces: 0, places: [any_place.without(0)] })
+      all.push(Mend { slip: :omitted, at, replaces: 0, places: [full_place] })
     }
   }
 
@@ -267,21 +274,59 @@ fn mends(signs: [Sign], written: [Choices]) -> List<Mend> {
 }
 
 // The numbers that this slip would turn into what's written.
-fn Mend.shapes(self, written: [Choices]) -> List<Shape> {
-  var all = List<List<Choices>>(), below = copy written[..@at]
-  all.push(below + @places + written[@at + @replaces..])
-
-  // A place that's put back below a run of gaps stands for one that's omitted anywhere in that run.
-  // It only has to move up past a gap that's empty, so no number is searched for again and again.
-  if @slip is :omitted {
-    for at in @at..written.size {
-      if written[at].without(0) != any_place.without(0) { break }
-      below.push(if written[at].has(0) { empty_place } else { written[at] })
-      all.push(below + @places + written[at + 1..])
-    }
+fn Mend.shapes(self, written: [Choices], longest: Int) -> List<Shape> {
+  all: List<List<Choices>> = if @slip is :omitted {
+    omissions(written, @at, longest)
+  } else {
+    [written[..@at] + @places + written[@at + @replaces..]]
   }
 
   all.filter_map(places => Shape.with_places(places))
+}
+
+// A place that's put back below a run of gaps stands for one that's omitted anywhere in that run.
+fn omissions(written: [Choices], first: Size, longest: Int) -> List<List<Choices>> {
+  var below = copy written[..first]
+  var all: List<List<Choices>> = [below + [full_place] + written[first..]]
+
+  // It only has to move up past a gap that's empty, so no number is searched for again and again.
+  for at in first..written.size {
+    if written[at].without(0) != full_place { break }
+    below.push(if written[at].has(0) { empty_place } else { written[at] })
+    all.push(below + [full_place] + written[at + 1..])
+  }
+
+  // Without an end place, the empty ones beside it aren't written either.
+  if first > 0 and below.size < written.size { return all }
+  for count in 1..longest - written.size {
+    empties = List.filled(count, empty_place)
+    if first == 0 { all.push([full_place] + empties + written) }
+    if below.size == written.size { all.push(written + empties + [full_place]) }
+  }
+
+  all
+}
+
+// The longest that a number of a product or a square can be. The answer has at most one place fewer
+// than its factors together, counting the empty ones at its end, and a square has at most one such.
+fn most_places(row: Row, position: Size) -> Int {
+  sizes = row.entries.map(entry => entry.signs.size)
+  if position == row.kind.input_count { return sizes[0] + sizes[position - 1] }
+  if row.kind is :square { return sizes[1] / 2 + 1 }
+  sizes[2] + most_empties(row.entries[1 - position]) + 1 - sizes[1 - position]
+}
+
+// The most empty places that a factor can leave at the end of a product. That's one for each step
+// of the search for its reciprocal, and so fewer than four for each place, since 3^4 is over 60.
+fn most_empties(factor: Entry) -> Int {
+  number = factor.number() else return 4 * factor.signs.size - 1
+  var progress = Progress.start(number), count = 0
+  while progress.next_factor() is some(next) {
+    progress.multiply(next)
+    count += 1
+  }
+
+  count
 }
 
 // What was found in the mended row may point to a narrower slip.

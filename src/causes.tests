@@ -34,7 +34,7 @@ test suggested {
 test "an end place that's omitted takes the empty places beside it along" {
   expect suggested("square 1,25 = 25") == ["omitted 2,0,25"]
   expect suggested("square 5 = 1,0,0,10,0,0,25") == ["omitted 1,0,0,5"]
-  expect suggested("1 x 7 = 7,0,35") == ["omitted 1,0,5"]
+  expect suggested("1 x 7 = 7,0,35") == ["omitted 7,0,35", "omitted 1,0,5"]
 }
 
 // Every way that a scribe could make one slip in copying these places, with the highest first.
