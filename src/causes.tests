@@ -163,6 +163,14 @@ test "however one slip is transcribed, the true row is suggested" (kind: Kind, s
       is_found = suggestions.any(it => it.position == position and it.intended == intended)
       expect ("{row}", is_found) == ("{row}", true)
       for suggestion in suggestions { expect gives(suggestion, row) }
+
+      // With a gap in another number, it may be one of several readings.
+      other = (position + 1 + rng.below(kind.input_count)) % row.entries.size
+      hide_digit(edit rng, edit row.entries[other])
+      if Restorations(row).next() is not none { continue }
+      is_mentioned = suggest(row)
+        .any(it => it.position == position and (it.intended == intended or it.has_other_readings))
+      expect ("{row}", is_mentioned) == ("{row}", true)
     }
   }
 }
