@@ -45,6 +45,11 @@ test "the tablet's answer is set where it agrees best" {
     """
 }
 
+test "a gap at an end is marked where the answer has nothing" {
+  expect working("1,2 x 3 = 3,6,?")
+    .ends_with("|answer   3  6\n|tablet   3  6  ?\n|               ^")
+}
+
 test "a reciprocal shows each factor" {
   expect working("reciprocal 2,5 = 28,47") == """
     |  2,5 x 12 = 25     factors so far: 12
