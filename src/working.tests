@@ -142,7 +142,8 @@ fn check_multiplication(kind: Kind, inputs: [Number], written: Entry) -> Int {
   for column in answer.keys() + tablet.cells.keys() {
     place = answer.get(column)?.to_int() else 0
     sign = written.signs.get(column - start) else entry.empty
-    if not sign.admits(Place(place)) { marks[column] = "^" }
+    is_end = column == start or column == start + written.signs.size - 1
+    if not sign.admits(Place(place)) or (is_end and place == 0) { marks[column] = "^" }
   }
 
   last_lines: List<Printed> = if marks.is_empty() {
@@ -170,6 +171,23 @@ test "an answer with one wrong place gets one mark" (left: Number, right: Number
   expect check_multiplication(:product, [left, right], Entry { signs }) == 0
   signs[at % places.size] = Sign.of(places[at % places.size] % 59 + 1)
   expect check_multiplication(:product, [left, right], Entry { signs }) == 1
+}
+
+type Few<T> = List<T> where it.size <= 2
+
+test "the working has a mark just when the row is wrong" (
+  left: Number,
+  right: Number,
+  below: Few<Sign>,
+  above: Few<Sign>,
+  hidden: Few<Size>,
+) {
+  product = big_product(left, right)
+  var signs = below + product.places.map(place => Sign.of(place)) + above
+  for at in hidden { signs[at % signs.size] = entry.unreadable }
+  if not entry.is_trimmed(signs) { return }
+  written = Entry { signs }
+  expect (check_multiplication(:product, [left, right], written) == 0) == written.admits(product)
 }
 
 type Exponent = Int where 0 <= it <= 20
