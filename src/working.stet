@@ -1,8 +1,10 @@
 // The steps of a calculation, set out for a student to follow.
+import ./choices { Choices }
 import ./entry { Entry }
 import ./equation { Kind }
 import ./number { Number, Place, carried, carries, column_sums }
 import ./reciprocal { Progress }
+import ./shape { Shape }
 
 // If the tablet's answer is given, it's compared with the true one.
 pub fn print_for(kind: Kind, inputs: [Number], written: read Entry?, print: fn(Str)) {
@@ -41,17 +43,18 @@ fn multiplication(left: Number, right: Number, written: read Entry?, print: fn(S
 
 // Sets the tablet's answer where it agrees best with the true one, and marks where they differ.
 fn comparison(answer: [Int], written: Entry) -> List<Line> {
+  shape = Shape.of(written)
   low_ends_meet = answer.find_where(place => place != 0) else panic("a product isn't zero")
   high_ends_meet = answer.size - written.signs.size
-  var start = low_ends_meet, fewest = differences(answer, written, start).size
+  var start = low_ends_meet, fewest = differences(answer, shape, start).size
   for other in min(low_ends_meet, high_ends_meet)..=max(low_ends_meet, high_ends_meet) {
-    count = differences(answer, written, other).size
+    count = differences(answer, shape, other).size
     if count < fewest { (start, fewest) = (other, count) }
   }
 
   first = min(start, 0)
   var marks: List<Text> = List.filled(max(answer.size, start + written.signs.size) - first, "")
-  for column in differences(answer, written, start) { marks[column - first] = "^" }
+  for column in differences(answer, shape, start) { marks[column - first] = "^" }
   [
     Line { label: "tablet", start, cells: written.signs.map(sign => "{sign}") },
     Line { label: "", start: first, cells: marks },
@@ -59,12 +62,12 @@ fn comparison(answer: [Int], written: Entry) -> List<Line> {
 }
 
 // The columns in which the two differ. Beyond its ends, a number's places are empty.
-fn differences(answer: [Int], written: Entry, start: Int) -> List<Int> {
+fn differences(answer: [Int], written: Shape, start: Int) -> List<Int> {
   var columns = List<Int>()
-  for column in min(start, 0)..max(answer.size, start + written.signs.size) {
+  for column in min(start, 0)..max(answer.size, start + written.places.size) {
     place = answer.get(column) else 0
-    sign = written.signs.get(column - start) else entry.empty
-    if not sign.admits(Place(place)) { columns.push(column) }
+    choices = written.places.get(column - start) else Choices.only(0)
+    if not choices.has(Place(place)) { columns.push(column) }
   }
 
   columns
