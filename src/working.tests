@@ -45,6 +45,11 @@ test "the tablet's answer is set where it agrees best" {
     """
 }
 
+test "an answer that has slipped along by a place is set under its own places" {
+  expect working("1,2,3,4,5 x 1 = 2,3,4,5,6")
+    .ends_with("|answer   1  2  3  4  5\n|tablet      2  3  4  5  6\n|         ^              ^")
+}
+
 test "a gap at an end is marked where the answer has nothing" {
   expect working("1,2 x 3 = 3,6,?")
     .ends_with("|answer   3  6\n|tablet   3  6  ?\n|               ^")
