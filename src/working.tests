@@ -195,6 +195,32 @@ test "the working has a mark just when the row is wrong" (
   expect (check_multiplication(:product, [left, right], written) == 0) == written.admits(product)
 }
 
+type ShortNumber = Number where it.places.size <= 6
+
+test "no alignment has fewer marks than the one that's shown" (
+  left: ShortNumber,
+  right: ShortNumber,
+  below: Few<Place>,
+  above: Few<Place>,
+  lost_below: u8,
+  lost_above: u8,
+) {
+  answer = big_product(left, right).places
+  rest = answer[Int(lost_below) % answer.size..]
+  kept = rest[..rest.size - Int(lost_above) % rest.size]
+  places = Number.of(below + kept + above)?.places else return
+  written = Entry { signs: places.map(place => Sign.of(place)) }
+  mark_count = check_multiplication(:product, [left, right], written)
+  for start in 1 - places.size..answer.size {
+    var count = 0
+    for column in -places.size..answer.size + places.size {
+      if (answer.get(column) else 0) != (places.get(column - start) else 0) { count += 1 }
+    }
+
+    expect mark_count <= count
+  }
+}
+
 type Exponent = Int where 0 <= it <= 20
 
 test "each step to a reciprocal is true, and follows from the last" (
