@@ -46,11 +46,16 @@ fn comparison(answer: [Int], written: Entry) -> List<Line> {
   shape = Shape.of(written)
   low_ends_meet = answer.find_where(place => place != 0) else panic("a product isn't zero")
   high_ends_meet = answer.size - written.signs.size
-  var start = low_ends_meet, fewest = differences(answer, shape, start).size
-  for other in min(low_ends_meet, high_ends_meet)..=max(low_ends_meet, high_ends_meet) {
-    count = differences(answer, shape, other).size
-    if count < fewest { (start, fewest) = (other, count) }
-  }
+  starts = List.filled_by(answer.size + written.signs.size - 1, at => at + 1 - written.signs.size)
+
+  // A tie goes to an alignment between those two, then to one that marks fewer legible places, and
+  // then to the one nearest the low ends'.
+  start = starts.min_by(other => {
+    marked = differences(answer, shape, other)
+    legible = marked.count(column => written.signs.get(column - other)?.place() is not none)
+    from_low = (other - low_ends_meet).abs()
+    (marked.size, from_low + (other - high_ends_meet).abs(), legible, from_low)
+  }) else panic("neither number is empty")
 
   first = min(start, 0)
   var marks: List<Text> = List.filled(max(answer.size, start + written.signs.size) - first, "")

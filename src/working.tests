@@ -53,6 +53,7 @@ test "an answer that has slipped along by a place is set under its own places" {
 test "a gap at an end is marked where the answer has nothing" {
   expect working("1,2 x 3 = 3,6,?")
     .ends_with("|answer   3  6\n|tablet   3  6  ?\n|               ^")
+  expect working("2 x 3 = 6,?").ends_with("|answer   6\n|tablet   6  ?\n|            ^")
 }
 
 test "a reciprocal shows each factor" {
