@@ -1,0 +1,12 @@
+#!/bin/sh
+# What happens to the report when a check is stopped, or its output can't be written.
+set -eu
+
+[ -w /dev/full ] || { echo "there's no /dev/full" > "$SKIP_FILE"; exit 0; }
+
+# This row has more restorations than could ever be listed.
+echo '?,?,?,?,? x ?,?,? = ?,?,?,?,?,?,?,?' > endless
+code=0
+timeout 20 "$PROGRAM" check endless > /dev/full 2> err || code=$?
+[ "$code" = 101 ] || { echo "on a full disk, expected exit code 101, but got $code"; exit 1; }
+grep -q '^sixty: output was lost' err || { echo "it went on after its output was lost: $(cat err)"; exit 1; }
