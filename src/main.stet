@@ -80,6 +80,9 @@ fn check(file: cli.FileOrDash?) -> u8 {
 }
 
 fn run(options: Options) -> u8 {
+  // That prints without saying whether it could, so work would go on after the disk was full.
+  claim never uses Console
+
   match options.command {
     :check(file) => check(file)
     :multiply(a, b, display) => calculate(:product, [read_number(a), read_number(b)], display)
