@@ -2,6 +2,7 @@
 import cli
 import io
 import system
+import tasks
 import ./entry { Entry }
 import ./equation { Equation, Kind }
 import ./number { Number }
@@ -31,6 +32,7 @@ Display is cli.Cli { working as "-w --working" }
 
 const does_not_hold: u8 = 1
 const bad_input: u8 = 2
+const lost_output: u8 = 101
 
 type BadInput { message: Text }
 
@@ -39,13 +41,11 @@ fn read_number(text: Str) -> Number {
   entry.number() else fail BadInput { message: "\"{text}\" has a gap" }
 }
 
-fn calculate(kind: Kind, inputs: [Number], display: Display) -> u8 {
-  if display.working {
-    working.print_for(kind, inputs, none, text => Console.print(text))
-  }
+fn calculate(kind: Kind, inputs: [Number], display: Display, print: fn(Str)) -> u8 {
+  if display.working { working.print_for(kind, inputs, none, print) }
 
   if Equation.work_out(kind, inputs) is some(equation) {
-    Console.print("{equation.numbers[inputs.size]}")
+    print("{equation.numbers[inputs.size]}")
     return 0
   }
 
@@ -58,7 +58,7 @@ fn read_row(line: [u8]) -> Row? {
   Row.parse(line.utf8_lossy()) catch e { fail BadInput { message: "{e}" } }
 }
 
-fn check(file: cli.FileOrDash?) -> u8 {
+fn check(file: cli.FileOrDash?, print: fn(Str)) -> u8 {
   var tally = Tally(), line_number = 0
   io.reader_or_stdin(file?.path()).each_line(line => {
     line_number += 1
@@ -68,26 +68,25 @@ fn check(file: cli.FileOrDash?) -> u8 {
       return
     }
 
-    if parsed is some(row) {
-      tally.add(report.check(line_number, row, text => Console.print(text)))
-    }
+    if parsed is some(row) { tally.add(report.check(line_number, row, print)) }
   }) catch e {
     fail BadInput { message: "{e}" }
   }
 
-  Console.print("{tally}")
+  print("{tally}")
   if tally.skipped > 0 { bad_input } else if tally.count(:wrong) > 0 { does_not_hold } else { 0 }
 }
 
-fn run(options: Options) -> u8 {
-  // That prints without saying whether it could, so work would go on after the disk was full.
-  claim never uses Console
+fn run(options: Options, print: fn(Str)) -> u8 {
+  // Only `print` notices that output was lost, and stops the work.
+  claim never uses Console except [print]
 
   match options.command {
-    :check(file) => check(file)
-    :multiply(a, b, display) => calculate(:product, [read_number(a), read_number(b)], display)
-    :square(n, display) => calculate(:square, [read_number(n)], display)
-    :reciprocal(n, display) => calculate(:reciprocal, [read_number(n)], display)
+    :check(file) => check(file, print)
+    :multiply(a, b, display) =>
+      calculate(:product, [read_number(a), read_number(b)], display, print)
+    :square(n, display) => calculate(:square, [read_number(n)], display, print)
+    :reciprocal(n, display) => calculate(:reciprocal, [read_number(n)], display, print)
   }
 }
 
@@ -95,7 +94,21 @@ fn complain(exit_code: u8, message: Str) -> u8 {
   io.report(exit_code, "sixty: {system.unquoted_line(message)}")
 }
 
+// A row's restorations may be too many to wait for, so this doesn't return to the search.
+fn give_up(error: io.Error) -> never {
+  tasks.quit(complain(lost_output, "output was lost: {error}"))
+}
+
 fn main() -> u8 {
   options = cli.read<Options>("sixty") catch e { return cli.report(e) }
-  run(options) catch e { complain(bad_input, e.message) }
+  var exit_code = u8(0)
+  io.with_stdout(add => {
+    exit_code = run(options, line => add("{line}\n") catch e { give_up(e) }) catch e {
+      complain(bad_input, e.message)
+    }
+  }) catch e {
+    give_up(e)
+  }
+
+  exit_code
 }

@@ -10,3 +10,8 @@ code=0
 timeout 20 "$PROGRAM" check endless > /dev/full 2> err || code=$?
 [ "$code" = 101 ] || { echo "on a full disk, expected exit code 101, but got $code"; exit 1; }
 grep -q '^sixty: output was lost' err || { echo "it went on after its output was lost: $(cat err)"; exit 1; }
+
+# A wrong row's exit code doesn't hide the loss.
+code=0
+echo '2 x 3 = 7' | "$PROGRAM" check > /dev/full 2> err || code=$?
+[ "$code" = 101 ] || { echo "for a lost report, expected exit code 101, but got $code"; exit 1; }
