@@ -1,5 +1,5 @@
 #!/bin/sh
-# What happens to the report when a check is stopped, or its output can't be written.
+# Runs the built program with a full disk for its output.
 set -eu
 
 [ -w /dev/full ] || { echo "there's no /dev/full" > "$SKIP_FILE"; exit 0; }
