@@ -19,3 +19,6 @@ expect_kept() {
 }
 
 expect_kept '2 x 3 = 7'
+expect_kept '2 x 3 = 6'
+expect_kept '2 x ? = 6' '# edge' ''
+expect_kept '?,? x 2 = ?,?' 'reciprocal 7 = 9' 'square 2 = 4'
