@@ -68,7 +68,12 @@ fn check(file: cli.FileOrDash?, print: fn(Str)) -> u8 {
       return
     }
 
-    if parsed is some(row) { tally.add(report.check(line_number, row, print)) }
+    if parsed is some(row) {
+      tally.add(report.check(line_number, row, print))
+
+      // The next row may be so slow that it's interrupted. If this fails, so will the next print.
+      _ = system.Stdout.flush()
+    }
   }) catch e {
     fail BadInput { message: "{e}" }
   }
