@@ -52,6 +52,13 @@ test "a true row is right, whatever the size of its numbers" with scenarios {
   })
 }
 
+test "a comment ends at a carriage return" with scenarios {
+  with_tool(() => {
+    result = run_command("check", input: "# obverse\r2 x 3 = 7\r")
+    expect result.exit_code == 1 and result.stdout.starts_with("line 2: wrong: 2 x 3 = 7\n")
+  })
+}
+
 test "a wrong row exits with 1" with scenarios {
   row = each("7 x 8 = 54", "square 1,25 = 2,25", "reciprocal 7 = 8,34,17")
   with_tool(() => {
