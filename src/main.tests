@@ -196,3 +196,12 @@ test "the tally and the exit code follow from the rows" (samples: Samples) with 
     }
   })
 }
+
+test "the report is the same whichever way the lines end" (samples: Samples) with scenarios {
+  lines = samples.flat_map(it => if it is :blank { [it.line, ""] } else { [it.line, it.line] })
+  ending = each("\r\n", "\r")
+  with_tool(() => {
+    expect run_command("check", input: lines.join(ending))
+      == run_command("check", input: lines.join("\n"))
+  })
+}
