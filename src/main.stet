@@ -58,9 +58,16 @@ fn read_row(line: [u8]) -> Row? {
   Row.parse(line.utf8_lossy()) catch e { fail BadInput { message: "{e}" } }
 }
 
+// A line ends at LF, at CR LF or at a CR alone, so that a comment can't hide the rows after it.
+fn each_line(file: cli.FileOrDash?, handle: fn([u8])) {
+  io.reader_or_stdin(file?.path()).each_line(text => {
+    for line in text.trim_end().split('\r') { handle(line) }
+  })
+}
+
 fn check(file: cli.FileOrDash?, print: fn(Str)) -> u8 {
   var tally = Tally(), line_number = 0
-  io.reader_or_stdin(file?.path()).each_line(line => {
+  each_line(file, line => {
     line_number += 1
     parsed = read_row(line) catch e {
       _ = complain(bad_input, "line {line_number}: {e.message}")
