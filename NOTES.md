@@ -5,8 +5,14 @@ SPEC.md is a short brief, so these were decided without the owner.
 - **Can a break hide an unknown number of places?** Taken as no: each `?` is one place. A break of
   any length would often have endless restorations, and they couldn't all be listed.
 - **Can a gap at either end of a number be an empty place?** Taken as no, since a scribe writes
-  nothing there. Inside a number it can.
+  nothing there. Inside a number it can. So `1,15 x 48 = 1,0,0` is right, but `1,15 x 48 = 1,?,?` is
+  wrong. The alternative is to list such fillings as restorations too.
 - **Should a row with millions of restorations be cut off?** Taken as no, since all are to be listed.
+- **Should a lost carry be tried when a factor has a gap?** Taken as no, since it would mean trying
+  every filling. So `1,2? x 47 = 47,35` gets no cause and no working, though `1,25` would get both.
+  Nor is `reciprocal 7 = 8,3?,17` named as an approximation. Either could be tried for small gaps.
+- **Should a slow row be given up on?** Taken as no, so it holds up the rest of its table. README.md
+  says which rows are slow. The alternative is a limit, and a fourth verdict for a row that meets it.
 
 ## Rules that must always hold
 1. The arithmetic is exact, however long the numbers are.
@@ -23,6 +29,7 @@ SPEC.md is a short brief, so these were decided without the owner.
 - A number with a point or a semicolon, a place above 59, and zero are refused.
 - A written empty place at an end is refused if the place beside it might be empty too, as in
   `1,?,0`. Dropping it would silently rule out some restorations.
+- A line can end in LF, CR LF or CR.
 - A line that isn't understood is reported on standard error, and the rest are still checked.
 - An approximate reciprocal is a wrong row, however close it is. It's named if it's the first places
   of the endless reciprocal, or those with 1 added to the last, so that 59 rounds up to 1.
