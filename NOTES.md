@@ -12,7 +12,7 @@ SPEC.md is a short brief, so these were decided without the owner.
   every filling. So `1,2? x 47 = 47,35` gets no cause and no working, though `1,25` would get both.
   Nor is `reciprocal 7 = 8,3?,17` named as an approximation. Either could be tried for small gaps.
 - **Should a slow row be given up on?** Taken as no, so it holds up the rest of its table. README.md
-  says which rows are slow. The alternative is a limit, and a fourth verdict for a row that meets it.
+  says which rows are slow. The alternative is a limit, with a verdict for a row that meets it.
 
 ## Rules that must always hold
 1. The arithmetic is exact, however long the numbers are.

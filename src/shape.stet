@@ -16,9 +16,7 @@ pub spec fn Shape.holds(self, number: Number) -> Bool { is_among(number.places, 
 
 // A gap at either end can't be an empty place.
 pub fn Shape.of(entry: Entry) -> Shape {
-  claim every number: Number {
-    if keeps_digits(entry, number) { result.holds(number) }
-  }
+  claim every number: Number { result.holds(number) == keeps_digits(entry, number) }
 
   Shape.with_places(entry.signs.map(sign => Choices.of(sign))) else panic("an entry is trimmed")
 }
