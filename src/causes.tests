@@ -2,7 +2,9 @@ import big
 import random
 import ./equation { Kind }
 import ./helpers { from_big, number, to_big }
+import ./report
 import ./restore { Restorations }
+import ./row { whole_text }
 
 fn suggested(line: Str) -> List<Text> {
   row = Row.parse(line) else panic("it's a row")
@@ -379,6 +381,106 @@ test "each lost carry is suggested" (is_square: Bool, seed: u32) {
     suggestions = suggest(row)
     expect suggestions.has(Suggestion { cause: :lost_carry(column, amount), position, intended })
     for suggestion in suggestions { expect gives(suggestion, row) }
+  }
+}
+
+// The numbers that an entry could be, from the smallest up.
+fn model_fillings(entry: Entry) -> List<Number> {
+  var all: List<List<Place>> = [[]]
+  for sign in reverse entry.signs {
+    values = List.filled_by(60, place => Place(place)).filter(place => sign.admits(place))
+    all = all.flat_map(higher => values.map(place => [place] + higher))
+  }
+
+  all.filter(it => it.first() != 0 and it.last() != 0).filter_map(it => Number.of(it))
+}
+
+// The true rows that agree with what's before the `=`, by the first number and then the second.
+fn model_true_rows(row: Row) -> List<Equation> {
+  var all: List<List<Number>> = [[]]
+  for entry in row.entries[..row.kind.input_count] {
+    numbers = model_fillings(entry)
+    all = all.flat_map(earlier => numbers.map(it => earlier + [it]))
+  }
+
+  all.filter_map(inputs => Equation.work_out(row.kind, inputs))
+}
+
+// A wrong answer, and the words for its slip, which is suggested in the order of `rank`.
+data Miscalculation { rank: Int, words: Text, answer: List<Int> }
+
+fn miscalculations(intended: Equation) -> List<Miscalculation> {
+  last = intended.kind.input_count
+  meant = highest_first(intended.numbers[last])
+  var all = List<Miscalculation>()
+  for column in 1..intended.numbers[0].places.size + intended.numbers[last - 1].places.size {
+    if intended.kind is :reciprocal { break }
+    (amount, answer) = losing_carry(intended, column)
+    words = "a carry of {amount} out of column {column} from the right was lost"
+    if amount > 0 and answer.size > 0 { all.push(Miscalculation { rank: column, words, answer }) }
+  }
+
+  if meant.count(place => place == 0) >= 2 {
+    answer = meant.filter(place => place != 0)
+    all.push(Miscalculation { rank: 98, words: "all the empty places were omitted from _", answer })
+  }
+
+  for size in 1..meant.size - 1 {
+    if meant[size - 1] == 0 { continue }
+    all.push(Miscalculation { rank: 99, words: "_ was cut short", answer: meant[..size] })
+  }
+
+  all
+}
+
+fn model_line(readings: [Text]) -> Text? {
+  others = if readings.size > 1 { " (among other readings)" } else { "" }
+  "perhaps {try readings.first()}{others}"
+}
+
+fn model_calculating_lines(row: Row) -> List<Text> {
+  written = row.entries[row.kind.input_count]
+  var readings = List.filled(100, List<Text>())
+  for intended in model_true_rows(row) {
+    for slip in miscalculations(intended) {
+      if not agree(written.signs.reversed(), slip.answer) { continue }
+      readings[slip.rank].push("{slip.words.replace("_", "{written}")}: {whole_text(intended)}")
+    }
+  }
+
+  readings.filter_map(it => model_line(it))
+}
+
+// What the report says between its verdict and the working. It's none unless the row is wrong.
+fn explanation(row: Row) -> List<Text>? {
+  if Restorations(row).next() is not none { return none }
+  var lines = List<Text>()
+  expect report.check(1, row, line => lines.push(line.trim())) == :wrong
+  end = lines.find_where(line => line == "working:" or line.starts_with("no filling of the gaps"))
+  copy lines[1..end else panic("one of those is always said")]
+}
+
+test "a slip in calculating is named, whichever digits are lost" (kind: Kind, seed: u32) {
+  var rng = random.new(seed)
+  intended = if rng.below(2) == 0 {
+    draw_equation(edit rng, kind)
+  } else {
+    draw_sparse(edit rng, kind)
+  }
+
+  planted = miscalculations(intended)
+  for word in ["carry", "empty", "short"] {
+    slip = rng.choice(planted.filter(it => it.words.contains(word))) else continue
+    var row = Row { kind, entries: intended.numbers.map(it => to_entry(highest_first(it))) }
+    row.entries[kind.input_count] = to_entry(slip.answer)
+    for _ in 0..2 {
+      hide_digit(edit rng, edit row.entries[rng.below(kind.input_count)])
+    }
+
+    for _ in 0..rng.below(5) { hide_digit(edit rng, edit row.entries[kind.input_count]) }
+    lines = explanation(row) else continue
+    copying = lines.filter(line => Slip.all.any(it => line.starts_with("perhaps {it.wording}")))
+    expect ("{row}", lines) == ("{row}", model_calculating_lines(row) + copying)
   }
 }
 
