@@ -8,9 +8,8 @@ SPEC.md is a short brief, so these were decided without the owner.
   nothing there. Inside a number it can. So `1,15 x 48 = 1,0,0` is right, but `1,15 x 48 = 1,?,?` is
   wrong. The alternative is to list such fillings as restorations too.
 - **Should a row with millions of restorations be cut off?** Taken as no, since all are to be listed.
-- **Should a lost carry be tried when a factor has a gap?** Taken as no, since it would mean trying
-  every filling. So `1,2? x 47 = 47,35` gets no cause and no working, though `1,25` would get both.
-  Nor is `reciprocal 7 = 8,3?,17` named as an approximation. Either could be tried for small gaps.
+- **Should an approximation be tried when the row has a gap?** Taken as no, so
+  `reciprocal 7 = 8,3?,17` isn't named as one.
 - **Should a slow row be given up on?** Taken as no, so it holds up the rest of its table. README.md
   says which rows are slow. The alternative is a limit, with a verdict for a row that meets it.
 
@@ -36,6 +35,10 @@ SPEC.md is a short brief, so these were decided without the owner.
 - Restorations of products and squares are printed as they're found, so they aren't always in order.
 - A lost carry is the whole carry out of one column, when the products of places are added by
   column.
+- A lost carry, an answer without its empty places and one that's cut short come before the copying
+  slips, in that order, with the carries by column from the right. Each gets one line, or a carry
+  one for each column. It shows the smallest filling that it explains, by the first number and then
+  the second, and says if there's another.
 - A suggestion changes the tablet, so it isn't a restoration. If the row has gaps too, it shows one
   reading for each slip, and says if there are others. The same slip at another place of the number
   gets a line of its own.

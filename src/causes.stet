@@ -38,24 +38,80 @@ pub data Suggestion {
   has_other_readings: Bool = false,
 }
 
-// Lists each single slip that explains a row that has no restoration.
-pub fn suggest(row: Row) -> List<Suggestion> {
-  var copying = List<Suggestion>()
-  for position in reverse 0..row.entries.size { add_copying_slips(edit copying, row, position) }
-  copying.sort_by(it => if it.cause is :copying(slip) { Int(slip) } else { 0 })
-  calculating_slips(row) + copying
+pub data Findings {
+  suggestions: List<Suggestion>,
+  // Whether every slip was tried in full.
+  is_complete: Bool,
 }
 
-// These spoil the answer alone, and can only be tried if the true one is known.
-fn calculating_slips(row: Row) -> List<Suggestion> {
-  inputs = row.inputs() else return []
-  intended = Equation.work_out(row.kind, inputs) else return []
-  written = row.entries[inputs.size]
-  places = intended.numbers[inputs.size].places
+// Looks for each single slip that explains a row that has no restoration.
+pub fn find(row: Row) -> Findings {
+  fillings = input_fillings(row)
+  var copying = List<Suggestion>()
+  for position in reverse 0..row.entries.size { add_copying_slips(edit copying, row, position) }
+  var suggestions = calculating_slips(row, fillings else []) + copying
+  suggestions.sort_by(it => it.cause.rank())
+  Findings { suggestions, is_complete: fillings is not none }
+}
+
+// The order that causes are suggested in.
+fn Cause.rank(self) -> (Int, Int) {
+  match self {
+    :lost_carry(column, _) => (0, column)
+    :all_empties_omitted => (1, 0)
+    :cut_short => (2, 0)
+    :copying(slip) => (3, Int(slip))
+  }
+}
+
+const most_fillings = 3600
+
+// Every way to fill the gaps before the `=`, in order of the first number and then the second.
+// Returns none if there are too many to try.
+fn input_fillings(row: Row) -> List<List<Number>>? {
+  shapes = row.entries[..row.kind.input_count].map(entry => Shape.of(entry))
+  var count = 1
+  for shape in shapes {
+    for choices in shape.places {
+      count *= choices.count()
+      if count > most_fillings { return none }
+    }
+  }
+
+  var fillings: List<List<Number>> = [[]]
+  for shape in shapes {
+    numbers = shape.numbers()
+    fillings = fillings.flat_map(earlier => numbers.map(number => earlier + [number]))
+  }
+
+  fillings
+}
+
+// These spoil the answer alone, and can't be undone, so they're made in each true row in turn.
+fn calculating_slips(row: Row, fillings: [List<Number>]) -> List<Suggestion> {
+  position = row.kind.input_count
+  var found = List<Suggestion>()
+  for inputs in fillings {
+    intended = Equation.work_out(row.kind, inputs) else continue
+    for cause in calculating_causes(intended, row.entries[position]) {
+      if found.find_where(it => it.cause.rank() == cause.rank()) is some(at) {
+        found[at].has_other_readings = true
+      } else {
+        found.push(Suggestion { cause, position, intended })
+      }
+    }
+  }
+
+  found
+}
+
+fn calculating_causes(intended: Equation, written: Entry) -> List<Cause> {
+  last = intended.kind.input_count
+  places = intended.numbers[last].places
 
   var causes = List<Cause>()
-  if row.kind is not :reciprocal {
-    causes = lost_carries(inputs[0], inputs[inputs.size - 1], written)
+  if intended.kind is not :reciprocal {
+    causes = lost_carries(intended.numbers[0], intended.numbers[last - 1], written)
   }
 
   // The loss of just one place is among the copying slips.
@@ -64,7 +120,7 @@ fn calculating_slips(row: Row) -> List<Suggestion> {
     if shows(written, places.last_items(written.signs.size)) { causes.push(:cut_short) }
   }
 
-  causes.map(cause => Suggestion { cause, position: inputs.size, intended })
+  causes
 }
 
 fn lost_carries(left: Number, right: Number, written: Entry) -> List<Cause> {

@@ -6,6 +6,8 @@ import ./report
 import ./restore { Restorations }
 import ./row { whole_text }
 
+fn suggest(row: Row) -> List<Suggestion> { find(row).suggestions }
+
 fn suggested(line: Str) -> List<Text> {
   row = Row.parse(line) else panic("it's a row")
   suggest(row).map(it => {
@@ -255,7 +257,8 @@ fn misreported(row: Row, position: Size) -> List<Text> {
     if not says_more and not shows_all { faults.push("{slip.name}: a reading goes unmentioned") }
   }
 
-  if suggestions.any(it => it.cause is not :copying(_) and it.has_other_readings) {
+  if row.inputs() is not none
+      and suggestions.any(it => it.cause is not :copying(_) and it.has_other_readings) {
     faults.push("legible inputs have only one answer")
   }
 
@@ -482,6 +485,21 @@ test "a slip in calculating is named, whichever digits are lost" (kind: Kind, se
     copying = lines.filter(line => Slip.all.any(it => line.starts_with("perhaps {it.wording}")))
     expect ("{row}", lines) == ("{row}", model_calculating_lines(row) + copying)
   }
+}
+
+fn filling_count(line: Str) -> Int? {
+  input_fillings(Row.parse(line) else panic("it's a row"))?.size
+}
+
+// A gap at an end can't be empty, and those of the answer don't count.
+test filling_count {
+  "2 x 3 = ?,?,?,?"                   => 1
+  "?0,?0,?5 x 0? = 1"                 => 1620
+  "? x ? = 1"                         => 3481
+  "1,?,1 x 1,?,1 = 1"                 => 3600
+  "reciprocal ?0,?,0? = 1"            => 2700
+  "0?,?0 x 0?,0? = 1"                 => none  // It has 3,645.
+  "?,?,?,?,?,?,? x ?,?,?,?,?,?,? = 1" => none
 }
 
 fn rounding(line: Str) -> Rounding? { approximation(Row.parse(line) else panic("it's a row")) }

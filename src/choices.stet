@@ -63,6 +63,11 @@ pub fn Choices.most(self) -> Place {
   Place(@bits.bit_width() - 1)
 }
 
+// From the least up.
+pub fn Choices.list(self) -> List<Place> {
+  List.filled_by(60, place => Place(place)).filter(place => @has(place))
+}
+
 pub fn Choices.without(self, place: Place) -> Choices {
   claim every other: Place { result.has(other) == (@has(other) and other != place) }
 

@@ -74,9 +74,14 @@ fn explain(row: Row, print: fn(Str)) {
     )
   }
 
-  suggestions = causes.suggest(row)
+  findings = causes.find(row)
+  suggestions = findings.suggestions
   for suggestion in suggestions { print(describe(suggestion, row)) }
-  if rounding is none and suggestions.is_empty() { print("no single slip explains it") }
+  if not findings.is_complete {
+    print("some slips weren't tried, since too much is lost")
+  } else if rounding is none and suggestions.is_empty() {
+    print("no single slip explains it")
+  }
 
   answer = row.entries[row.kind.input_count]
   if row.inputs() is some(inputs) {

@@ -81,7 +81,7 @@ test "a wrong row shows each suggestion's reading, and the right working" (
   lines = printed(row)
   if lines[0] != "line 7: wrong: {row}" { return }
 
-  suggestions = causes.suggest(row)
+  suggestions = causes.find(row).suggestions
   shown = lines.filter(line => line.starts_with("  perhaps") and line.has('='))
   expect shown.size == suggestions.size
   for at, suggestion in suggestions {

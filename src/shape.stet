@@ -2,7 +2,7 @@
 import ./choices { Choices }
 import ./entry { Entry, keeps_digits }
 import ./filling { is_among }
-import ./number { Number }
+import ./number { Number, Place }
 
 pub type Shape { pub readonly places: List<Choices> }
   claim is_written(@places)
@@ -41,4 +41,16 @@ pub fn Shape.admits(self, number: Number) -> Bool {
   }
 
   true
+}
+
+// All the numbers of this shape, from the smallest up.
+pub fn Shape.numbers(self) -> List<Number> {
+  var all: List<List<Place>> = [@places.map(choices => choices.least())]
+  for at, choices in reverse @places {
+    if not choices.is_open() { continue }
+    values = choices.list()
+    all = all.flat_map(places => values.map(place => places[..at] + [place] + places[at + 1..]))
+  }
+
+  all.map(places => Number.of(places) else panic("its ends aren't empty"))
 }
