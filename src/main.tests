@@ -291,6 +291,29 @@ test "up to 3,600 fillings are tried, and the report says if there are more" wit
     """)
 }
 
+test "a gap doesn't hide an approximation" with scenarios {
+  expect_wrong_rows("""
+    line 1: wrong: reciprocal 7 = 8,3?,17
+      perhaps it's an approximation: the endless reciprocal of 7, cut short to 8,34,17
+      working:
+        7 has no factor 2, 3 or 5, so there's no exact reciprocal
+    line 2: wrong: reciprocal 7 = 8,34,?
+      perhaps it's an approximation: the endless reciprocal of 7, cut short to 8,34,17
+      perhaps it's an approximation: the endless reciprocal of 7, rounded up to 8,34,18
+      working:
+        7 has no factor 2, 3 or 5, so there's no exact reciprocal
+    line 3: wrong: reciprocal ? = 8,34,17
+      perhaps it's an approximation: the endless reciprocal of 7, cut short to 8,34,17
+      no filling of the gaps makes it true
+    line 4: wrong: reciprocal 7 = 8,34,17
+      perhaps it's an approximation: the endless reciprocal of 7, cut short
+      working:
+        7 has no factor 2, 3 or 5, so there's no exact reciprocal
+        as a check, 7 x the tablet's 8,34,17 makes 59,59,59
+    4 rows: 0 right, 0 restored, 4 wrong
+    """)
+}
+
 table Sample | line: Str {
   right      | "2 x 3 = 6"
   restored   | "2 x ? = 6"
