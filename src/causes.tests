@@ -463,6 +463,15 @@ fn explanation(row: Row) -> List<Text>? {
   copy lines[1..end else panic("one of those is always said")]
 }
 
+// The copying slips come last, and have their own model.
+fn expect_model_explanation(row: Row) {
+  lines = explanation(row) else return
+  copying = lines.filter(line => Slip.all.any(it => line.starts_with("perhaps {it.wording}")))
+  var expected = model_approximation_lines(row) + model_calculating_lines(row) + copying
+  if expected.is_empty() { expected.push("no single slip explains it") }
+  expect ("{row}", lines) == ("{row}", expected)
+}
+
 test "a slip in calculating is named, whichever digits are lost" (kind: Kind, seed: u32) {
   var rng = random.new(seed)
   intended = if rng.below(2) == 0 {
@@ -481,9 +490,7 @@ test "a slip in calculating is named, whichever digits are lost" (kind: Kind, se
     }
 
     for _ in 0..rng.below(5) { hide_digit(edit rng, edit row.entries[kind.input_count]) }
-    lines = explanation(row) else continue
-    copying = lines.filter(line => Slip.all.any(it => line.starts_with("perhaps {it.wording}")))
-    expect ("{row}", lines) == ("{row}", model_calculating_lines(row) + copying)
+    expect_model_explanation(row)
   }
 }
 
@@ -564,4 +571,47 @@ test "so is each approximation by one place, for the numbers up to 3,0" {
       expect_model_rounding(from_big(big.Integer.from_int(n)), Number.single(Place(place)))
     }
   }
+}
+
+// Cuts each number's reciprocal off at every length, and keeps those that the tablet could show.
+fn model_approximation_lines(row: Row) -> List<Text> {
+  if row.kind is not :reciprocal { return [] }
+  var readings = List.filled(Rounding.all.size, List<Text>())
+  for n in model_fillings(row.entries[0]) {
+    for count in 1..=row.entries[1].signs.size + 2 {
+      for change in 0..=1 {
+        answer = from_big(reciprocal_places(n, count).add_int(change))
+        if not agree(row.entries[1].signs.reversed(), highest_first(answer)) { continue }
+        how = model_rounding(n, answer) else continue
+        words = if how is :down { "cut short" } else { "rounded up" }
+        line = "it's an approximation: the endless reciprocal of {n}, {words} to {answer}"
+        readings[Int(how)].push_unique(line)
+      }
+    }
+  }
+
+  readings.filter_map(it => model_line(it))
+}
+
+test "an approximation is named, whichever digits are lost" (n: ShortNumber, seed: u32) {
+  var rng = random.new(seed)
+  for change in -1..=2 {
+    near = reciprocal_places(n, 1 + rng.below(6)).add_int(change)
+    if near.is_zero() { continue }
+    var row = Row {
+      kind: :reciprocal,
+      entries: [n, from_big(near)].map(it => to_entry(highest_first(it))),
+    }
+
+    hide_digit(edit rng, edit row.entries[rng.below(2)])
+    for _ in 0..rng.below(2) { hide_digit(edit rng, edit row.entries[0]) }
+    for _ in 0..rng.below(6) { hide_digit(edit rng, edit row.entries[1]) }
+    expect_model_explanation(row)
+  }
+}
+
+test "so is one that ends at an empty place or at 59, or that's wholly lost" {
+  n = each("?", "1,?", "59,5?", "1,0,?", "29,?9", "59,59,59", "1,0,0,0,1")
+  answer = each("?", "?,?", "1,?", "?,?,1", "?,?,?,?,?,?,?,?,?")
+  expect_model_explanation(Row.parse("reciprocal {n} = {answer}") else panic("it's a row"))
 }
