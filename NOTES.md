@@ -8,8 +8,6 @@ SPEC.md is a short brief, so these were decided without the owner.
   nothing there. Inside a number it can. So `1,15 x 48 = 1,0,0` is right, but `1,15 x 48 = 1,?,?` is
   wrong. The alternative is to list such fillings as restorations too.
 - **Should a row with millions of restorations be cut off?** Taken as no, since all are to be listed.
-- **Should an approximation be tried when the row has a gap?** Taken as no, so
-  `reciprocal 7 = 8,3?,17` isn't named as one.
 - **Should a slow row be given up on?** Taken as no, so it holds up the rest of its table. README.md
   says which rows are slow. The alternative is a limit, with a verdict for a row that meets it.
 
@@ -32,6 +30,9 @@ SPEC.md is a short brief, so these were decided without the owner.
 - A line that isn't understood is reported on standard error, and the rest are still checked.
 - An approximate reciprocal is a wrong row, however close it is. It's named if it's the first places
   of the endless reciprocal, or those with 1 added to the last, so that 59 rounds up to 1.
+- A row with gaps gets a line if some filling is an approximation that's cut short, and then one if
+  some filling is rounded up. They come before the slips. Each shows its smallest filling, and says
+  if there's another.
 - Restorations of products and squares are printed as they're found, so they aren't always in order.
 - A lost carry is the whole carry out of one column, when the products of places are added by
   column.
@@ -50,4 +51,4 @@ SPEC.md is a short brief, so these were decided without the owner.
 - `20,5` for `25` is only suggested if the 0 and the lack of tens are legible, and `25` for `20,5`
   only if some of that place is. Otherwise they count as a place that was added or omitted.
 - If a wrong row has gaps before its `=`, the working is that of the first suggestion. If there's no
-  suggestion either, there's no working.
+  suggestion either, there's no working. An approximation doesn't count as one here.

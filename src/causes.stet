@@ -3,7 +3,7 @@ import ./choices { Choices }
 import ./entry { Entry, Sign }
 import ./equation { Equation }
 import ./number { Number, Place, carried, carries, column_sums, total, value }
-import ./reciprocal { Progress }
+import ./reciprocal { LongDivision, Progress }
 import ./restore
 import ./row { Row }
 import ./search { Search }
@@ -39,6 +39,7 @@ pub data Suggestion {
 }
 
 pub data Findings {
+  approximations: List<Approximation>,
   suggestions: List<Suggestion>,
   // Whether every slip was tried in full.
   is_complete: Bool,
@@ -51,7 +52,11 @@ pub fn find(row: Row) -> Findings {
   for position in reverse 0..row.entries.size { add_copying_slips(edit copying, row, position) }
   var suggestions = calculating_slips(row, fillings else []) + copying
   suggestions.sort_by(it => it.cause.rank())
-  Findings { suggestions, is_complete: fillings is not none }
+  Findings {
+    approximations: approximations(row, fillings else []),
+    suggestions,
+    is_complete: fillings is not none,
+  }
 }
 
 // The order that causes are suggested in.
@@ -151,21 +156,59 @@ spec fn approximates(answer: Int, n: Int, how: Rounding) -> Bool {
   any places: Size { n * below < 60.power(places) <= n * (below + 1) }
 }
 
-// Whether the row gives the first places of an irregular number's endless reciprocal.
-pub fn approximation(row: Row) -> Rounding? {
-  claim if result is some(how) {
-    row.kind is :reciprocal
-      and row.numbers() is some(written)
-      and not reciprocal.is_regular(written[0])
-      and approximates(value(written[1].places), value(written[0].places), how)
+// A filling of a row of reciprocals, in which the answer is as near as its length allows.
+pub data Approximation {
+  how: Rounding,
+  number: Number,
+  answer: Number,
+  has_other_readings: Bool = false,
+}
+
+// The smallest filling that's cut short, and then the smallest that's rounded up.
+fn approximations(row: Row, fillings: [List<Number>]) -> List<Approximation> {
+  if row.kind is not :reciprocal { return [] }
+  written = row.entries[1]
+  var found = List<Approximation>()
+  for inputs in fillings {
+    for answer in nearest_answers(inputs[0], written) {
+      if not written.admits(answer) { continue }
+      how = rounding_of(inputs[0], answer) else continue
+      if found.find_where(it => it.how == how) is some(at) {
+        found[at].has_other_readings = true
+      } else {
+        found.push(Approximation { how, number: inputs[0], answer })
+      }
+    }
   }
 
-  if row.kind is not :reciprocal { return none }
-  numbers = try row.numbers()
-  if reciprocal.of(numbers[0]) is :exact(_) { return none }
+  found.sorted_by(it => Int(it.how))
+}
+
+// The two answers of the tablet's length that n's reciprocal lies between, so its gaps don't have
+// to be guessed. There are none if the tablet already differs above its last place.
+fn nearest_answers(n: Number, written: Entry) -> List<Number> {
+  var division = LongDivision(n), below = List.filled(written.signs.size, Size(0))
+  for at, sign in reverse written.signs {
+    place = division.next_place()
+    if at > 0 and not sign.admits(place) { return [] }
+    below[at] = place
+  }
+
+  var above = copy below
+  above[0] += 1
+  [below, above].filter_map(columns => Number.of(carried(columns)))
+}
+
+// Whether the answer gives the first places of an irregular number's endless reciprocal.
+fn rounding_of(n: Number, answer: Number) -> Rounding? {
+  claim if result is some(how) {
+    not reciprocal.is_regular(n) and approximates(value(answer.places), value(n.places), how)
+  }
+
+  if reciprocal.of(n) is :exact(_) { return none }
 
   // It does if changing its last place by one takes the product past a power of sixty.
-  size = product_size(numbers[0], numbers[1], 0)
+  size = product_size(n, answer, 0)
   prove every other: Size {
     if other > size { 60.power(size) <= 60.power(other - 1) }
   } by {
@@ -178,13 +221,13 @@ pub fn approximation(row: Row) -> Rounding? {
     power_grows_with_exponent(60, other, size - 1)
   }
 
-  if product_size(numbers[0], numbers[1], 1) > size { return :down }
+  if product_size(n, answer, 1) > size { return :down }
 
   // An answer of 1 is read as 1,0 here, which is one more than 59.
-  is_rounded_up = if numbers[1].is_one() {
-    product_size(numbers[0], Number.single(59), 0) < size + 1
+  is_rounded_up = if answer.is_one() {
+    product_size(n, Number.single(59), 0) < size + 1
   } else {
-    product_size(numbers[0], numbers[1], -1) < size
+    product_size(n, answer, -1) < size
   }
 
   if is_rounded_up { :up } else { none }

@@ -509,6 +509,12 @@ test filling_count {
   "?,?,?,?,?,?,? x ?,?,?,?,?,?,? = 1" => none
 }
 
+fn approximation(row: Row) -> Rounding? {
+  found = approximations(row, input_fillings(row) else panic("it has few gaps"))
+  expect found.size <= 1 and not found.any(it => it.has_other_readings)
+  found.first()?.how
+}
+
 fn rounding(line: Str) -> Rounding? { approximation(Row.parse(line) else panic("it's a row")) }
 
 // The reciprocal of 7 is 8,34,17,8,34,17… and that of 59 is 1,1,1…
@@ -522,7 +528,7 @@ test rounding {
   "reciprocal 1,1 = 1"     => :up
   "reciprocal 1,2 = 1"     => none
   "reciprocal 8 = 7,29"    => none
-  "reciprocal 7 = 8,3?,17" => none
+  "reciprocal 7 = 8,3?,17" => :down
   "square 7 = 8,34,17"     => none
 }
 

@@ -80,6 +80,42 @@ pub fn Progress.multiply(edit self, factor: Place) {
   @factors = @factors.times(multiplier)
 }
 
+// Divides 1 by a number, a place at a time from the highest, whether or not that ever ends.
+// Both lists have a place to spare at the top.
+pub type LongDivision { divisor: List<Place>, remainder: List<Place> }
+
+pub fn LongDivision.new(number: Number) -> LongDivision {
+  var remainder = List.filled(number.places.size + 1, Place(0))
+  remainder[number.places.size - 1] = 1
+  LongDivision { divisor: number.places + [0], remainder }
+}
+
+// The reciprocal of 1 comes out as 59,59,59…
+pub fn LongDivision.next_place(edit self) -> Place {
+  @remainder = [Place(0)] + @remainder[..@remainder.size - 1]
+  var place = 0
+
+  // Taken in turn where they fit, these make every number up to 59.
+  for times in [30, 15, 7, 4, 2, 1] {
+    @remainder = subtracted(@remainder, @divisor, times) else continue
+    place += times
+  }
+
+  Place(place)
+}
+
+// Returns none if that would leave less than zero.
+fn subtracted(whole: [Place], part: [Place], times: Int) -> List<Place>? {
+  var rest = copy whole, carry = 0
+  for at, place in part {
+    sum = whole[at] - times * place + carry
+    rest[at] = Place(sum.floor_mod(60))
+    carry = sum.floor_div(60)
+  }
+
+  if carry == 0 { rest } else { none }
+}
+
 pub spec fn shares_nothing_with_sixty(n: Int) -> Bool { n % 2 != 0 and n % 3 != 0 and n % 5 != 0 }
 
 pub spec fn divides_sixty(n: Int) -> Bool { n is 1..=6 | 10 | 12 | 15 | 20 | 30 | 60 }

@@ -1,5 +1,5 @@
 // What's said about each row of a table.
-import ./causes { Suggestion }
+import ./causes { Approximation, Suggestion }
 import ./equation { Equation }
 import ./restore { Restorations }
 import ./row { Row, are_legible, keeps_every_digit, whole_text }
@@ -67,19 +67,13 @@ fn print_restoration(row: Row, found: Equation, print: fn(Str)) {
 }
 
 fn explain(row: Row, print: fn(Str)) {
-  rounding = causes.approximation(row)
-  if rounding is some(how) {
-    print(
-      "perhaps it's an approximation: the endless reciprocal of {row.entries[0]}, {how.wording}"
-    )
-  }
-
   findings = causes.find(row)
   suggestions = findings.suggestions
+  for found in findings.approximations { print(describe_approximation(found, row)) }
   for suggestion in suggestions { print(describe(suggestion, row)) }
   if not findings.is_complete {
     print("some slips weren't tried, since too much is lost")
-  } else if rounding is none and suggestions.is_empty() {
+  } else if findings.approximations.is_empty() and suggestions.is_empty() {
     print("no single slip explains it")
   }
 
@@ -96,6 +90,12 @@ fn explain(row: Row, print: fn(Str)) {
   }
 }
 
+fn describe_approximation(found: Approximation, row: Row) -> Text {
+  filled = if row.numbers() is none { " to {found.answer}" } else { "" }
+  reading = "the endless reciprocal of {found.number}, {found.how.wording}{filled}"
+  perhaps("it's an approximation", reading, found.has_other_readings)
+}
+
 fn describe(suggestion: Suggestion, row: Row) -> Text {
   written = row.entries[suggestion.position]
   slip = match suggestion.cause {
@@ -106,8 +106,12 @@ fn describe(suggestion: Suggestion, row: Row) -> Text {
     :copying(copying) => "{copying.wording} {written}"
   }
 
-  others = if suggestion.has_other_readings { " (among other readings)" } else { "" }
-  "perhaps {slip}: {whole_text(suggestion.intended)}{others}"
+  perhaps(slip, whole_text(suggestion.intended), suggestion.has_other_readings)
+}
+
+fn perhaps(cause: Str, reading: Str, has_other_readings: Bool) -> Text {
+  others = if has_other_readings { " (among other readings)" } else { "" }
+  "perhaps {cause}: {reading}{others}"
 }
 
 pub type Tally { verdicts: [Int; 3] = [0; 3], pub readonly skipped: Int = 0 }
