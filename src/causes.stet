@@ -47,6 +47,9 @@ pub data Findings {
 
 // Looks for each single slip that explains a row that has no restoration.
 pub fn find(row: Row) -> Findings {
+  // Only a row's restorations are searched for without a limit.
+  claim Search.next never called
+
   fillings = input_fillings(row)
   var copying = List<Suggestion>()
   for position in reverse 0..row.entries.size { add_copying_slips(edit copying, row, position) }
