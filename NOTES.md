@@ -1,15 +1,7 @@
 # Notes
 
 ## Open questions
-SPEC.md is a short brief, so these were decided without the owner.
-- **Can a break hide an unknown number of places?** Taken as no: each `?` is one place. A break of
-  any length would often have endless restorations, and they couldn't all be listed.
-- **Can a gap at either end of a number be an empty place?** Taken as no, since a scribe writes
-  nothing there. Inside a number it can. So `1,15 x 48 = 1,0,0` is right, but `1,15 x 48 = 1,?,?` is
-  wrong. The alternative is to list such fillings as restorations too.
-- **Should a row with millions of restorations be cut off?** Taken as no, since all are to be listed.
-- **Should a slow row be given up on?** Taken as no, so it holds up the rest of its table. README.md
-  says which rows are slow. The alternative is a limit, with a verdict for a row that meets it.
+None.
 
 ## Rules that must always hold
 1. The arithmetic is exact, however long the numbers are.
@@ -19,8 +11,13 @@ SPEC.md is a short brief, so these were decided without the owner.
 4. A restoration satisfies its row exactly, and keeps every legible digit.
 5. Every restoration of a row is listed, once.
 6. A suggested cause really turns a true row into the one on the tablet.
+7. "No single slip explains it" is said only when every slip was tried in full, and none does.
+8. An approximation keeps every legible digit, and is never called right or restored.
+9. The search for restorations is never given up, and no search is given up by the clock.
 
 ## Other rules
+- Each `?` is one place. A gap at an end of a number is never empty, so `1,15 x 48 = 1,0,0` is
+  right, but `1,15 x 48 = 1,?,?` is wrong.
 - `0?` is a place below ten, `?0` is a whole number of tens or empty, and `??` is the same as `?`.
 - `*` and `×` can stand for `x`, and spaces around a place are ignored.
 - A number with a point or a semicolon, a place above 59, and zero are refused.
@@ -43,6 +40,8 @@ SPEC.md is a short brief, so these were decided without the owner.
 - A suggestion changes the tablet, so it isn't a restoration. If the row has gaps too, it shows one
   reading for each slip, and says if there are others. The same slip at another place of the number
   gets a line of its own.
+- If a slip's search is given up after one reading, that reading is shown, without "among other
+  readings".
 - An omitted first or last place takes any empty places beside it along, so `25` may be `2,0,25`. An
   end place that's miscopied as empty counts as omitted.
 - "One wedge out" is a case of "miscopied", and "written twice" and "an empty place added" are cases

@@ -23,6 +23,10 @@ data Bounds { least: Int, most: Int }
 
 pub type Factors = [List<Choices>; 2]
 
+// These were measured, so that a unit of work takes much the same time on any row.
+const work_to_settle = 2
+const work_to_narrow = 8
+
 pub type Board {
   // The factors of a square are always changed together.
   pub readonly is_square: Bool,
@@ -34,6 +38,8 @@ pub type Board {
   carries: List<Bounds>,
   // What each change replaced, so that it can be undone.
   history: List<(Spot, Choices)> = [],
+  // How much settling it has done. The unit is one column's carry.
+  pub readonly work: Int = 0,
 }
   claim @answer.size == @factors[0].size + @factors[1].size
   claim @sums.size == @answer.size and @carries.size == @answer.size + 1
@@ -222,11 +228,13 @@ pub fn Board.settle(edit self) -> Bool {
     (old self).is_solved_by(filling) == (result and @is_solved_by(filling))
   }
 
+  @work += work_to_settle
   loop {
     invariant @follows(old self)
     invariant every filling: Filling { @is_solved_by(filling) == (old self).is_solved_by(filling) }
 
     if not (@carry_upward() and @carry_downward()) { return false }
+    @work += work_to_narrow
     changes = @change_count()
     spec carried = self
     for side in 0..@side_count() {
@@ -309,11 +317,16 @@ fn Board.carry_upward(edit self) -> Bool {
       prove place.has(place_of(filling, at)) and carry.has(carry_into(filling, at))
     }
 
-    if least > most { return false }
+    if least > most {
+      @work += at + 1
+      return false
+    }
+
     carry = Bounds { least: least / 60, most: most / 60 }
     @carries[at + 1] = carry
   }
 
+  @work += @answer.size
   true
 }
 

@@ -3,6 +3,7 @@ import ./choices { Choices }
 import ./entry { Entry, Sign }
 import ./equation { Equation }
 import ./number { Number, Place, carried, carries, column_sums, total, value }
+import ./readings { Readings }
 import ./reciprocal { LongDivision, Progress }
 import ./restore
 import ./row { Row }
@@ -45,20 +46,23 @@ pub data Findings {
   is_complete: Bool,
 }
 
+// The work that a row's searches share, in a board's units. It's sized to take a few seconds at
+// most, but well over one on any row, since a row that needs only a second mustn't be given up.
+const most_work = 250_000_000
+
 // Looks for each single slip that explains a row that has no restoration.
-pub fn find(row: Row) -> Findings {
+pub fn find(row: Row, work_limit: Int = most_work) -> Findings {
   // Only a row's restorations are searched for without a limit.
   claim Search.next never called
 
   fillings = input_fillings(row)
-  var copying = List<Suggestion>()
-  for position in reverse 0..row.entries.size { add_copying_slips(edit copying, row, position) }
-  var suggestions = calculating_slips(row, fillings else []) + copying
+  trials = try_mends(row, work_limit)
+  var suggestions = calculating_slips(row, fillings else []) + copying_slips(row, trials)
   suggestions.sort_by(it => it.cause.rank())
   Findings {
     approximations: approximations(row, fillings else []),
     suggestions,
-    is_complete: fillings is not none,
+    is_complete: fillings is not none and trials.all(trial => trial.is_finished()),
   }
 }
 
@@ -261,30 +265,72 @@ fn product_size(left: Number, right: Number, change: Int) -> Size {
   size
 }
 
-// Undoes each slip in turn, and asks whether the row can then be restored.
-fn add_copying_slips(edit found: List<Suggestion>, row: Row, position: Size) {
-  signs = row.entries[position].signs
+// One slip in one entry, and the true rows that have been found for it. Two are enough.
+data Trial { position: Size, mend: Mend, found: List<Equation> = [], rest: Readings? = none }
 
-  // No mend touches the other entries, so what they allow is worked out just once.
-  shortlist = restore.shortlist(row, position)
-  written = Shape.of(row.entries[position]).places
-  longest = if shortlist is some(rows) {
-    rows.map(it => it.numbers[position].places.size).max() else 0
-  } else {
-    most_places(row, position)
+fn Trial.is_finished(self) -> Bool { @rest is none }
+
+// Returns how much work it did.
+fn Trial.take_turn(edit self, turn: Int) -> Int {
+  edit rest = @rest else return 0
+  var allowance = turn
+  while @found.size < 2 and rest.next_within(edit allowance) is some(reading) {
+    @found.push_unique(reading)
   }
 
-  for mend in mends(signs, written) {
-    shapes = mend.shapes(written, longest)
-    readings = if shortlist is some(rows) {
-      rows.filter(it => is_reading(it, row, position, shapes))
+  if @found.size == 2 or rest.are_finished() { @rest = none }
+  turn - allowance
+}
+
+// About how many turns the limit is divided into.
+const turn_count = 500
+
+// Undoes each slip, and asks whether the row can then be restored. The searches take turns, so one
+// that's hopeless can't use up the work that the others need.
+fn try_mends(row: Row, work_limit: Int) -> List<Trial> {
+  turn = work_limit.ceil_div(turn_count)
+  var trials = List<Trial>(), work = 0
+  for position, entry in reverse row.entries {
+    // No mend touches the other entries, so what they allow is worked out just once.
+    shortlist = restore.shortlist(row, position)
+    written = Shape.of(entry).places
+    longest = if shortlist is some(rows) {
+      rows.map(it => it.numbers[position].places.size).max() else 0
     } else {
-      first_two_readings(row, position, shapes)
+      most_places(row, position)
     }
 
-    intended = readings.first() else continue
-    cause = Cause.copying(refine(mend, signs, intended.numbers[position]))
-    has_other_readings = readings.size > 1
+    for mend in mends(entry.signs, written) {
+      shapes = mend.shapes(written, longest)
+      var trial = Trial { position, mend }
+      if shortlist is some(rows) {
+        trial.found = rows.filter(it => is_reading(it, row, position, shapes))
+        trial.found.truncate(2)
+      } else {
+        trial.rest = Readings(row, position, shapes)
+        work += trial.take_turn(turn)
+      }
+
+      is_ruled_out = trial.is_finished() and trial.found.is_empty()
+      if not is_ruled_out { trials.push(trial) }
+    }
+  }
+
+  while work < work_limit and not trials.all(trial => trial.is_finished()) {
+    for edit trial in trials { work += trial.take_turn(turn) }
+  }
+
+  trials
+}
+
+fn copying_slips(row: Row, trials: [Trial]) -> List<Suggestion> {
+  var found = List<Suggestion>()
+  for trial in trials {
+    position = trial.position
+    intended = trial.found.first() else continue
+    cause =
+      Cause.copying(refine(trial.mend, row.entries[position].signs, intended.numbers[position]))
+    has_other_readings = trial.found.size > 1
 
     // One slip can often be undone in two places, as when a 5 is put back before or after another.
     earlier = found.find_where(
@@ -296,6 +342,8 @@ fn add_copying_slips(edit found: List<Suggestion>, row: Row, position: Size) {
       found.push(Suggestion { cause, position, intended, has_other_readings })
     }
   }
+
+  found
 }
 
 // Whether the number at `position` has one of these shapes, and the others are the row's.
@@ -306,24 +354,6 @@ fn is_reading(equation: Equation, row: Row, position: Size, shapes: [Shape]) -> 
   }
 
   true
-}
-
-// The shapes say all that a slip needs, so the search never has to wade through rows to reject.
-fn first_two_readings(row: Row, position: Size, shapes: [Shape]) -> List<Equation> {
-  var found = List<Equation>(), known = row.entries.map(entry => Shape.of(entry))
-  for shape in shapes {
-    known[position] = shape
-    right: Shape? = if row.kind is :product { known[1] } else { none }
-    var search = Search.among(known[0], right, known[row.kind.input_count])
-    while search.next() is some(factors) {
-      equation = Equation.work_out(row.kind, factors) else panic("reciprocals have a shortlist")
-      if not is_reading(equation, row, position, shapes) { panic("the search keeps to its shapes") }
-      found.push_unique(equation)
-      if found.size == 2 { return found }
-    }
-  }
-
-  found
 }
 
 // Undoes a slip, by putting `places` where `replaces` of the tablet's begin at `at`.

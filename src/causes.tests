@@ -302,7 +302,7 @@ fn draw_broken(edit rng: random.Rng, size: Size, most: Size) -> Entry {
 }
 
 // A slip can leave these rows billions of readings, so a search that went through them wouldn't
-// end. The seeds are fixed, since a rare row is slow for another reason, which README.md gives.
+// end. The seeds are fixed, since a rare row's verdict is slow, as README.md says.
 test "a long break doesn't hold up the suggestions" {
   var rng = random.new(each(0..400))
   lost = draw_broken(edit rng, 10 + rng.below(3), 1)
@@ -310,7 +310,51 @@ test "a long break doesn't hold up the suggestions" {
   answer = draw_broken(edit rng, lost.signs.size + legible.signs.size - rng.below(3), 2)
   row = Row { kind: :product, entries: [lost, legible, answer] }
   if Restorations(row).next() is not none { return }
+  expect try_mends(row, most_work).all(trial => trial.is_finished())
   for suggestion in suggest(row) { expect ("{row}", gives(suggestion, row)) == ("{row}", true) }
+}
+
+test "whatever the limit, what's found is true, and what's missed is admitted" (
+  is_square: Bool,
+  seed: u32,
+) {
+  var rng = random.new(seed)
+  intended = draw_equation(edit rng, if is_square { :square } else { :product })
+  position = rng.below(intended.numbers.size)
+  (_, spoiled) = rng.choice(slips(highest_first(intended.numbers[position]))) else return
+  var row = Row {
+    kind: intended.kind,
+    entries: intended.numbers.map(it => to_entry(highest_first(it))),
+  }
+
+  row.entries[position] = to_entry(spoiled)
+  for _ in 0..3 {
+    hide_digit(edit rng, edit row.entries[rng.below(row.entries.size)])
+  }
+
+  if Restorations(row).next() is not none { return }
+
+  whole = find(row)
+  expect whole.is_complete
+  for work_limit in [1, 100, 300, 1000, 3000, 10_000] {
+    limited = find(row, work_limit)
+    expect not limited.is_complete or limited == whole
+    for found in limited.suggestions {
+      expect whole.suggestions.has(found)
+        or whole.suggestions.has(Suggestion { ..found, has_other_readings: true })
+    }
+  }
+}
+
+test "a search that's given up leaves the other slips their share of the work" {
+  row = Row.parse("?,?,?,?,?,?,5 x 16,30 = ?,?,?,?,0,?,?") else panic("it's a row")
+  suggestions = find(row, work_limit: 1_000_000).suggestions
+  expect suggestions.size == 7 and suggestions.all(it => gives(it, row))
+}
+
+test "a row with few fillings is incomplete too, if a search is given up" {
+  row = Row.parse("1,2? x 47 = 47,35") else panic("it's a row")
+  expect find(row).is_complete and not find(row, work_limit: 1).is_complete
 }
 
 // Whether making the suggested slip can leave what's legible in the row.

@@ -161,43 +161,72 @@ pub fn Search.next(edit self) -> List<Number>? {
     every factors: List<Number> { not @owes(factors) }
   }
 
-  while not @attempts.is_empty() {
-    invariant @attempts.is_prefix_of(old @attempts)
+  while not @is_finished() {
     invariant every factors: List<Number> { @owes(factors) == (old self).owes(factors) }
 
-    edit attempt = @attempts[@attempts.size - 1]
-    if attempt.advance() { return attempt.factors() }
-    @attempts.truncate(@attempts.size - 1)
+    var allowance = Int.max_value()
+    if @next_within(edit allowance) is some(factors) { return factors }
   }
 
   none
 }
 
-// Moves on to the next filling, and returns false if there are no more.
-fn Attempt.advance(edit self) -> Bool {
+pub fn Search.is_finished(self) -> Bool {
+  claim if result {
+    every factors: List<Number> { not @owes(factors) }
+  }
+
+  @attempts.is_empty()
+}
+
+// The same as `next`, but it takes its work from the allowance, and also returns none when that's
+// used up. Another call goes on from there.
+pub fn Search.next_within(edit self, edit allowance: Int) -> List<Number>? {
+  claim every factors: List<Number> {
+    (old self).owes(factors) == (result == factors or @owes(factors))
+  }
+
+  claim if result is some(factors) { not @owes(factors) }
+
+  while allowance > 0 and not @attempts.is_empty() {
+    invariant every factors: List<Number> { @owes(factors) == (old self).owes(factors) }
+
+    edit attempt = @attempts[@attempts.size - 1]
+    work_before = attempt.board.work
+    step = attempt.advance()
+    allowance -= attempt.board.work - work_before
+    match step {
+      :filled => return attempt.factors()
+      :searching => {}
+      :exhausted => @attempts.truncate(@attempts.size - 1)
+    }
+  }
+
+  none
+}
+
+type Step = filled | searching | exhausted
+
+// Makes one guess, and works out what follows from it.
+fn Attempt.advance(edit self) -> Step {
   claim @has_begun and @board.is_square == old @board.is_square
-  claim if result { @board.is_filled() and @board.is_solved_if_filled() }
+  claim if result is :filled { @board.is_filled() and @board.is_solved_if_filled() }
+
+  // Neither settling nor guessing loses a solution, or makes a second way to one.
   claim every filling: Filling {
-    if result {
-      @accounts_for(filling, (old self).owes(filling))
-    } else {
-      not (old self).owes(filling)
+    match result {
+      :filled => @accounts_for(filling, (old self).owes(filling))
+      :searching => @owes(filling) == (old self).owes(filling)
+      :exhausted => not (old self).owes(filling)
     }
   }
 
   is_first = not replace(edit @has_begun, true)
-  if not is_first and not @guess_again() { return false }
-  loop {
-    // Neither settling nor guessing loses a solution, or makes a second way to one.
-    invariant every filling: Filling { @accounts_for(filling, (old self).owes(filling)) }
-
-    if @settle() {
-      spot = @best_spot() else return true
-      @begin_guessing(spot)
-    }
-
-    if not @guess_again() { return false }
-  }
+  if not is_first and not @guess_again() { return :exhausted }
+  if not @settle() { return :searching }
+  spot = @best_spot() else return :filled
+  @begin_guessing(spot)
+  :searching
 }
 
 fn Attempt.settle(edit self) -> Bool {

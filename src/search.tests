@@ -55,3 +55,19 @@ test "a long square's side is found" {
   side = long_number(60, 11)
   expect fillings(with_gap("{side}", 0, 60), none, "{side.times(side)}") == ["{side}"]
 }
+
+test "a search that's paused goes on from where it stopped" (turn: u8) {
+  var whole = Search(Entry.parse("?,?"), Entry.parse("?"), Entry.parse("1,?0"))
+  var paused = copy whole
+  while not paused.is_finished() {
+    var allowance = 1 + Int(turn)
+    found = paused.next_within(edit allowance)
+    expect if found is none {
+      allowance <= 0 or paused.is_finished()
+    } else {
+      found == whole.next()
+    }
+  }
+
+  expect whole.next() is none
+}
