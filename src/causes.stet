@@ -1,12 +1,12 @@
 // Simple slips that would turn a true row into a wrong one.
 import ./choices { Choices }
-import ./entry { Entry, Sign }
+import ./entry { Entry, Sign, keeps_digits }
 import ./equation { Equation }
 import ./number { Number, Place, carried, carries, column_sums, total, value }
 import ./readings { Readings }
 import ./reciprocal { LongDivision, Progress }
 import ./restore
-import ./row { Row }
+import ./row { Row, all_keep_digits }
 import ./search { Search }
 import ./shape { Shape }
 
@@ -54,6 +54,7 @@ const most_work = 250_000_000
 pub fn find(row: Row, work_limit: Int = most_work) -> Findings {
   // Only a row's restorations are searched for without a limit.
   claim Search.next never called
+  claim every found in result.approximations { found.explains(row) }
 
   fillings = input_fillings(row)
   trials = try_mends(row, work_limit)
@@ -81,6 +82,12 @@ const most_fillings = 3600
 // Every way to fill the gaps before the `=`, in order of the first number and then the second.
 // Returns none if there are too many to try.
 fn input_fillings(row: Row) -> List<List<Number>>? {
+  claim if result is some(all) {
+    every inputs: List<Number> {
+      all.has(inputs) == all_keep_digits(row.entries[..row.kind.input_count], inputs)
+    }
+  }
+
   shapes = row.entries[..row.kind.input_count].map(entry => Shape.of(entry))
   var count = 1
   for shape in shapes {
@@ -90,13 +97,19 @@ fn input_fillings(row: Row) -> List<List<Number>>? {
     }
   }
 
-  var fillings: List<List<Number>> = [[]]
-  for shape in shapes {
-    numbers = shape.numbers()
-    fillings = fillings.flat_map(earlier => numbers.map(number => earlier + [number]))
+  firsts = shapes[0].numbers()
+  if row.kind is not :product { return firsts.map(first => [first]) }
+  seconds = shapes[1].numbers()
+  var pairs = List<List<Number>>()
+  for done, first in firsts {
+    invariant every pair: List<Number> {
+      pairs.has(pair) == (pair.size == 2 and firsts[..done].has(pair[0]) and seconds.has(pair[1]))
+    }
+
+    pairs.append(seconds.map(second => [first, second]))
   }
 
-  fillings
+  pairs
 }
 
 // These spoil the answer alone, and can't be undone, so they're made in each true row in turn.
@@ -171,8 +184,22 @@ pub data Approximation {
   has_other_readings: Bool = false,
 }
 
+spec fn Approximation.explains(self, row: Row) -> Bool {
+  row.kind is :reciprocal
+    and keeps_digits(row.entries[0], @number)
+    and keeps_digits(row.entries[1], @answer)
+    and not reciprocal.is_regular(@number)
+    and approximates(value(@answer.places), value(@number.places), @how)
+}
+
 // The smallest filling that's cut short, and then the smallest that's rounded up.
 fn approximations(row: Row, fillings: [List<Number>]) -> List<Approximation> {
+  proved require every inputs in fillings {
+    all_keep_digits(row.entries[..row.kind.input_count], inputs)
+  }
+
+  claim every each in result { each.explains(row) }
+
   if row.kind is not :reciprocal { return [] }
   written = row.entries[1]
   var found = List<Approximation>()

@@ -65,7 +65,15 @@ pub fn Choices.most(self) -> Place {
 
 // From the least up.
 pub fn Choices.list(self) -> List<Place> {
-  List.filled_by(60, place => Place(place)).filter(place => @has(place))
+  claim every place: Place { result.has(place) == @has(place) }
+
+  if @is_empty() { return [] }
+  var places = List<Place>()
+  for place in @least()..@most() + 1 {
+    if @has(Place(place)) { places.push(Place(place)) }
+  }
+
+  places
 }
 
 pub fn Choices.without(self, place: Place) -> Choices {

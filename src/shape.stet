@@ -45,12 +45,33 @@ pub fn Shape.admits(self, number: Number) -> Bool {
 
 // All the numbers of this shape, from the smallest up.
 pub fn Shape.numbers(self) -> List<Number> {
-  var all: List<List<Place>> = [@places.map(choices => choices.least())]
-  for at, choices in reverse @places {
-    if not choices.is_open() { continue }
-    values = choices.list()
-    all = all.flat_map(places => values.map(place => places[..at] + [place] + places[at + 1..]))
+  claim every number: Number { result.has(number) == @holds(number) }
+
+  var all: List<List<Place>> = [[]]
+  for at, choices in @places {
+    invariant every places: List<Place> { all.has(places) == is_among(places, @places[..at]) }
+
+    all = with_each_top(all, choices.list())
   }
 
   all.map(places => Number.of(places) else panic("its ends aren't empty"))
+}
+
+fn with_each_top(ends: [List<Place>], tops: [Place]) -> List<List<Place>> {
+  claim every places: List<Place> { result.has(places) == is_made_of(places, ends, tops) }
+
+  var all = List<List<Place>>()
+  for done, top in tops {
+    invariant every places: List<Place> {
+      all.has(places) == is_made_of(places, ends, tops[..done])
+    }
+
+    all.append(ends.map(end => end + [top]))
+  }
+
+  all
+}
+
+spec fn is_made_of(places: [Place], ends: [List<Place>], tops: [Place]) -> Bool {
+  places.last() is some(top) and tops.has(top) and ends.has(places[..places.size - 1])
 }
