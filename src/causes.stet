@@ -297,8 +297,17 @@ data Trial { position: Size, mend: Mend, found: List<Equation> = [], rest: Readi
 
 fn Trial.is_finished(self) -> Bool { @rest is none }
 
+spec fn Trial.accounts_for(self, reading: Equation) -> Bool {
+  @found.has(reading) or (@rest is some(rest) and rest.owe(reading))
+}
+
 // Returns how much work it did.
 fn Trial.take_turn(edit self, turn: Int) -> Int {
+  // Until it has two readings, each is either found or still to be searched for.
+  claim every reading: Equation {
+    if @found.size < 2 and (old self).accounts_for(reading) { @accounts_for(reading) }
+  }
+
   edit rest = @rest else return 0
   var allowance = turn
   while @found.size < 2 and rest.next_within(edit allowance) is some(reading) {
