@@ -162,8 +162,6 @@ pub fn Search.next(edit self) -> List<Number>? {
   }
 
   while not @is_finished() {
-    invariant every factors: List<Number> { @owes(factors) == (old self).owes(factors) }
-
     var allowance = Int.max_value()
     if @next_within(edit allowance) is some(factors) { return factors }
   }

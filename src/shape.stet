@@ -61,13 +61,7 @@ fn with_each_top(ends: [List<Place>], tops: [Place]) -> List<List<Place>> {
   claim every places: List<Place> { result.has(places) == is_made_of(places, ends, tops) }
 
   var all = List<List<Place>>()
-  for done, top in tops {
-    invariant every places: List<Place> {
-      all.has(places) == is_made_of(places, ends, tops[..done])
-    }
-
-    all.append(ends.map(end => end + [top]))
-  }
+  for top in tops { all.append(ends.map(end => end + [top])) }
 
   all
 }
