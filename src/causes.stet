@@ -88,6 +88,7 @@ fn input_fillings(row: Row) -> List<List<Number>>? {
     }
   }
 
+  if row.inputs() is some(legible) { return [legible] }
   shapes = row.entries[..row.kind.input_count].map(entry => Shape.of(entry))
   var count = 1
   for shape in shapes {
@@ -204,7 +205,7 @@ fn approximations(row: Row, fillings: [List<Number>]) -> List<Approximation> {
   written = row.entries[1]
   var found = List<Approximation>()
   for inputs in fillings {
-    for answer in nearest_answers(inputs[0], written) {
+    for answer in answers_to_try(inputs[0], written) {
       if not written.admits(answer) { continue }
       how = rounding_of(inputs[0], answer) else continue
       if found.find_where(it => it.how == how) is some(at) {
@@ -218,9 +219,10 @@ fn approximations(row: Row, fillings: [List<Number>]) -> List<Approximation> {
   found.sorted_by(it => Int(it.how))
 }
 
-// The two answers of the tablet's length that n's reciprocal lies between, so its gaps don't have
-// to be guessed. There are none if the tablet already differs above its last place.
-fn nearest_answers(n: Number, written: Entry) -> List<Number> {
+// For an answer with gaps, these are the two of its length that n's reciprocal lies between. There
+// are none if the tablet already differs from them above its last place.
+fn answers_to_try(n: Number, written: Entry) -> List<Number> {
+  if written.number() is some(legible) { return [legible] }
   var division = LongDivision(n), below = List.filled(written.signs.size, Size(0))
   for at, sign in reverse written.signs {
     place = division.next_place()

@@ -26,6 +26,16 @@ echo "square $(places 59 200) = $(places 59 199),58,1" | "$PROGRAM" check > out 
 same "a long wrong row's exit code" "$code" 1
 grep -q 'perhaps all the empty places were omitted' out
 
+# Each of these has 3,600 fillings before its =.
+damaged="59,?,?,$(places 59 197)"
+code=0
+printf '%s\n' "square $damaged = $(places 59 199),58,1" "reciprocal $damaged = 1,$(places '?' 199),1" |
+  "$PROGRAM" check > out || code=$?
+same "long damaged rows' exit code" "$code" 1
+grep -q "omitted from .*: square $(places 59 200) = $(square_of_59s 200)\$" out
+grep -q "approximation: .* cut short to .*,1 (among other readings)" out
+same "slips left untried" "$(grep -c "weren't tried" out)" 0
+
 awk 'BEGIN { for (i = 0; i < 100000; i++) print "1,?5 x 7 = 9,5?" }' > table
 same "a long table" "$("$PROGRAM" check table | tail -n 1)" "100,000 rows: 0 right, 100,000 restored, 0 wrong"
 
