@@ -1,7 +1,8 @@
 # Notes
 
 ## Open questions
-None.
+- **Should a row that meets a limit say which slips were left?** The owner's one line covers both
+  limits, so a row with over 3,600 fillings doesn't show whether a search was given up too.
 
 ## Rules that must always hold
 1. The arithmetic is exact, however long the numbers are.
