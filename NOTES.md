@@ -1,8 +1,10 @@
 # Notes
 
 ## Open questions
-- **Should a row that meets a limit say which slips were left?** The owner's one line covers both
-  limits, so a row with over 3,600 fillings doesn't show whether a search was given up too.
+- **Should slips be tried in a head number that isn't settled?** No slip is tried in a head number,
+  but such a table's rows are to be reported "exactly as outside a table". So for now they are.
+- **Should a damaged head number that no row supports list all its fillings?** They tie with no rows
+  taken, so for now they all win, and `table of ?,?` with no true row lists 3,481.
 
 ## Rules that must always hold
 1. The arithmetic is exact, however long the numbers are.
@@ -12,9 +14,14 @@
 4. A restoration satisfies its row exactly, and keeps every legible digit.
 5. Every restoration of a row is listed, once.
 6. A suggested cause really turns a true row into the one on the tablet.
-7. "No single slip explains it" is said only when every slip was tried in full, and none does.
+7. "No single slip explains it" is said only when every slip was tried in full, and none does. A
+   legible or settled head number is no part of its rows, so it has no slips to try.
 8. An approximation keeps every legible digit, and is never called right or restored.
 9. The search for restorations is never given up, and no search is given up by the clock.
+10. A restoration is ruled out only if no best arrangement uses it, and a head number only if another
+    lets more rows be taken.
+11. A table hides nothing: each row has the verdict and the restorations that it would have alone, as
+    it's reported, each either in full or among those ruled out.
 
 ## Other rules
 - Each `?` is one place. A gap at an end of a number is never empty, so `1,15 x 48 = 1,0,0` is
@@ -31,7 +38,8 @@
 - A row with gaps gets a line if some filling is an approximation that's cut short, and then one if
   some filling is rounded up. They come before the slips. Each shows its smallest filling, and says
   if there's another.
-- Restorations of products and squares are printed as they're found, so they aren't always in order.
+- A row that's checked alone has its restorations of products and squares printed as they're found,
+  so they aren't always in order.
 - A lost carry is the whole carry out of one column, when the products of places are added by
   column.
 - A lost carry, an answer without its empty places and one that's cut short come before the copying
@@ -52,3 +60,12 @@
   only if some of that place is. Otherwise they count as a place that was added or omitted.
 - If a wrong row has gaps before its `=`, the working is that of the first suggestion. If there's no
   suggestion either, there's no working. An approximation doesn't count as one here.
+- Any line whose first word is `table` is a heading, good or bad, and ends the table before it. No
+  other line that isn't understood does, not even `end of table`.
+- A heading or an `end` can have a comment. Blank lines don't end a table.
+- A heading's numbers are read and reported like a row's, so `from 2,0` is `from 2`. A `from 1` is
+  reported if it was written.
+- Under a head number, a row that repeats it, as in `25 x 3 = 1,15`, isn't understood.
+- A line in a table that isn't understood is reported at once, ahead of the table.
+- If the input can't be read to the end of a table, that table isn't reported, since the missing rows
+  could change what's ruled out.
