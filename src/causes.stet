@@ -8,7 +8,7 @@ import ./reciprocal { LongDivision, Progress }
 import ./restore
 import ./row { Row, all_keep_digits }
 import ./search { Search }
-import ./shape { Shape }
+import ./shape { Shape, have_few_fillings }
 
 // Slips in copying. The more telling ones come first, which is the order that they're suggested in.
 pub table Slip  | wording: Str {
@@ -77,8 +77,6 @@ fn Cause.rank(self) -> (Int, Int) {
   }
 }
 
-const most_fillings = 3600
-
 // Every way to fill the gaps before the `=`, in order of the first number and then the second.
 // Returns none if there are too many to try.
 fn input_fillings(row: Row) -> List<List<Number>>? {
@@ -90,13 +88,7 @@ fn input_fillings(row: Row) -> List<List<Number>>? {
 
   if row.inputs() is some(legible) { return [legible] }
   shapes = row.entries[..row.kind.input_count].map(entry => Shape.of(entry))
-  var count = 1
-  for shape in shapes {
-    for choices in shape.places {
-      count *= choices.count()
-      if count > most_fillings { return none }
-    }
-  }
+  if not have_few_fillings(shapes) { return none }
 
   firsts = shapes[0].numbers()
   if row.kind is not :product { return firsts.map(first => [first]) }

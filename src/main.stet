@@ -5,16 +5,21 @@ import system
 import tasks
 import ./entry { Entry }
 import ./equation { Equation, Kind }
+import ./heading { Heading, is_heading }
 import ./number { Number }
 import ./reciprocal
-import ./report { Tally }
-import ./row { Row }
+import ./report { Tally, Verdict }
+import ./row { Row, begins_with_times, without_comment }
+import ./tables { Line, Table }
 import ./working
 
 // Calculates with base-sixty numbers that have no point, such as 1,25, and checks tables of them.
 //
 // A table's rows are written `1,15 x 12 = 15`, `square 1,25 = 2,0,25` or `reciprocal 8 = 7,30`.
 // Write ? for an unreadable place, and 4? or ?5 for one that's half legible.
+//
+// Rows between a heading and `end` are checked together, in their order. A heading is
+// `table of squares`, `table of reciprocals from 2` or `table of 25`, with rows like `x 7 = 2,55`.
 data Options { command: Command }
 
 type Command =
@@ -36,6 +41,10 @@ const lost_output: u8 = 101
 
 type BadInput { message: Text }
 
+BadInput is Shown {
+  fn text(self) -> Text { @message }
+}
+
 fn read_number(text: Str) -> Number {
   entry = Entry.parse(text) catch e { fail BadInput { message: "{e}" } }
   entry.number() else fail BadInput { message: "\"{text}\" has a gap" }
@@ -53,11 +62,6 @@ fn calculate(kind: Kind, inputs: [Number], display: Display, print: fn(Str)) -> 
   complain(does_not_hold, "{inputs[0]} has no exact reciprocal, because of its factor {factor}")
 }
 
-fn read_row(line: [u8]) -> Row? {
-  // Only a comment can be in another encoding and still leave a valid row.
-  Row.parse(line.utf8_lossy()) catch e { fail BadInput { message: "{e}" } }
-}
-
 // A line ends at LF, at CR LF or at a CR alone, so that a comment can't hide the rows after it.
 fn each_line(file: cli.FileOrDash?, handle: fn([u8])) {
   io.reader_or_stdin(file?.path()).each_line(text => {
@@ -65,26 +69,58 @@ fn each_line(file: cli.FileOrDash?, handle: fn([u8])) {
   })
 }
 
+// A table's rows are held until it ends. Any other row is reported at once.
+type Checker { tally: Tally = Tally(), open: Table? = none }
+
+// Fails if the line isn't understood.
+fn Checker.read_line(edit self, line_number: Int, line: Str, print: fn(Str)) {
+  text = without_comment(line)
+  if is_heading(text) {
+    @end_table(print)
+    @open = Table { line_number, heading: Heading.parse(text) }
+  } else if text == "end" {
+    if @open is none { fail BadInput { message: "there's no table to end" } }
+    @end_table(print)
+  } else if edit @open is some(open) {
+    row = open.heading.parse_row(text) else return
+    open.lines.push(Line { number: line_number, row })
+  } else if begins_with_times(text) {
+    fail BadInput { message: "x B = C needs a heading above it, such as table of 25" }
+  } else if Row.parse(text) is some(row) {
+    @finish_row(report.check(line_number, row, print))
+  }
+}
+
+fn Checker.end_table(edit self, print: fn(Str)) {
+  ended = @open.take() else return
+  report.check_table(ended, print, verdict => @finish_row(verdict))
+  flush()
+}
+
+fn Checker.finish_row(edit self, verdict: Verdict) {
+  @tally.add(verdict)
+  flush()
+}
+
+// The next row may be so slow that it's interrupted. If this fails, so will the next print.
+fn flush() { _ = system.Stdout.flush() }
+
 fn check(file: cli.FileOrDash?, print: fn(Str)) -> u8 {
-  var tally = Tally(), line_number = 0
+  var checker = Checker {}, line_number = 0
   each_line(file, line => {
     line_number += 1
-    parsed = read_row(line) catch e {
-      _ = complain(bad_input, "line {line_number}: {e.message}")
-      tally.skip()
-      return
-    }
 
-    if parsed is some(row) {
-      tally.add(report.check(line_number, row, print))
-
-      // The next row may be so slow that it's interrupted. If this fails, so will the next print.
-      _ = system.Stdout.flush()
+    // Only a comment can be in another encoding and still leave a valid row.
+    checker.read_line(line_number, line.utf8_lossy(), print) catch e {
+      _ = complain(bad_input, "line {line_number}: {e}")
+      checker.tally.skip()
     }
   }) catch e {
     fail BadInput { message: "{e}" }
   }
 
+  checker.end_table(print)
+  tally = checker.tally
   print("{tally}")
   if tally.skipped > 0 { bad_input } else if tally.count(:wrong) > 0 { does_not_hold } else { 0 }
 }

@@ -354,3 +354,57 @@ test "the report is the same whichever way the lines end" (samples: Samples) wit
       == run_command("check", input: lines.join("\n"))
   })
 }
+
+test "a table runs to the next heading, an end, or the end of the input" with scenarios {
+  input = """
+    table of 25  # obverse
+    x 2 = 50
+
+    x 3 = 1,1?
+    table of squares
+    square 3 = 9
+    end  # of the obverse
+    2 x 3 = 6
+    table of 7
+    table of reciprocals from 2
+    reciprocal 2 = 30
+    """
+  stdout = """
+    line 1: table of 25
+    line 2: right: 25 x 2 = 50
+    line 4: restored: 25 x 3 = 1,1?
+      25 x 3 = 1,1[5]
+    line 5: table of squares
+    line 6: right: square 3 = 9
+    line 8: right: 2 x 3 = 6
+    line 9: table of 7
+    line 10: table of reciprocals from 2
+    line 11: right: reciprocal 2 = 30
+    5 rows: 4 right, 1 restored, 0 wrong
+
+    """
+  with_tool(() => {
+    expect run_command("check", input: input) == CommandResult { stdout }
+  })
+}
+
+test "a bad heading ends a table, but no other bad line does" with scenarios {
+  input = "table of 25\n25 x 2 = 50\nend of table\nx 3 = 1,15\ntable of cubes\nx 4 = 1,40\nend\n"
+  stdout = """
+    line 1: table of 25
+    line 4: right: 25 x 3 = 1,15
+    6 rows: 1 right, 0 restored, 0 wrong, 5 not understood
+
+    """
+  stderr = """
+    sixty: line 2: expected x B = C in this table
+    sixty: line 3: expected x B = C in this table
+    sixty: line 5: expected table of N, table of squares or table of reciprocals
+    sixty: line 6: x B = C needs a heading above it, such as table of 25
+    sixty: line 7: there's no table to end
+
+    """
+  with_tool(() => {
+    expect run_command("check", input: input) == CommandResult { exit_code: 2, stdout, stderr }
+  })
+}

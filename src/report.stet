@@ -3,6 +3,7 @@ import ./causes { Approximation, Suggestion }
 import ./equation { Equation }
 import ./restore { Restorations }
 import ./row { Row, are_legible, keeps_every_digit, whole_text }
+import ./tables { Table }
 import ./working
 
 pub type Verdict = right | restored | wrong
@@ -56,6 +57,12 @@ pub fn check(line_number: Int, row: Row, print: fn(Str)) -> Verdict {
   print_verdict(line_number, :wrong, row, print)
   explain(row, text => print("  {text}"))
   :wrong
+}
+
+// Reports on a table, and calls `finish_row` after each of its rows.
+pub fn check_table(whole: Table, print: fn(Str), finish_row: fn(Verdict)) {
+  print("line {whole.line_number}: {whole.heading}")
+  for line in whole.lines { finish_row(check(line.number, line.row, print)) }
 }
 
 fn print_verdict(line_number: Int, verdict: Verdict, row: Row, print: fn(Str)) {

@@ -94,9 +94,16 @@ pub BadRow is Shown {
   fn text(self) -> Text { "expected A x B = C, square A = B or reciprocal A = B" }
 }
 
+const times_signs: List<Text> = ["x", "×", "*"]
+
+// A row under a head number is written so.
+pub fn begins_with_times(text: Str) -> Bool { times_signs.any(sign => text.starts_with(sign)) }
+
+pub fn without_comment(line: Str) -> Str { line.cut('#').0.trim() }
+
 // Returns none for a line that's blank, or only a comment.
 pub fn Row.parse(line: Str) -> Row? {
-  text = line.cut('#').0.trim()
+  text = without_comment(line)
   if text.is_empty() { return none }
   (question, some(answer)) = text.cut('=') else fail BadRow {}
   for kind in [Kind.square, :reciprocal] {
@@ -105,7 +112,7 @@ pub fn Row.parse(line: Str) -> Row? {
     }
   }
 
-  for sign in ["x", "×", "*"] {
+  for sign in times_signs {
     if question.cut_text(sign) is (left, some(right)) {
       return parse_entries(:product, [left, right, answer])
     }

@@ -43,6 +43,21 @@ pub fn Shape.admits(self, number: Number) -> Bool {
   true
 }
 
+pub const most_fillings = 3600
+
+// Whether there are few enough ways to fill all these numbers that each can be tried.
+pub fn have_few_fillings(shapes: [Shape]) -> Bool {
+  var count = 1
+  for shape in shapes {
+    for choices in shape.places {
+      count *= choices.count()
+      if count > most_fillings { return false }
+    }
+  }
+
+  true
+}
+
 // All the numbers of this shape, from the smallest up.
 pub fn Shape.numbers(self) -> List<Number> {
   claim every number: Number { result.has(number) == @holds(number) }

@@ -1,0 +1,60 @@
+import ./entry { BadEntry }
+
+fn read_back(text: Str) -> Text { "{Heading.parse(text)}" }
+
+test read_back {
+  "table of 25"                    => "table of 25"
+  "table  of\t7, 12,0  from 2,0"   => "table of 7,12 from 2"
+  "table of squares from 1"        => "table of squares from 1"
+  "table of reciprocals"           => "table of reciprocals"
+  "table of reciprocals from 1,30" => "table of reciprocals from 1,30"
+  "table of ??,4?"                 => "table of ?,4?"
+  "table of 1,?,?,1"               => "table of 1,?,?,1"
+}
+
+test is_heading {
+  "table of 25" => true
+  "table"       => true
+  "table: 25"   => true
+  "tablet 25"   => false
+  "x 2 = 50"    => false
+}
+
+test "a bad heading is refused" {
+  for text in ["table", "table 25", "table of", "table of cubes", "table of from 2"] {
+    expect Heading.parse(text) fails BadHeading.wording
+  }
+
+  for text in ["table of 0", "table of 60", "table of 2 from", "table of 2 from 3 from 4"] {
+    expect Heading.parse(text) fails BadEntry { .. }
+  }
+
+  expect Heading.parse("table of squares from 1?") fails BadHeading.damaged_from
+  expect Heading.parse("table of ?,?,?0") fails BadHeading.too_many_fillings
+}
+
+fn row_under(subject: Str, text: Str) -> Text? {
+  Heading.parse("table of {subject}").parse_row(text).map(parsed => "{parsed}")
+}
+
+test row_under {
+  "25", "x 7 = 2,55"                 => "25 x 7 = 2,55"
+  "2?", "*7=2,5?"                    => "2? x 7 = 2,5?"
+  "25", "× 7 = 2,55"                 => "25 x 7 = 2,55"
+  "25", ""                           => none
+  "squares", "square 3 = 9"          => "square 3 = 9"
+  "reciprocals", "reciprocal 2 = 30" => "reciprocal 2 = 30"
+}
+
+test "a row of another form is refused" {
+  (subject, text) = each(
+    ("25", "25 x 2 = 50"),
+    ("25", ",1 x 2 = 50,2"),
+    ("25", "square 3 = 9"),
+    ("25", "x 2"),
+    ("squares", "x 2 = 4"),
+    ("squares", "2 x 2 = 4"),
+    ("reciprocals", "square 1 = 1"),
+  )
+  expect row_under(subject, text) fails StrayRow { .. }
+}
