@@ -1,7 +1,7 @@
 // The line that begins a table, and how the rows under it are read.
 import ./entry { Entry }
 import ./equation { Kind }
-import ./number { Number }
+import ./number { Number, Place }
 import ./row { Row, begins_with_times }
 import ./shape { Shape, have_few_fillings, most_fillings }
 
@@ -14,6 +14,16 @@ pub Heading is Shown {
     start = if @from is some(from) { " from {from}" } else { "" }
     "table of {subject}{start}"
   }
+}
+
+// Where a running number comes in a table's order.
+pub type Rank = (Bool, List<Place>)
+
+// Between 1 and sixty, numbers compare by their places from the highest down. One that's below
+// `from` there is read sixty times as large, and so comes after all that aren't.
+pub fn Heading.rank(self, running: Number) -> Rank {
+  places = running.places.reversed()
+  (@from is some(from) and places < from.places.reversed(), places)
 }
 
 // Whether a line is meant as a heading, even if it's a bad one.

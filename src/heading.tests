@@ -1,4 +1,5 @@
 import ./entry { BadEntry }
+import ./helpers
 
 fn read_back(text: Str) -> Text { "{Heading.parse(text)}" }
 
@@ -57,4 +58,25 @@ test "a row of another form is refused" {
     ("reciprocals", "square 1 = 1"),
   )
   expect row_under(subject, text) fails StrayRow { .. }
+}
+
+// The number at the first size that's at least `least`.
+fn at_size(running: Number, least: Int) -> Int {
+  var size = helpers.to_big(running).to_int() else panic("it's short")
+  while size < least { size *= 60 }
+  size
+}
+
+test "ranks compare as the numbers do, between `from` and sixty times it" {
+  texts = ["1", "1,0,1", "1,21", "1,59,59", "2", "2,0,1", "2,5", "2,5,1", "10", "54", "59,59"]
+  numbers = texts.map(text => helpers.number(text))
+  for at in 0..=numbers.size {
+    heading = Heading { kind: :square, from: numbers.get(at) }
+    least = at_size(heading.from else helpers.number("1"), 60.pow(3))
+    for a in numbers {
+      for b in numbers {
+        expect (heading.rank(a) < heading.rank(b)) == (at_size(a, least) < at_size(b, least))
+      }
+    }
+  }
 }
