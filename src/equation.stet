@@ -61,6 +61,9 @@ pub fn Equation.work_out(kind: Kind, inputs: [Number]) -> Equation? {
   Equation { kind, numbers }
 }
 
+// The number just before the `=`.
+pub fn Equation.running_number(self) -> read Number { @numbers[@kind.input_count - 1] }
+
 // No row of reciprocals is accepted, or restored, with a prime factor above 5 on either side.
 pub proof fn true_reciprocals_are_regular(numbers: [Number]) {
   require is_true(:reciprocal, numbers)

@@ -8,7 +8,7 @@ import ./equation { Equation, Kind }
 import ./heading { Heading, is_heading }
 import ./number { Number }
 import ./reciprocal
-import ./report { Tally, Verdict }
+import ./report { Outcome, Tally }
 import ./row { Row, begins_with_times, without_comment }
 import ./tables { Line, Table }
 import ./working
@@ -87,18 +87,18 @@ fn Checker.read_line(edit self, line_number: Int, line: Str, print: fn(Str)) {
   } else if begins_with_times(text) {
     fail BadInput { message: "x B = C needs a heading above it, such as table of 25" }
   } else if Row.parse(text) is some(row) {
-    @finish_row(report.check(line_number, row, print))
+    @finish_row(Outcome { verdict: report.check(line_number, row, print) })
   }
 }
 
 fn Checker.end_table(edit self, print: fn(Str)) {
   ended = @open.take() else return
-  report.check_table(ended, print, verdict => @finish_row(verdict))
+  report.check_table(ended, print, outcome => @finish_row(outcome))
   flush()
 }
 
-fn Checker.finish_row(edit self, verdict: Verdict) {
-  @tally.add(verdict)
+fn Checker.finish_row(edit self, outcome: Outcome) {
+  @tally.add(outcome)
   flush()
 }
 
@@ -122,7 +122,8 @@ fn check(file: cli.FileOrDash?, print: fn(Str)) -> u8 {
   checker.end_table(print)
   tally = checker.tally
   print("{tally}")
-  if tally.skipped > 0 { bad_input } else if tally.count(:wrong) > 0 { does_not_hold } else { 0 }
+  if tally.skipped > 0 { return bad_input }
+  if tally.count(:wrong) > 0 or tally.out_of_order > 0 { does_not_hold } else { 0 }
 }
 
 fn run(options: Options, print: fn(Str)) -> u8 {

@@ -408,3 +408,152 @@ test "a bad heading ends a table, but no other bad line does" with scenarios {
     expect run_command("check", input: input) == CommandResult { exit_code: 2, stdout, stderr }
   })
 }
+
+fn expect_report(input: Str, exit_code: u8, expected: Str) {
+  with_tool(() => {
+    expect run_command("check", input: input) == CommandResult { exit_code, stdout: "{expected}\n" }
+  })
+}
+
+test "the order rules out restorations, but only in a table" with scenarios {
+  input = """
+    table of 25
+    x 6 = 2,30
+    x 7 = 2,5?
+    x ? = 3,?
+    x 9 = 3,45
+    x ? = 4,?
+    x 1? = ?,?5
+    x 15 = 6,15
+    end
+    25 x ? = 3,?
+    """
+  expect_report(input, 0, """
+    line 1: table of 25
+    line 2: right: 25 x 6 = 2,30
+    line 3: restored: 25 x 7 = 2,5?
+      25 x 7 = 2,5[5]
+    line 4: restored: 25 x ? = 3,?
+      25 x [8] = 3,[20]
+      ruled out by the order: 9
+      2 restorations in all
+    line 5: right: 25 x 9 = 3,45
+    line 6: restored: 25 x ? = 4,?
+      25 x [10] = 4,[10]
+      25 x [11] = 4,[35]
+      2 restorations in all
+    line 7: restored: 25 x 1? = ?,?5
+      25 x 1[1] = [4,3]5
+      25 x 1[3] = [5,2]5
+      ruled out by the order: 15 17 19
+      5 restorations in all
+    line 8: right: 25 x 15 = 6,15
+    line 10: restored: 25 x ? = 3,?
+      25 x [8] = 3,[20]
+      25 x [9] = 3,[45]
+      2 restorations in all
+    8 rows: 3 right, 5 restored, 0 wrong
+    """)
+}
+
+test "the order begins at the `from` number" with scenarios {
+  input = """
+    table of reciprocals from 2
+    reciprocal 48 = 1,15
+    reciprocal ? = 1,?
+    reciprocal 54 = 1,6,40
+    reciprocal 1 = 1
+    reciprocal 1,4 = 56,15
+    reciprocal 1,21 = 44,?,40
+
+    table of reciprocals
+    reciprocal 1,21 = 44,26,40
+    reciprocal 2 = 30
+    """
+  expect_report(input, 0, """
+    line 1: table of reciprocals from 2
+    line 2: right: reciprocal 48 = 1,15
+    line 3: restored: reciprocal ? = 1,?
+      reciprocal [50] = 1,[12]
+      ruled out by the order: 36 40 45 48
+      5 restorations in all
+    line 4: right: reciprocal 54 = 1,6,40
+    line 5: right: reciprocal 1 = 1
+    line 6: right: reciprocal 1,4 = 56,15
+    line 7: restored: reciprocal 1,21 = 44,?,40
+      reciprocal 1,21 = 44,[26],40
+    line 9: table of reciprocals
+    line 10: right: reciprocal 1,21 = 44,26,40
+    line 11: right: reciprocal 2 = 30
+    8 rows: 6 right, 2 restored, 0 wrong
+    """)
+}
+
+test "a row that some best arrangement leaves out is out of order" with scenarios {
+  input = """
+    table of squares
+    square 11 = 2,1
+    square 13 = 2,49
+    square 12 = 2,24
+    square 1? = 3,?
+    square 1? = 3,?
+    square 16 = 4,16
+    square ? = 1,?
+    square 18 = 5,24
+    """
+  expect_report(input, 1, """
+    line 1: table of squares
+    line 2: right: square 11 = 2,1
+    line 3: right: square 13 = 2,49
+      out of order
+    line 4: right: square 12 = 2,24
+      out of order
+    line 5: restored: square 1? = 3,?
+      square 1[4] = 3,[16]
+      ruled out by the order: 15
+      2 restorations in all
+    line 6: restored: square 1? = 3,?
+      square 1[5] = 3,[45]
+      ruled out by the order: 14
+      2 restorations in all
+    line 7: right: square 16 = 4,16
+    line 8: restored: square ? = 1,?
+      square [8] = 1,[4]
+      square [9] = 1,[21]
+      square [10] = 1,[40]
+      3 restorations in all
+      out of order
+    line 9: right: square 18 = 5,24
+    8 rows: 5 right, 3 restored, 0 wrong; 3 out of order
+    """)
+}
+
+test "lines that aren't understood outrank rows that are out of order" with scenarios {
+  input = """
+    x 2 = 50
+    table of 25
+    x 2 = 50
+    square 3 = 9
+    25 x 3 = 1,15
+    x 2 = 50
+    table of ?,?,?
+    x 4 = 1,40
+    square 3 = 9
+    end
+    table of squares from ?
+    """
+  expected = """
+    line 2: table of 25
+    line 3: right: 25 x 2 = 50
+      out of order
+    line 6: right: 25 x 2 = 50
+      out of order
+    line 9: right: square 3 = 9
+    10 rows: 3 right, 0 restored, 0 wrong, 7 not understood; 2 out of order
+    """
+  with_tool(() => {
+    result = run_command("check", input: input)
+    expect result.exit_code == 2 and result.stdout == "{expected}\n"
+    expect result.stderr.contains("line 7: the head number has more than 3,600 fillings")
+  })
+}

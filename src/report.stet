@@ -3,10 +3,12 @@ import ./causes { Approximation, Suggestion }
 import ./equation { Equation }
 import ./restore { Restorations }
 import ./row { Row, are_legible, keeps_every_digit, whole_text }
-import ./tables { Table }
+import ./tables { Line, Standing, Table }
 import ./working
 
 pub type Verdict = right | restored | wrong
+
+pub data Outcome { verdict: Verdict, is_out_of_order: Bool = false }
 
 // Reports on one row, a line at a time.
 pub fn check(line_number: Int, row: Row, print: fn(Str)) -> Verdict {
@@ -52,7 +54,7 @@ pub fn check(line_number: Int, row: Row, print: fn(Str)) -> Verdict {
     count += 1
   }
 
-  if count > 1 { print("  {count.with_commas()} restorations in all") }
+  print_count(count, print)
   if count > 0 { return :restored }
   print_verdict(line_number, :wrong, row, print)
   explain(row, text => print("  {text}"))
@@ -60,9 +62,53 @@ pub fn check(line_number: Int, row: Row, print: fn(Str)) -> Verdict {
 }
 
 // Reports on a table, and calls `finish_row` after each of its rows.
-pub fn check_table(whole: Table, print: fn(Str), finish_row: fn(Verdict)) {
+pub fn check_table(whole: Table, print: fn(Str), finish_row: fn(Outcome)) {
   print("line {whole.line_number}: {whole.heading}")
-  for line in whole.lines { finish_row(check(line.number, line.row, print)) }
+  if whole.heading.head is some(head) and head.number() is none {
+    for line in whole.lines {
+      finish_row(Outcome { verdict: check(line.number, line.row, print) })
+    }
+
+    return
+  }
+
+  for at, standing in whole.standings() {
+    verdict = print_standing(whole.lines[at], standing, print)
+    finish_row(Outcome { verdict, is_out_of_order: standing.is_out_of_order })
+  }
+}
+
+fn print_standing(line: Line, standing: Standing, print: fn(Str)) -> Verdict {
+  row = line.row
+  count = standing.kept.size + standing.ruled_out.size
+  verdict: Verdict = if count == 0 {
+    :wrong
+  } else if row.numbers() is none {
+    :restored
+  } else {
+    :right
+  }
+
+  print_verdict(line.number, verdict, row, print)
+  match verdict {
+    :right => {}
+    :restored => for found in standing.kept { print_restoration(row, found, print) }
+    :wrong => explain(row, text => print("  {text}"))
+  }
+
+  print_ruled_out(standing.ruled_out, print)
+  print_count(count, print)
+  if standing.is_out_of_order { print("  out of order") }
+  verdict
+}
+
+fn print_ruled_out(ruled_out: [Equation], print: fn(Str)) {
+  if ruled_out.is_empty() { return }
+  print("  ruled out by the order: {ruled_out.map(it => "{it.running_number()}").join(" ")}")
+}
+
+fn print_count(count: Int, print: fn(Str)) {
+  if count > 1 { print("  {count.with_commas()} restorations in all") }
 }
 
 fn print_verdict(line_number: Int, verdict: Verdict, row: Row, print: fn(Str)) {
@@ -121,10 +167,19 @@ fn perhaps(cause: Str, reading: Str, has_other_readings: Bool) -> Text {
   "perhaps {cause}: {reading}{others}"
 }
 
-pub type Tally { verdicts: [Int; 3] = [0; 3], pub readonly skipped: Int = 0 }
+pub type Tally {
+  verdicts: [Int; 3] = [0; 3],
+  pub readonly skipped: Int = 0,
+  pub readonly out_of_order: Int = 0,
+}
 
 pub fn Tally.new() -> Tally { Tally {} }
-pub fn Tally.add(edit self, verdict: Verdict) { @verdicts[Int(verdict)] += 1 }
+
+pub fn Tally.add(edit self, outcome: Outcome) {
+  @verdicts[Int(outcome.verdict)] += 1
+  if outcome.is_out_of_order { @out_of_order += 1 }
+}
+
 pub fn Tally.skip(edit self) { @skipped += 1 }
 pub fn Tally.count(self, verdict: Verdict) -> Int { @verdicts[Int(verdict)] }
 
@@ -132,6 +187,7 @@ pub Tally is Shown {
   fn text(self) -> Text {
     var parts = Verdict.all.map(verdict => "{@count(verdict).with_commas()} {verdict.name}")
     if @skipped > 0 { parts.push("{@skipped.with_commas()} not understood") }
-    "{(@verdicts.sum() + @skipped).with_noun("row", "rows")}: {parts.join(", ")}"
+    order = if @out_of_order > 0 { "; {@out_of_order.with_commas()} out of order" } else { "" }
+    "{(@verdicts.sum() + @skipped).with_noun("row", "rows")}: {parts.join(", ")}{order}"
   }
 }

@@ -1,7 +1,50 @@
-// A table as a whole.
+// A table as a whole, and what its order says about each row.
+import ./arrangement { Pick }
+import ./equation { Equation }
 import ./heading { Heading }
+import ./restore { Restorations }
 import ./row { Row }
 
 pub data Line { number: Int, row: Row }
 
 pub data Table { line_number: Int, heading: Heading, lines: List<Line> = [] }
+
+// Every way to fill a row so that it's true.
+fn Table.picks(self) -> List<Pick> {
+  var picks = List<Pick>()
+  for row in 0..@lines.size { picks.append(@picks_in(row)) }
+  picks
+}
+
+fn Table.picks_in(self, row: Size) -> List<Pick> {
+  var picks = List<Pick>(), restorations = Restorations(@lines[row].row)
+  while restorations.next() is some(equation) {
+    picks.push(Pick { row, rank: @heading.rank(equation.running_number()), equation })
+  }
+
+  picks.sort_with((a, b) => a.rank > b.rank)
+  picks
+}
+
+// A row's true fillings, in the table's order. A wrong row has none.
+pub data Standing {
+  kept: List<Equation> = [],
+  ruled_out: List<Equation> = [],
+  is_out_of_order: Bool = false,
+}
+
+pub fn Table.standings(self) -> List<Standing> {
+  var picks = @picks(), standings = List.filled(@lines.size, Standing {})
+  survey = arrangement.survey(picks, @lines.size)
+  while picks.pop() is some(pick) {
+    edit standing = standings[pick.row]
+    standing.is_out_of_order = survey.is_left_out[pick.row]
+    if standing.is_out_of_order or survey.is_used[picks.size] {
+      standing.kept.push(pick.equation)
+    } else {
+      standing.ruled_out.push(pick.equation)
+    }
+  }
+
+  standings
+}
