@@ -50,14 +50,15 @@ pub data Findings {
 // most, but well over one on any row, since a row that needs only a second mustn't be given up.
 const most_work = 250_000_000
 
-// Looks for each single slip that explains a row that has no restoration.
-pub fn find(row: Row, work_limit: Int = most_work) -> Findings {
+// Looks for each single slip that explains a row that has no restoration. With `has_head`, its
+// first number comes from the table's heading, so the scribe can't have miscopied it in this row.
+pub fn find(row: Row, work_limit: Int = most_work, has_head: Bool = false) -> Findings {
   // Only a row's restorations are searched for without a limit.
   claim Search.next never called
   claim every found in result.approximations { found.explains(row) }
 
   fillings = input_fillings(row)
-  trials = try_mends(row, work_limit)
+  trials = try_mends(row, work_limit, has_head)
   var suggestions = calculating_slips(row, fillings else []) + copying_slips(row, trials)
   suggestions.sort_by(it => it.cause.rank())
   Findings {
@@ -317,10 +318,12 @@ const turn_count = 500
 
 // Undoes each slip, and asks whether the row can then be restored. The searches take turns, so one
 // that's hopeless can't use up the work that the others need.
-fn try_mends(row: Row, work_limit: Int) -> List<Trial> {
+fn try_mends(row: Row, work_limit: Int, has_head: Bool = false) -> List<Trial> {
   turn = work_limit.ceil_div(turn_count)
   var trials = List<Trial>(), work = 0
   for position, entry in reverse row.entries {
+    if has_head and position == 0 { continue }
+
     // No mend touches the other entries, so what they allow is worked out just once.
     shortlist = restore.shortlist(row, position)
     written = Shape.of(entry).places

@@ -557,3 +557,37 @@ test "lines that aren't understood outrank rows that are out of order" with scen
     expect result.stderr.contains("line 7: the head number has more than 3,600 fillings")
   })
 }
+
+test "a wrong row takes no part in the order, and has no slip in its head number" with scenarios {
+  input = """
+    table of 25
+    x 7 = 3,2
+    table of reciprocals from 2
+    reciprocal 6 = 10
+    reciprocal 7 = 8,34,17
+    reciprocal ? = 7,30
+    """
+  expect_report(input, 1, """
+    line 1: table of 25
+    line 2: wrong: 25 x 7 = 3,2
+      no single slip explains it
+      working:
+                       25
+        times           7
+        columns       175
+        carries    2
+        answer     2   55
+        tablet     3    2
+                   ^    ^
+    line 3: table of reciprocals from 2
+    line 4: right: reciprocal 6 = 10
+    line 5: wrong: reciprocal 7 = 8,34,17
+      perhaps it's an approximation: the endless reciprocal of 7, cut short
+      working:
+        7 has no factor 2, 3 or 5, so there's no exact reciprocal
+        as a check, 7 x the tablet's 8,34,17 makes 59,59,59
+    line 6: restored: reciprocal ? = 7,30
+      reciprocal [8] = 7,30
+    4 rows: 1 right, 1 restored, 2 wrong
+    """)
+}

@@ -57,7 +57,7 @@ pub fn check(line_number: Int, row: Row, print: fn(Str)) -> Verdict {
   print_count(count, print)
   if count > 0 { return :restored }
   print_verdict(line_number, :wrong, row, print)
-  explain(row, text => print("  {text}"))
+  explain(row, has_head: false, text => print("  {text}"))
   :wrong
 }
 
@@ -93,7 +93,7 @@ fn print_standing(line: Line, standing: Standing, print: fn(Str)) -> Verdict {
   match verdict {
     :right => {}
     :restored => for found in standing.kept { print_restoration(row, found, print) }
-    :wrong => explain(row, text => print("  {text}"))
+    :wrong => explain(row, has_head: row.kind is :product, text => print("  {text}"))
   }
 
   print_ruled_out(standing.ruled_out, print)
@@ -119,8 +119,8 @@ fn print_restoration(row: Row, found: Equation, print: fn(Str)) {
   print("  {row.restored_text(found)}")
 }
 
-fn explain(row: Row, print: fn(Str)) {
-  findings = causes.find(row)
+fn explain(row: Row, has_head: Bool, print: fn(Str)) {
+  findings = causes.find(row, has_head: has_head)
   suggestions = findings.suggestions
   for found in findings.approximations { print(describe_approximation(found, row)) }
   for suggestion in suggestions { print(describe(suggestion, row)) }

@@ -98,3 +98,17 @@ test "a wrong row shows each suggestion's reading, and the right working" (
 
   expect lines.filter(line => line.starts_with("    ")) == steps
 }
+
+test "under a head number, a wrong row loses just the suggestions about that number" (
+  numbers: [ShortNumber; 2],
+  damages: Damages,
+  miscopied: u8,
+) {
+  original = Equation.work_out(:product, numbers) else panic("a product has an answer")
+  var row = damaged(:product, original.numbers, damages.filter(it => it.entry % 3 != 0))
+  row.entries[miscopied % 3].signs[0] = Sign.of(miscopied % 59 + 1)
+  if printed(row)[0] != "line 7: wrong: {row}" { return }
+
+  expect causes.find(row, has_head: true).suggestions
+    == causes.find(row).suggestions.filter(it => it.position != 0)
+}
