@@ -50,6 +50,10 @@ pub spec fn keeps_digits(entry: Entry, number: Number) -> Bool {
   }
 }
 
+pub fn Entry.of(number: Number) -> Entry {
+  Entry { signs: number.places.map(place => Sign.of(place)) }
+}
+
 pub fn Entry.admits(self, number: Number) -> Bool {
   claim result == keeps_digits(self, number)
 

@@ -591,3 +591,82 @@ test "a wrong row takes no part in the order, and has no slip in its head number
     4 rows: 1 right, 1 restored, 2 wrong
     """)
 }
+
+test "a damaged head number is found from the rows, even if one is wrong" with scenarios {
+  input = """
+    # The top is broken off, and one answer is miscopied.
+    table of ?,?
+    x 2 = ?,24
+    x 3 = 21,?
+    x 4 = 28,44
+    x ? = 36
+    x 6 = 4?,12
+    """
+  expect_report(input, 1, """
+    line 2: table of ?,?
+      head number [7,12]
+    line 3: restored: 7,12 x 2 = ?,24
+      7,12 x 2 = [14],24
+    line 4: restored: 7,12 x 3 = 21,?
+      7,12 x 3 = 21,[36]
+    line 5: wrong: 7,12 x 4 = 28,44
+      perhaps a place was miscopied in 28,44: 7,12 x 4 = 28,48
+      working:
+                  7  12
+        times         4
+        columns  28  48
+        answer   28  48
+        tablet   28  44
+                      ^
+    line 6: restored: 7,12 x ? = 36
+      7,12 x [5] = 36
+    line 7: restored: 7,12 x 6 = 4?,12
+      7,12 x 6 = 4[3],12
+    5 rows: 0 right, 4 restored, 1 wrong
+    """)
+}
+
+test "if head numbers tie, each row is checked alone" with scenarios {
+  input = """
+    table of 2?
+    x 6 = 2,?4
+    x 12 = ?,48
+    """
+  expect_report(input, 0, """
+    line 1: table of 2?
+      head number 2[4]
+      head number 2[9]
+      the head number isn't settled, so each row is checked alone
+    line 2: restored: 2? x 6 = 2,?4
+      2[4] x 6 = 2,[2]4
+      2[9] x 6 = 2,[5]4
+      2 restorations in all
+    line 3: restored: 2? x 12 = ?,48
+      2[4] x 12 = [4],48
+      2[9] x 12 = [5],48
+      2 restorations in all
+    2 rows: 0 right, 2 restored, 0 wrong
+    """)
+}
+
+test "the order can settle a head number" with scenarios {
+  input = """
+    table of 2?
+    x 6 = 2,?4
+    x ? = 3,?
+    x 8 = 3,?2
+    """
+  expect_report(input, 0, """
+    line 1: table of 2?
+      head number 2[9]
+    line 2: restored: 29 x 6 = 2,?4
+      29 x 6 = 2,[5]4
+    line 3: restored: 29 x ? = 3,?
+      29 x [7] = 3,[23]
+      ruled out by the order: 8
+      2 restorations in all
+    line 4: restored: 29 x 8 = 3,?2
+      29 x 8 = 3,[5]2
+    3 rows: 0 right, 3 restored, 0 wrong
+    """)
+}

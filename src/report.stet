@@ -1,5 +1,6 @@
 // What's said about each row of a table.
 import ./causes { Approximation, Suggestion }
+import ./entry { Entry }
 import ./equation { Equation }
 import ./restore { Restorations }
 import ./row { Row, are_legible, keeps_every_digit, whole_text }
@@ -65,13 +66,26 @@ pub fn check(line_number: Int, row: Row, print: fn(Str)) -> Verdict {
 pub fn check_table(whole: Table, print: fn(Str), finish_row: fn(Outcome)) {
   print("line {whole.line_number}: {whole.heading}")
   if whole.heading.head is some(head) and head.number() is none {
+    check_damaged_head(whole, head, print, finish_row)
+  } else {
+    check_in_order(whole, print, finish_row)
+  }
+}
+
+fn check_damaged_head(whole: Table, head: Entry, print: fn(Str), finish_row: fn(Outcome)) {
+  winners = whole.best_heads(head)
+  for winner in winners { print("  head number {head.restored_text(winner)}") }
+  if winners is [winner] {
+    check_in_order(whole.under(winner), print, finish_row)
+  } else {
+    print("  the head number isn't settled, so each row is checked alone")
     for line in whole.lines {
       finish_row(Outcome { verdict: check(line.number, line.row, print) })
     }
-
-    return
   }
+}
 
+fn check_in_order(whole: Table, print: fn(Str), finish_row: fn(Outcome)) {
   for at, standing in whole.standings() {
     verdict = print_standing(whole.lines[at], standing, print)
     finish_row(Outcome { verdict, is_out_of_order: standing.is_out_of_order })

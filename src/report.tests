@@ -1,5 +1,5 @@
 // Checks the printed words, where the proofs stop.
-import ./entry { Entry, Sign }
+import ./entry { Sign }
 import ./equation { Kind }
 import ./number { Number }
 

@@ -1,9 +1,12 @@
 // A table as a whole, and what its order says about each row.
 import ./arrangement { Pick }
+import ./entry { Entry }
 import ./equation { Equation }
 import ./heading { Heading }
+import ./number { Number }
 import ./restore { Restorations }
 import ./row { Row }
+import ./shape { Shape }
 
 pub data Line { number: Int, row: Row }
 
@@ -47,4 +50,29 @@ pub fn Table.standings(self) -> List<Standing> {
   }
 
   standings
+}
+
+// The same table, as if its head number had been this legible one.
+pub fn Table.under(self, head: Number) -> Table {
+  require @heading.kind is :product
+
+  written = Entry.of(head)
+  var filled = copy self
+  filled.heading.head = written
+  for edit line in filled.lines { line.row.entries[0] = written }
+  filled
+}
+
+// The fillings of the head number that let the most rows be taken, from the smallest up.
+pub fn Table.best_heads(self, written: Entry) -> List<Number> {
+  require @heading.kind is :product
+
+  var winners = List<Number>(), most = 0
+  for head in Shape.of(written).numbers() {
+    taken = arrangement.most_taken(@under(head).picks())
+    if taken > most { (winners, most) = ([], taken) }
+    if taken == most { winners.push(head) }
+  }
+
+  winners
 }
