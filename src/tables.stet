@@ -67,12 +67,24 @@ pub fn Table.under(self, head: Number) -> Table {
 pub fn Table.best_heads(self, written: Entry) -> List<Number> {
   require @heading.kind is :product
 
+  // The likeliest go first, so that most of the others can lose without having their picks listed.
+  var hopes = Shape.of(written).numbers().map(head => (head, @under(head).count_possible_rows()))
+  hopes.sort_by(((_, at_most)) => -at_most)
+
   var winners = List<Number>(), most = 0
-  for head in Shape.of(written).numbers() {
+  for (head, at_most) in hopes {
+    if at_most < most { continue }
     taken = arrangement.most_taken(@under(head).picks())
     if taken > most { (winners, most) = ([], taken) }
     if taken == most { winners.push(head) }
   }
 
-  winners
+  winners.sorted_by(head => head.places.reversed())
+}
+
+fn Table.count_possible_rows(self) -> Int {
+  @lines.count(line => {
+    var restorations = Restorations(line.row)
+    restorations.next() is not none
+  })
 }

@@ -22,3 +22,5 @@ expect_kept '2 x 3 = 7'
 expect_kept '2 x 3 = 6'
 expect_kept '2 x ? = 6' '# edge' ''
 expect_kept '?,? x 2 = ?,?' 'reciprocal 7 = 9' 'square 2 = 4'
+expect_kept 'table of 25' 'x 2 = 50' 'x ? = 1,?' 'end'
+expect_kept 'table of squares' 'end'
