@@ -1,0 +1,183 @@
+// Compares the reports on drawn tables with a model, which works by trial with plain integers.
+import big
+import random
+import ./entry { Sign }
+import ./equation { Kind }
+import ./helpers
+import ./report { Outcome, Verdict }
+
+fn to_number(n: Int) -> Number { helpers.from_big(big.Integer.from_int(n)) }
+
+fn to_int(number: Number) -> Int { helpers.to_big(number).to_int() else panic("it's short") }
+
+// The numbers of one or two places that keep the entry's digits.
+fn fillings(written: Entry) -> List<Int> {
+  signs = written.signs
+  var all = List<Int>()
+  for n in 60.pow(signs.size - 1)..60.pow(signs.size) {
+    if n % 60 != 0 and signs[0].admits(u8(n % 60)) and (n < 60 or signs[1].admits(u8(n / 60))) {
+      all.push(n)
+    }
+  }
+
+  all
+}
+
+fn answer_for(kind: Kind, head: Int, running: Int) -> Int? {
+  match kind {
+    :product => head * running
+    :square => running * running
+    :reciprocal => if 60.pow(8) % running == 0 { 60.pow(8) / running } else { none }
+  }
+}
+
+// Each digit is lost with a chance of `lost` in ten.
+fn damaged(n: Int, lost: Int, edit rng: random.Rng) -> Entry {
+  var signs = to_number(n).places.map(place => Sign.of(place))
+  for edit sign in signs {
+    if rng.below(10) < lost { sign.tens = none }
+    if rng.below(10) < lost and (n < 60 or lost > 5 or sign.tens is not none) { sign.units = none }
+  }
+
+  Entry { signs }
+}
+
+const runnings = [1, 64, 81, 90, 2, 3, 4, 5, 6, 7, 8, 9, 10, 12, 15, 16, 18, 20, 27, 30, 40, 48, 54]
+
+fn draw(kind: Kind, seed: u32) -> Table {
+  var rng = random.new(seed), lines = List<Line>()
+  head = 1 + rng.below(if rng.below(4) == 0 { 3599 } else { 59 })
+  written: Entry? = if kind is :product { damaged(head, 3, edit rng) } else { none }
+  var at = rng.below(runnings.size)
+  from: Number? = if rng.below(2) == 0 { to_number(runnings[at]) } else { none }
+  for number in 2..2 + rng.below(7) {
+    // The numbers mostly rise, and most rows are true.
+    at = (at + rng.below(5) - 1).floor_mod(runnings.size)
+    answer = (answer_for(kind, head, runnings[at]) else 7) + Int(rng.below(8) == 0)
+    var entries: List<Entry> = [damaged(runnings[at], 4, edit rng), damaged(answer, 6, edit rng)]
+    if written is some(entry) { entries.insert(0, entry) }
+    lines.push(Line { number, row: Row { kind, entries } })
+  }
+
+  Table { line_number: 1, heading: Heading { kind, head: written, from }, lines }
+}
+
+data Filled { size: Int, running: Number, answer: Number }
+
+fn at_size(n: Int, least: Int) -> Int {
+  if n < least { at_size(60 * n, least) } else { n }
+}
+
+fn true_fillings(whole: Table, head: Int) -> List<List<Filled>> {
+  least = at_size(whole.heading.from.map(from => to_int(from)) else 1, 3600)
+  whole.lines.map(line => {
+    [.., running, written] = line.row.entries else panic("a row has two numbers")
+    fillings(running)
+      .filter_map(n => {
+        answer = to_number(try answer_for(line.row.kind, head, n))
+        filled = Filled { size: at_size(n, least), running: to_number(n), answer }
+        if written.admits(answer) { some(filled) } else { none }
+      })
+      .sorted_by(it => it.size)
+  })
+}
+
+fn most_rows(rows: [List<Filled>]) -> Int {
+  // The size that some arrangement ends at, and how many rows it takes.
+  var ends: List<(Int, Int)> = [(0, 0)]
+  for row in rows {
+    ends.append(row.map(it => {
+      before = ends.max_by(end => if end.0 < it.size { end.1 } else { -1 }) else panic("it has one")
+      (it.size, before.1 + 1)
+    }))
+  }
+
+  ends.map(end => end.1).max() else panic("it has one")
+}
+
+data Report { lines: List<Text> = [], outcomes: List<Outcome> = [] }
+
+fn Report.add_in_order(edit self, whole: Table, head: Int) {
+  rows = true_fillings(whole, head)
+  most = most_rows(rows)
+  kind = whole.heading.kind
+  start = if kind is :product { "{to_number(head)} x" } else { "{kind.name}" }
+  for at, line in whole.lines {
+    [.., running, answer] = line.row.entries else panic("a row has two numbers")
+    text = "{start} {running} = {answer}"
+    all = rows[at]
+    verdict: Verdict = if all.is_empty() {
+      :wrong
+    } else if text.has('?') {
+      :restored
+    } else {
+      :right
+    }
+
+    @lines.push("line {line.number}: {verdict.name}: {text}")
+    is_out_of_order = verdict is not :wrong and most_rows(rows[..at] + rows[at + 1..]) == most
+    var ruled_out = ""
+    for filled in all {
+      var forced = copy rows
+      forced[at] = [filled]
+      if not is_out_of_order and most_rows(forced) < most {
+        ruled_out.add(" {filled.running}")
+      } else if verdict is :restored {
+        question = "{start} {running.restored_text(filled.running)}"
+        @lines.push("  {question} = {answer.restored_text(filled.answer)}")
+      }
+    }
+
+    if not ruled_out.is_empty() { @lines.push("  ruled out by the order:{ruled_out}") }
+    if all.size > 1 { @lines.push("  {all.size} restorations in all") }
+    if is_out_of_order { @lines.push("  out of order") }
+    @outcomes.push(Outcome { verdict, is_out_of_order })
+  }
+}
+
+fn model(whole: Table) -> Report {
+  var expected = Report { lines: ["line 1: {whole.heading}"] }
+  written = whole.heading.head else Entry.of(to_number(1))
+  scores = fillings(written).map(head => (head, most_rows(true_fillings(whole, head))))
+  winners = scores.filter(it => scores.all(other => other.1 <= it.1)).map(it => it.0)
+  if scores.size > 1 {
+    for head in winners {
+      expected.lines.push("  head number {written.restored_text(to_number(head))}")
+    }
+  }
+
+  if winners is [head] {
+    expected.add_in_order(whole, head)
+  } else {
+    expected.lines.push("  the head number isn't settled, so each row is checked alone")
+    for line in whole.lines {
+      verdict = report.check(line.number, line.row, text => expected.lines.push(text))
+      expected.outcomes.push(Outcome { verdict })
+    }
+  }
+
+  expected
+}
+
+fn without_explanations(lines: [Text]) -> List<Text> {
+  starts = ["    ", "  perhaps", "  working", "  no ", "  some slips"]
+  lines.filter(line => not starts.any(start => line.starts_with(start)))
+}
+
+test "a table's report is the model's" (kind: Kind, seed: u32) {
+  whole = draw(kind, seed)
+  var lines = List<Text>(), outcomes = List<Outcome>()
+  report.check_table(whole, line => lines.push(line), outcome => outcomes.push(outcome))
+  expected = model(whole)
+  expect without_explanations(lines) == without_explanations(expected.lines)
+  expect outcomes == expected.outcomes
+}
+
+test "the drawn tables have every kind of line" {
+  reports = List.filled_by(60, seed => model(draw(:product, u32(seed))).lines.join("\n"))
+  for words in [": right", ": wrong", "ruled out", "out of order", "isn't settled"] {
+    expect reports.any(it => it.contains(words))
+  }
+
+  expect reports.any(it => it.contains("  head number") and it.contains("ruled out"))
+}
