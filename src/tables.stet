@@ -1,31 +1,59 @@
 // A table as a whole, and what its order says about each row.
-import ./arrangement { Pick }
+import ./arrangement { Pick, are_in_order }
 import ./entry { Entry }
 import ./equation { Equation }
 import ./heading { Heading }
 import ./number { Number }
 import ./restore { Restorations }
-import ./row { Row }
+import ./row { Row, keeps_every_digit }
 import ./shape { Shape }
 
 pub data Line { number: Int, row: Row }
 
 pub data Table { line_number: Int, heading: Heading, lines: List<Line> = [] }
 
-// Every way to fill a row so that it's true.
+// Whether the pick is one of the rows, filled so that it's true.
+spec fn Table.offers(self, pick: Pick) -> Bool {
+  @lines.get(pick.row) is some(line)
+    and keeps_every_digit(line.row, pick.equation)
+    and pick.rank == @heading.rank(pick.equation.running_number())
+}
+
 fn Table.picks(self) -> List<Pick> {
+  claim are_in_order(result)
+  claim every pick: Pick { result.has(pick) == @offers(pick) }
+
   var picks = List<Pick>()
-  for row in 0..@lines.size { picks.append(@picks_in(row)) }
+  for row in 0..@lines.size {
+    invariant are_in_order(picks)
+    invariant every pick: Pick { picks.has(pick) == (pick.row < row and @offers(pick)) }
+
+    picks.append(@picks_in(row))
+  }
+
   picks
 }
 
 fn Table.picks_in(self, row: Size) -> List<Pick> {
+  claim are_in_order(result)
+  claim every pick: Pick { result.has(pick) == (pick.row == row and @offers(pick)) }
+
   var picks = List<Pick>(), restorations = Restorations(@lines[row].row)
   while restorations.next() is some(equation) {
+    invariant restorations.row == @lines[row].row
+    invariant every pick: Pick {
+      picks.has(pick) == (pick.row == row and @offers(pick) and not restorations.owe(pick.equation))
+    }
+
     picks.push(Pick { row, rank: @heading.rank(equation.running_number()), equation })
   }
 
-  picks.sort_with((a, b) => a.rank > b.rank)
+  picks.sort_with((a, b) => b.rank < a.rank)
+  prove every pick in picks { pick.row == row }
+  prove every later in 0..picks.size {
+    every earlier in 0..later { not (picks[earlier].rank < picks[later].rank) }
+  }
+
   picks
 }
 
