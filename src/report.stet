@@ -93,7 +93,26 @@ fn check_in_order(whole: Table, print: fn(Str), finish_row: fn(Outcome)) {
 }
 
 fn print_standing(line: Line, standing: Standing, print: fn(Str)) -> Verdict {
+  proved require standing.hides_nothing(line.row)
+
+  // The verdict is the one that the row would have alone.
+  claim (result is :right) == (are_legible(line.row.entries) and line.row.can_be_true())
+  claim (result is :wrong) == not line.row.can_be_true()
+  claim print_verdict.calls.size == 1 and print_verdict(line.number, result, line.row) called
+
+  // Each restoration is printed in full, or among those that are ruled out.
+  claim every equation: Equation {
+    (print_restoration(line.row, equation) called)
+      == (result is :restored and standing.kept.has(equation))
+  }
+
+  claim print_ruled_out(standing.ruled_out) called
+
   row = line.row
+  prove if (standing.kept.first() else standing.ruled_out.first()) is some(first) {
+    keeps_every_digit(row, first)
+  }
+
   count = standing.kept.size + standing.ruled_out.size
   verdict: Verdict = if count == 0 {
     :wrong

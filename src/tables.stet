@@ -1,5 +1,5 @@
 // A table as a whole, and what its order says about each row.
-import ./arrangement { Pick, are_in_order }
+import ./arrangement { Pick, are_in_order, some_best_leaves_out, some_best_uses }
 import ./entry { Entry }
 import ./equation { Equation }
 import ./heading { Heading }
@@ -64,10 +64,75 @@ pub data Standing {
   is_out_of_order: Bool = false,
 }
 
+pub spec fn Standing.hides_nothing(self, row: Row) -> Bool {
+  every equation: Equation {
+    (@kept.has(equation) or @ruled_out.has(equation)) == keeps_every_digit(row, equation)
+  }
+}
+
 pub fn Table.standings(self) -> List<Standing> {
+  spec all = @picks()
+  claim result.size == @lines.size
+  claim every row, line in @lines { result[row].hides_nothing(line.row) }
+  claim every row, line in @lines {
+    result[row].is_out_of_order == (line.row.can_be_true() and some_best_leaves_out(all, row))
+  }
+
+  // A filling is ruled out just when every best arrangement takes its row, and none uses it.
+  claim every pick in all {
+    is_kept = some_best_leaves_out(all, pick.row) or some_best_uses(all, pick)
+    result[pick.row].kept.has(pick.equation) == is_kept
+      and result[pick.row].ruled_out.has(pick.equation) != is_kept
+  }
+
   var picks = @picks(), standings = List.filled(@lines.size, Standing {})
   survey = arrangement.survey(picks, @lines.size)
+  prove every row, line in @lines {
+    every equation: Equation {
+      keeps_every_digit(line.row, equation)
+        == any pick in all { pick.row == row and pick.equation == equation }
+    }
+  } by {
+    prove if keeps_every_digit(line.row, equation) {
+      all.has(Pick { row, rank: @heading.rank(equation.running_number()), equation })
+    }
+  }
+
+  prove every a in all {
+    every b in all {
+      if a.row == b.row and a.equation == b.equation { a == b }
+    }
+  }
+
   while picks.pop() is some(pick) {
+    invariant standings.size == @lines.size
+      and picks.size <= all.size
+      and picks == all[..picks.size]
+    invariant every row, so_far in standings {
+      so_far.is_out_of_order
+        == (survey.is_left_out[row] and any at in picks.size..all.size { all[at].row == row })
+    }
+
+    invariant every row, so_far in standings {
+      every equation: Equation {
+        so_far.kept.has(equation) == any at in picks.size..all.size {
+          all[at].row == row
+            and all[at].equation == equation
+            and (survey.is_left_out[row] or survey.is_used[at])
+        }
+      }
+    }
+
+    invariant every row, so_far in standings {
+      every equation: Equation {
+        so_far.ruled_out.has(equation) == any at in picks.size..all.size {
+          all[at].row == row
+            and all[at].equation == equation
+            and not (survey.is_left_out[row] or survey.is_used[at])
+        }
+      }
+    }
+
     edit standing = standings[pick.row]
     standing.is_out_of_order = survey.is_left_out[pick.row]
     if standing.is_out_of_order or survey.is_used[picks.size] {
