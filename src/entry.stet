@@ -51,6 +51,8 @@ pub spec fn keeps_digits(entry: Entry, number: Number) -> Bool {
 }
 
 pub fn Entry.of(number: Number) -> Entry {
+  claim every other: Number { keeps_digits(result, other) == (other == number) }
+
   Entry { signs: number.places.map(place => Sign.of(place)) }
 }
 

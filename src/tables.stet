@@ -1,10 +1,14 @@
 // A table as a whole, and what its order says about each row.
-import ./arrangement { Pick, are_in_order, some_best_leaves_out, some_best_uses }
-import ./entry { Entry }
+part proofs/tables
+
+import ./arrangement {
+  Pick, are_in_order, is_arrangement, is_best, some_best_leaves_out, some_best_uses,
+}
+import ./entry { Entry, keeps_digits }
 import ./equation { Equation }
 import ./heading { Heading }
 import ./number { Number }
-import ./restore { Restorations }
+import ./restore { Restorations, keeps_digits_except }
 import ./row { Row, keeps_every_digit }
 import ./shape { Shape }
 
@@ -148,6 +152,13 @@ pub fn Table.standings(self) -> List<Standing> {
 // The same table, as if its head number had been this legible one.
 pub fn Table.under(self, head: Number) -> Table {
   require @heading.kind is :product
+  claim result.heading.from == @heading.from and result.lines.size == @lines.size
+  claim every row, line in @lines {
+    every equation: Equation {
+      keeps_every_digit(result.lines[row].row, equation)
+        == (keeps_digits_except(line.row, equation, 0) and equation.numbers[0] == head)
+    }
+  }
 
   written = Entry.of(head)
   var filled = copy self
@@ -159,15 +170,54 @@ pub fn Table.under(self, head: Number) -> Table {
 // The fillings of the head number that let the most rows be taken, from the smallest up.
 pub fn Table.best_heads(self, written: Entry) -> List<Number> {
   require @heading.kind is :product
+  claim every head in result {
+    keeps_digits(written, head) and every other: Number {
+      if keeps_digits(written, other) { @most_taken_under(other) <= @most_taken_under(head) }
+    }
+  }
+
+  // A head number is ruled out only if another lets more rows be taken.
+  claim every head: Number {
+    if keeps_digits(written, head) and not result.has(head) {
+      any winner in result { @most_taken_under(head) < @most_taken_under(winner) }
+    }
+  }
 
   // The likeliest go first, so that most of the others can lose without having their picks listed.
-  var hopes = Shape.of(written).numbers().map(head => (head, @under(head).count_possible_rows()))
+  var hopes = List<(Number, Int)>()
+  heads = Shape.of(written).numbers()
+  for done, head in heads {
+    invariant hopes.size == done and every at, hope in hopes {
+      hope.0 == heads[at] and hope.1 == @under(hope.0).possible_rows()
+    }
+
+    hopes.push((head, @under(head).count_possible_rows()))
+  }
+
   hopes.sort_by(((_, at_most)) => -at_most)
+  prove every hope in hopes {
+    keeps_digits(written, hope.0) and @most_taken_under(hope.0) <= hope.1
+  }
+
+  prove every head: Number {
+    if keeps_digits(written, head) {
+      any hope in hopes { hope.0 == head }
+    }
+  }
 
   var winners = List<Number>(), most = 0
-  for (head, at_most) in hopes {
+  for done, (head, at_most) in hopes {
+    invariant most == 0 or winners.size > 0
+    invariant every winner in winners {
+      keeps_digits(written, winner) and @most_taken_under(winner) == most
+    }
+
+    invariant every hope in hopes[..done] {
+      @most_taken_under(hope.0) < most or winners.has(hope.0)
+    }
+
     if at_most < most { continue }
-    taken = arrangement.most_taken(@under(head).picks())
+    taken = @most_taken_under(head)
     if taken > most { (winners, most) = ([], taken) }
     if taken == most { winners.push(head) }
   }
@@ -175,9 +225,33 @@ pub fn Table.best_heads(self, written: Entry) -> List<Number> {
   winners.sorted_by(head => head.places.reversed())
 }
 
+fn Table.most_taken_under(self, head: Number) -> Size {
+  spec filled = @under(head)
+  claim any taken: [Pick] { is_best(taken, filled.picks()) and taken.size == result }
+  claim result <= filled.possible_rows()
+
+  picks = @under(head).picks()
+  prove every taken: [Pick] {
+    if is_arrangement(taken, picks) { taken.size <= filled.possible_rows() }
+  } by {
+    only_possible_rows_are_taken(filled.lines, taken)
+  }
+
+  arrangement.most_taken(picks)
+}
+
+spec fn Table.possible_rows(self) -> Int { @lines.count(line => line.row.can_be_true()) }
+
 fn Table.count_possible_rows(self) -> Int {
-  @lines.count(line => {
+  claim result == @possible_rows()
+
+  var count = 0
+  for done, line in @lines {
+    invariant count == @lines[..done].count(it => it.row.can_be_true())
+
     var restorations = Restorations(line.row)
-    restorations.next() is not none
-  })
+    if restorations.next() is not none { count += 1 }
+  }
+
+  count
 }
