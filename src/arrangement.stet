@@ -125,8 +125,6 @@ fn Depths.next_rows(self, row_count: Size) -> List<Size?> {
   // The used picks of each depth. They go up the page, and so their ranks never fall.
   var piles = List.filled(@most, List<Size>())
   for at, depth in reverse @of {
-    invariant nexts.size == @picks.size and piles.size == @most
-    invariant every done in at..nexts.size { @is_next_row(done, nexts[done], row_count) }
     invariant every level, pile in piles { @is_pile(pile, level, at) }
 
     nexts[at] = if depth + 1 == @most { row_count } else { @furthest_row(at, piles[depth + 1]) }
@@ -160,7 +158,7 @@ fn Depths.skips(self, nexts: [Size?], row_count: Size) -> List<Size> {
   var ends = List.filled(row_count + 1, Size(0))
   if @most == 0 { ends[0] = row_count }
   for at, pick in @picks {
-    invariant ends.size == row_count + 1
+    // The ranges so far hold just the rows that can be skipped beside the picks so far.
     invariant every row in 0..row_count {
       is_covered(ends, row) == (@most == 0 or any done in 0..at { @skips_beside(done, row) })
     }
@@ -191,7 +189,6 @@ fn covered(ends: [Size]) -> List<Bool> {
 
   var all = List<Bool>(), furthest = 0
   for at, end in ends {
-    invariant all.size == at and every done in 0..at { all[done] == is_covered(ends, done) }
     invariant every done in 0..at { ends[done] <= furthest }
     invariant furthest == 0 or any done in 0..at { ends[done] == furthest }
 

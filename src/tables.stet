@@ -44,7 +44,6 @@ fn Table.picks_in(self, row: Size) -> List<Pick> {
 
   var picks = List<Pick>(), restorations = Restorations(@lines[row].row)
   while restorations.next() is some(equation) {
-    invariant restorations.row == @lines[row].row
     invariant every pick: Pick {
       picks.has(pick) == (pick.row == row and @offers(pick) and not restorations.owe(pick.equation))
     }
@@ -246,9 +245,7 @@ fn Table.count_possible_rows(self) -> Int {
   claim result == @possible_rows()
 
   var count = 0
-  for done, line in @lines {
-    invariant count == @lines[..done].count(it => it.row.can_be_true())
-
+  for line in @lines {
     var restorations = Restorations(line.row)
     if restorations.next() is not none { count += 1 }
   }

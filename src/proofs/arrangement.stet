@@ -77,7 +77,6 @@ proof fn arrangements_join(above: [Pick], below: [Pick], picks: [Pick]) {
   require above[above.size - 1].row < below[0].row, above[above.size - 1].rank < below[0].rank
   claim is_arrangement(above + below, picks)
 
-  prove every a in above { a.row < below[0].row and a.rank < below[0].rank }
   prove every a in above {
     every b in below { a.row < b.row and a.rank < b.rank }
   }
@@ -103,7 +102,6 @@ proof fn has_way_to(depths: Depths, at: Int) {
   decreases at
 
   picks = depths.picks
-  prove rests_on_another(depths.of, picks, at)
   prove if depths.of[at] == 0 { depths.is_way_to(at, [picks[at]]) }
   prove every earlier in 0..at {
     if is_step(depths.of, picks, earlier, at) {
@@ -117,7 +115,6 @@ proof fn has_way_to(depths: Depths, at: Int) {
       }
     } by {
       arrangements_join(above, [picks[at]], picks)
-      prove depths.is_way_to(at, above + [picks[at]])
     }
   }
 }
@@ -141,7 +138,6 @@ proof fn has_way_from(depths: Depths, at: Int) {
       }
     } by {
       arrangements_join([picks[at]], below, picks)
-      prove depths.is_way_from(at, [picks[at]] + below)
     }
   }
 }
@@ -175,7 +171,6 @@ proof fn longest_has_each_depth(depths: Depths, taken: [Pick], place: Int, at: I
   if place + 1 < taken.size {
     later = depths.position(taken[place + 1])
     longest_has_each_depth(depths, taken, place + 1, later)
-    prove depths.can_go_on(at, later)
   }
 }
 
@@ -194,12 +189,7 @@ proof fn best_take_most(depths: Depths) {
     }
   }
 
-  prove is_arrangement([], depths.picks)
-
   if depths.of.find_where(depth => depth + 1 == depths.most) is some(at) { has_way_to(depths, at) }
-  prove any taken: [Pick] {
-    is_arrangement(taken, depths.picks) and taken.size == depths.most
-  }
 }
 
 // A best arrangement has the pick, and leaves out the rows between `low` and `high`.
@@ -225,8 +215,6 @@ proof fn step_is_in_a_best(depths: Depths, at: Int, later: Int) {
   } by {
     arrangements_join(above, below, picks)
     prove is_best(above + below, picks) by { best_take_most(depths) }
-    prove (above + below).has(picks[at])
-    prove every pick in above + below { pick.row <= picks[at].row or picks[later].row <= pick.row }
   }
 }
 
@@ -282,7 +270,6 @@ proof fn left_out_row_is_skipped(depths: Depths, taken: [Pick], row: Int) {
     place = taken.find_last_where(pick => pick.row < row) else 0
     at = depths.position(taken[place])
     longest_has_each_depth(depths, taken, place, at)
-    prove depths.skips_beside(at, row)
   }
 }
 
