@@ -1,10 +1,12 @@
 # Notes
 
 ## Open questions
-- **Should slips be tried in a head number that isn't settled?** No slip is tried in a head number,
-  but such a table's rows are to be reported "exactly as outside a table". So for now they are.
-- **Should a damaged head number that no row supports list all its fillings?** They tie with no rows
-  taken, so for now they all win, and `table of ?,?` with no true row lists 3,481.
+- **What should the clean copy show of a row with several restorations?** The ticket gives it one
+  line, with its gaps filled, but rules 5 and 11 want them all. So for now the report's first fills
+  the gaps, and the others follow in notes, as do any that the order rules out.
+- **And of a head number that isn't settled?** Any one filling could make the rows under it false,
+  against rule 4. So for now it keeps its gaps, and the fillings that tie are in notes. Its rows stay
+  short, and each of their restorations names the head number that it needs.
 
 ## Rules that must always hold
 1. The arithmetic is exact, however long the numbers are.
@@ -22,6 +24,8 @@
     lets more rows be taken.
 11. A table hides nothing: each row has the verdict and the restorations that it would have alone, as
     it's reported, each either in full or among those ruled out.
+12. The clean copy changes no legible digit.
+13. The exit code is the same with `--clean` as without it.
 
 ## Other rules
 - Each `?` is one place. A gap at an end of a number is never empty, so `1,15 x 48 = 1,0,0` is
@@ -66,6 +70,11 @@
 - A heading's numbers are read and reported like a row's, so `from 2,0` is `from 2`. A `from 1` is
   reported if it was written.
 - Under a head number, a row that repeats it, as in `25 x 3 = 1,15`, isn't understood.
-- A line in a table that isn't understood is reported at once, ahead of the table.
-- If the input can't be read to the end of a table, that table isn't reported, since the missing rows
-  could change what's ruled out.
+- Slips are tried in a head number that isn't settled.
+- If no row supports a damaged head number, all its fillings tie, so `table of ?,?` lists 3,481.
+- A line in a table that isn't understood gets its message at once, ahead of the table.
+- If the input can't be read to the end of a table, that table isn't reported or copied, since the
+  missing rows could change what's ruled out.
+- The clean copy has one line for each line of the input, in the same order, and each ends in LF.
+- It copies comments, and lines that aren't understood, byte for byte, whatever their encoding.
+- A line's notes come in the report's order, so `out of order` is the last before its own comment.
