@@ -1,35 +1,115 @@
 // The clean copy of a tablet. A line is written in pieces, since a row may have more restorations
 // than memory would hold.
+import ./entry { Entry }
 import ./equation { Equation }
-import ./report { Verdict }
+import ./report { Outcome, Verdict, describe_ruled_out, verdict_in_table }
 import ./restore { Restorations }
-import ./row { Row }
+import ./row { Row, split_head }
+import ./tables { Standing, Table }
+
+// A row under a head number is written short, without it.
+pub type Form = whole | under_known_head | under_unsettled_head
 
 // Writes a row that's checked alone, with its notes.
-pub fn write_row(row: Row, write: fn([u8])) -> Verdict {
+pub fn write_row(row: Row, form: Form, write: fn([u8])) -> Verdict {
   if row.is_right() {
-    write("{row}")
+    write_unfilled(row, :right, form, write)
     return :right
   }
 
   var restorations = Restorations(row), is_first = true
   while restorations.next() is some(found) {
-    write_restoration(row, found, is_first, write)
+    write_restoration(row, found, is_first, form, write)
     is_first = false
   }
 
   if not is_first { return :restored }
-  write_wrong(row, write)
+  write_unfilled(row, :wrong, form, write)
   :wrong
 }
 
-// The first restoration is the line's text, and each of the others is a note.
-fn write_restoration(row: Row, found: Equation, is_first: Bool, write: fn([u8])) {
-  text = row.restored_text(found)
-  write(if is_first { text } else { note("or {text}") })
+// Writes a table, and calls `finish_row` after each of its rows. `tails` has what follows the
+// heading and each row: its own tail, and those of any other lines before the next row.
+pub fn write_table(whole: Table, tails: [List<u8>], write: fn([u8]), finish_row: fn(Outcome)) {
+  require tails.size == whole.lines.size + 1
+
+  if whole.heading.head is some(head) and head.number() is none {
+    write_damaged_head(whole, head, tails, write, finish_row)
+  } else {
+    write(concat(["{whole.heading}", tails[0]]))
+    write_in_order(whole, tails[1..], write, finish_row)
+  }
 }
 
-fn write_wrong(row: Row, write: fn([u8])) { write("{row}{note("wrong")}") }
+fn write_damaged_head(
+  whole: Table,
+  head: Entry,
+  tails: [List<u8>],
+  write: fn([u8]),
+  finish_row: fn(Outcome),
+) {
+  winners = whole.best_heads(head)
+  if winners is [winner] {
+    write(concat([whole.heading.text_with(head.restored_text(winner)), tails[0]]))
+    write_in_order(whole.under(winner), tails[1..], write, finish_row)
+  } else {
+    tied = winners.map(winner => head.restored_text(winner)).join(" or ")
+    write(concat(["{whole.heading}", note("the head number isn't settled: {tied}"), tails[0]]))
+    for at, line in whole.lines {
+      verdict = write_row(line.row, :under_unsettled_head, write)
+      write(tails[at + 1])
+      finish_row(Outcome { verdict })
+    }
+  }
+}
+
+fn write_in_order(whole: Table, row_tails: [List<u8>], write: fn([u8]), finish_row: fn(Outcome)) {
+  form: Form = if whole.heading.head is none { :whole } else { :under_known_head }
+  for at, standing in whole.standings() {
+    verdict = write_standing(whole.lines[at].row, standing, form, write)
+    write(row_tails[at])
+    finish_row(Outcome { verdict, is_out_of_order: standing.is_out_of_order })
+  }
+}
+
+fn write_standing(row: Row, standing: Standing, form: Form, write: fn([u8])) -> Verdict {
+  proved require standing.hides_nothing(row)
+
+  verdict = verdict_in_table(row, standing)
+  if verdict is :restored {
+    for at, found in standing.kept { write_restoration(row, found, at == 0, form, write) }
+  } else {
+    write_unfilled(row, verdict, form, write)
+  }
+
+  write_ruled_out(standing.ruled_out, write)
+  if standing.is_out_of_order { write(note("out of order")) }
+  verdict
+}
+
+fn write_unfilled(row: Row, verdict: Verdict, form: Form, write: fn([u8])) {
+  write(form.shorten("{row}"))
+  if verdict is :wrong { write(note("wrong")) }
+}
+
+// The first restoration is the line's text, and each of the others is a note.
+fn write_restoration(row: Row, found: Equation, is_first: Bool, form: Form, write: fn([u8])) {
+  text = row.restored_text(found)
+  if not is_first { write(note("or ")) }
+  write(form.shorten(text))
+  if form is :under_unsettled_head {
+    condition = "with head number {split_head(text).0}"
+    write(if is_first { note(condition) } else { " {condition}" })
+  }
+}
+
+fn write_ruled_out(ruled_out: [Equation], write: fn([u8])) {
+  if not ruled_out.is_empty() { write(note(describe_ruled_out(ruled_out))) }
+}
+
+fn Form.shorten(self, text: Str) -> Str {
+  if self is :whole { text } else { split_head(text).1 }
+}
 
 fn note(words: Str) -> Text { "  # {words}" }
 

@@ -1,6 +1,10 @@
+import ./heading { Heading }
+import ./tables { Line }
+
 fn copied(line: Str) -> Text {
+  row = Row.parse(line) else panic("it isn't blank")
   var text = ""
-  _ = write_row(Row.parse(line) else panic("it isn't blank"), piece => text.add(piece.utf8_lossy()))
+  _ = write_row(row, :whole, piece => text.add(piece.utf8_lossy()))
   text
 }
 
@@ -10,6 +14,48 @@ test copied {
   "25 x 7 = 3,?"           => "25 x 7 = 3,?  # wrong"
   "reciprocal 7 = 8,3?,17" => "reciprocal 7 = 8,3?,17  # wrong"
   "? x 6 = 2,?4"           => "[24] x 6 = 2,[2]4  # or [29] x 6 = 2,[5]4"
+}
+
+fn copied_table(subject: Str, rows: [Str]) -> List<Text> {
+  heading = Heading.parse("table of {subject}")
+  lines = rows.map(it => Line { number: 2, row: heading.parse_row(it) else panic("it's a row") })
+  tails = List.filled(rows.size + 1, tail("", true))
+  var text = ""
+  write_table(
+    Table { line_number: 1, heading, lines },
+    tails,
+    it => text.add(it.utf8_lossy()),
+    _ => {},
+  )
+  text.lines().map(line => "{line}")
+}
+
+test "what the order rules out is named, and isn't used to fill the gaps" {
+  expect copied_table("2? from 2,0", ["x 8 = 3,20", "x ? = 3,?", "x 1? = ?,?5", "x 15 = 6,15"]) == [
+    "table of 2[5] from 2",
+    "x 8 = 3,20",
+    "x [9] = 3,[45]  # ruled out by the order: 8",
+    "x 1[1] = [4,3]5  # or x 1[3] = [5,2]5  # ruled out by the order: 15 17 19",
+    "x 15 = 6,15",
+  ]
+}
+
+test "a row that's out of order has all its restorations" {
+  expect copied_table("squares", ["square 16 = 4,16", "square 1? = 3,?"]) == [
+    "table of squares",
+    "square 16 = 4,16  # out of order",
+    "square 1[4] = 3,[16]  # or square 1[5] = 3,[45]  # out of order",
+  ]
+}
+
+test "a head number that isn't settled keeps its gaps, and each restoration names its own" {
+  expect copied_table("2?", ["x 6 = 2,?4", "x 7 = 3,23", "x 8 = 3,12", "x 9 = 7,?"]) == [
+    "table of 2?  # the head number isn't settled: 2[4] or 2[9]",
+    "x 6 = 2,[2]4  # with head number 2[4]  # or x 6 = 2,[5]4 with head number 2[9]",
+    "x 7 = 3,23  # with head number 2[9]",
+    "x 8 = 3,12  # with head number 2[4]",
+    "x 9 = 7,?  # wrong",
+  ]
 }
 
 fn tail_text(line: Str, is_understood: Bool) -> Text { tail(line, is_understood).utf8_lossy() }

@@ -10,10 +10,13 @@ pub data Heading { kind: Kind, head: Entry? = none, from: Number? = none }
 
 pub Heading is Shown {
   fn text(self) -> Text {
-    subject = if @head is some(head) { "{head}" } else { "{@kind.name}s" }
-    start = if @from is some(from) { " from {from}" } else { "" }
-    "table of {subject}{start}"
+    @text_with(if @head is some(head) { "{head}" } else { "{@kind.name}s" })
   }
+}
+
+pub fn Heading.text_with(self, subject: Str) -> Text {
+  start = if @from is some(from) { " from {from}" } else { "" }
+  "table of {subject}{start}"
 }
 
 // Where a running number comes in a table's order.

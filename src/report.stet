@@ -109,19 +109,7 @@ fn print_standing(line: Line, standing: Standing, print: fn(Str)) -> Verdict {
   claim print_ruled_out(standing.ruled_out) called
 
   row = line.row
-  prove if (standing.kept.first() else standing.ruled_out.first()) is some(first) {
-    keeps_every_digit(row, first)
-  }
-
-  count = standing.kept.size + standing.ruled_out.size
-  verdict: Verdict = if count == 0 {
-    :wrong
-  } else if row.numbers() is none {
-    :restored
-  } else {
-    :right
-  }
-
+  verdict = verdict_in_table(row, standing)
   print_verdict(line.number, verdict, row, print)
   match verdict {
     :right => {}
@@ -130,14 +118,30 @@ fn print_standing(line: Line, standing: Standing, print: fn(Str)) -> Verdict {
   }
 
   print_ruled_out(standing.ruled_out, print)
-  print_count(count, print)
+  print_count(standing.kept.size + standing.ruled_out.size, print)
   if standing.is_out_of_order { print("  out of order") }
   verdict
 }
 
+pub fn verdict_in_table(row: Row, standing: Standing) -> Verdict {
+  proved require standing.hides_nothing(row)
+  claim (result is :right) == (are_legible(row.entries) and row.can_be_true())
+  claim (result is :wrong) == not row.can_be_true()
+
+  prove if (standing.kept.first() else standing.ruled_out.first()) is some(first) {
+    keeps_every_digit(row, first)
+  }
+
+  if standing.kept.is_empty() and standing.ruled_out.is_empty() { return :wrong }
+  if row.numbers() is none { :restored } else { :right }
+}
+
 fn print_ruled_out(ruled_out: [Equation], print: fn(Str)) {
-  if ruled_out.is_empty() { return }
-  print("  ruled out by the order: {ruled_out.map(it => "{it.running_number()}").join(" ")}")
+  if not ruled_out.is_empty() { print("  {describe_ruled_out(ruled_out)}") }
+}
+
+pub fn describe_ruled_out(ruled_out: [Equation]) -> Text {
+  "ruled out by the order: {ruled_out.map(it => "{it.running_number()}").join(" ")}"
 }
 
 fn print_count(count: Int, print: fn(Str)) {

@@ -88,6 +88,12 @@ fn layout(kind: Kind, parts: [Text]) -> Text {
   }
 }
 
+// Splits a product that's laid out as above into its head number and the short row, `x B = C`.
+pub fn split_head(product: Str) -> (Str, Str) {
+  (head, some(short)) = product.cut(' ') else panic("a space follows the first factor")
+  (head, short)
+}
+
 pub type BadRow {}
 
 pub BadRow is Shown {
