@@ -3,6 +3,7 @@ import cli
 import io
 import system
 import tasks
+import ./clean
 import ./entry { Entry }
 import ./equation { Equation, Kind }
 import ./heading { Heading, is_heading }
@@ -20,19 +21,26 @@ import ./working
 //
 // Rows between a heading and `end` are checked together, in their order. A heading is
 // `table of squares`, `table of reciprocals from 2` or `table of 25`, with rows like `x 7 = 2,55`.
+//
+// `check --clean` prints the restored text, line for line, in place of the report.
 data Options { command: Command }
 
 type Command =
-  | check(file: cli.FileOrDash?)         // check a table, from a file or standard input
-  | multiply(a: Text, b: Text, Display)  // multiply two numbers
-  | square(n: Text, Display)             // square a number
-  | reciprocal(n: Text, Display)         // find a number's exact reciprocal
+  | check(file: cli.FileOrDash?, Output)  // check a table, from a file or standard input
+  | multiply(a: Text, b: Text, Display)   // multiply two numbers
+  | square(n: Text, Display)              // square a number
+  | reciprocal(n: Text, Display)          // find a number's exact reciprocal
+
+data Output {
+  clean: Bool,  // print a clean copy of the tablet in place of the report
+}
 
 data Display {
   working: Bool,  // show the steps before the answer
 }
 
 Options is cli.Cli { command as "COMMAND" }
+Output is cli.Cli
 Display is cli.Cli { working as "-w --working" }
 
 const does_not_hold: u8 = 1
@@ -50,11 +58,11 @@ fn read_number(text: Str) -> Number {
   entry.number() else fail BadInput { message: "\"{text}\" has a gap" }
 }
 
-fn calculate(kind: Kind, inputs: [Number], display: Display, print: fn(Str)) -> u8 {
-  if display.working { working.print_for(kind, inputs, none, print) }
+fn calculate(kind: Kind, inputs: [Number], display: Display, write: fn([u8])) -> u8 {
+  if display.working { working.print_for(kind, inputs, none, it => write("{it}\n")) }
 
   if Equation.work_out(kind, inputs) is some(equation) {
-    print("{equation.numbers[inputs.size]}")
+    write("{equation.numbers[inputs.size]}\n")
     return 0
   }
 
@@ -70,30 +78,59 @@ fn each_line(file: cli.FileOrDash?, handle: fn([u8])) {
 }
 
 // A table's rows are held until it ends. Any other row is reported at once.
-type Checker { tally: Tally = Tally(), open: Table? = none }
+type Checker {
+  is_clean: Bool,
+  tally: Tally = Tally(),
+  open: Table? = none,
+  tails: List<List<u8>> = [],  // These are the open table's, for `clean.write_table`.
+}
 
 // Fails if the line isn't understood.
-fn Checker.read_line(edit self, line_number: Int, line: Str, print: fn(Str)) {
+fn Checker.read_line(edit self, line_number: Int, line: Str, write: fn([u8])) {
   text = without_comment(line)
   if is_heading(text) {
-    @end_table(print)
+    @end_table(write)
     @open = Table { line_number, heading: Heading.parse(text) }
   } else if text == "end" {
     if @open is none { fail BadInput { message: "there's no table to end" } }
-    @end_table(print)
+    @end_table(write)
+    if @is_clean { write("end") }
   } else if edit @open is some(open) {
     row = open.heading.parse_row(text) else return
     open.lines.push(Line { number: line_number, row })
   } else if begins_with_times(text) {
     fail BadInput { message: "x B = C needs a heading above it, such as table of 25" }
   } else if Row.parse(text) is some(row) {
-    @finish_row(Outcome { verdict: report.check(line_number, row, print) })
+    verdict = if @is_clean {
+      clean.write_row(row, :whole, write)
+    } else {
+      report.check(line_number, row, it => write("{it}\n"))
+    }
+
+    @finish_row(Outcome { verdict })
   }
 }
 
-fn Checker.end_table(edit self, print: fn(Str)) {
+// Ends the clean copy of the line that was just read. In a table, that waits for the table's end.
+fn Checker.add_tail(edit self, tail: [u8], write: fn([u8])) {
+  if @open is some(open) {
+    @tails.grow_to(open.lines.size + 1, [])
+    @tails[open.lines.size].extend(tail)
+  } else {
+    write(tail)
+    flush()
+  }
+}
+
+fn Checker.end_table(edit self, write: fn([u8])) {
   ended = @open.take() else return
-  report.check_table(ended, print, outcome => @finish_row(outcome))
+  if @is_clean {
+    tails = replace(edit @tails, [])
+    clean.write_table(ended, tails, write, outcome => @finish_row(outcome))
+  } else {
+    report.check_table(ended, it => write("{it}\n"), outcome => @finish_row(outcome))
+  }
+
   flush()
 }
 
@@ -102,40 +139,44 @@ fn Checker.finish_row(edit self, outcome: Outcome) {
   flush()
 }
 
-// The next row may be so slow that it's interrupted. If this fails, so will the next print.
+// The next row may be so slow that it's interrupted. If this fails, so will the next write.
 fn flush() { _ = system.Stdout.flush() }
 
-fn check(file: cli.FileOrDash?, print: fn(Str)) -> u8 {
-  var checker = Checker {}, line_number = 0
+fn check(file: cli.FileOrDash?, is_clean: Bool, write: fn([u8])) -> u8 {
+  var checker = Checker { is_clean }, line_number = 0
   each_line(file, line => {
     line_number += 1
+    var is_understood = true
 
     // Only a comment can be in another encoding and still leave a valid row.
-    checker.read_line(line_number, line.utf8_lossy(), print) catch e {
+    checker.read_line(line_number, line.utf8_lossy(), write) catch e {
       _ = complain(bad_input, "line {line_number}: {e}")
       checker.tally.skip()
+      is_understood = false
     }
+
+    if is_clean { checker.add_tail(clean.tail(line, is_understood), write) }
   }) catch e {
     fail BadInput { message: "{e}" }
   }
 
-  checker.end_table(print)
+  checker.end_table(write)
   tally = checker.tally
-  print("{tally}")
+  if not is_clean { write("{tally}\n") }
   if tally.skipped > 0 { return bad_input }
   if tally.count(:wrong) > 0 or tally.out_of_order > 0 { does_not_hold } else { 0 }
 }
 
-fn run(options: Options, print: fn(Str)) -> u8 {
-  // Only `print` notices that output was lost, and stops the work.
-  claim never uses Console except [print]
+fn run(options: Options, write: fn([u8])) -> u8 {
+  // Only `write` notices that output was lost, and stops the work.
+  claim never uses Console except [write]
 
   match options.command {
-    :check(file) => check(file, print)
+    :check(file, output) => check(file, output.clean, write)
     :multiply(a, b, display) =>
-      calculate(:product, [read_number(a), read_number(b)], display, print)
-    :square(n, display) => calculate(:square, [read_number(n)], display, print)
-    :reciprocal(n, display) => calculate(:reciprocal, [read_number(n)], display, print)
+      calculate(:product, [read_number(a), read_number(b)], display, write)
+    :square(n, display) => calculate(:square, [read_number(n)], display, write)
+    :reciprocal(n, display) => calculate(:reciprocal, [read_number(n)], display, write)
   }
 }
 
@@ -152,7 +193,7 @@ fn main() -> u8 {
   options = cli.read<Options>("sixty") catch e { return cli.report(e) }
   var exit_code = u8(0)
   io.with_stdout(add => {
-    exit_code = run(options, line => add("{line}\n") catch e { give_up(e) }) catch e {
+    exit_code = run(options, bytes => add(bytes) catch e { give_up(e) }) catch e {
       complain(bad_input, e.message)
     }
   }) catch e {
