@@ -72,9 +72,16 @@ fn calculate(kind: Kind, inputs: [Number], display: Display, write: fn([u8])) ->
 
 // A line ends at LF, at CR LF or at a CR alone, so that a comment can't hide the rows after it.
 fn each_line(file: cli.FileOrDash?, handle: fn([u8])) {
+  var last_blanks = 0
   io.reader_or_stdin(file?.path()).each_line(text => {
-    for line in text.trim_end().split('\r') { handle(line) }
+    trimmed = text.trim_end()
+    for line in trimmed.split('\r') { handle(line) }
+    rest = text[trimmed.size..]
+    last_blanks = rest.count(byte => byte == '\r') - Int(rest.ends_with("\r"))
   })
+
+  // If the input ends in blank lines after a CR, they were trimmed, but the clean copy needs them.
+  for _ in 0..last_blanks { handle("") }
 }
 
 // A table's rows are held until it ends. Any other row is reported at once.

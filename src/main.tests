@@ -796,3 +796,28 @@ test "the help names --clean" with scenarios {
     expect run_command(each("--help", "check --help")).stdout.contains("--clean")
   })
 }
+
+test "blank lines at the end are copied, whichever way the lines end" with scenarios {
+  ending = each("\n", "\r\n", "\r")
+  (input, stdout) = each(
+    ("", ""),
+    ("\n", "\n"),
+    ("\n\n", "\n\n"),
+    ("# edge", "# edge\n"),
+    ("# edge\n", "# edge\n"),
+    ("# edge\n ", "# edge\n\n"),
+    ("table of 2\n \n\n", "table of 2\n\n\n"),
+  )
+  with_tool(() => {
+    expect run_command("check --clean", input: input.replace("\n", ending))
+      == CommandResult { stdout }
+  })
+}
+
+test "CR CR LF ends just one line, in the copy as in the report" with scenarios {
+  input = "# edge\r\r\n2 x 3 = 6\r\r\n"
+  with_tool(() => {
+    expect run_command("check", input: input).stdout.starts_with("line 2: ")
+    expect run_command("check --clean", input: input).stdout == "# edge\n2 x 3 = 6\n"
+  })
+}
