@@ -26,3 +26,18 @@ pub fn from_big(value: big.Integer) -> Number {
 
   Number.of(places) else panic("the number is zero")
 }
+
+// Puts a ? back in place of each digit that's in brackets.
+pub fn hide_brackets(line: Str) -> Text {
+  var hidden = "", is_inside = false
+  for letter in line.chars {
+    if letter is '[' | ']' {
+      expect is_inside == (letter == ']')
+      is_inside = not is_inside
+    } else {
+      hidden.push_char(if is_inside and letter != ',' { '?' } else { letter })
+    }
+  }
+
+  hidden
+}

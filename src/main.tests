@@ -1,5 +1,6 @@
 // These tests run the real main on a simulated machine.
 import server/scenarios { CommandResult, run_command, write_file }
+import ./helpers { hide_brackets }
 
 fn with_tool(scene: fn()) { scenarios.run(main, autostart: false, scene) }
 
@@ -819,5 +820,49 @@ test "CR CR LF ends just one line, in the copy as in the report" with scenarios 
   with_tool(() => {
     expect run_command("check", input: input).stdout.starts_with("line 2: ")
     expect run_command("check --clean", input: input).stdout == "# edge\n2 x 3 = 6\n"
+  })
+}
+
+// These are spelled as in the report. Whether one is understood depends on those above it.
+const tablet_lines: List<Text> = [
+  "",
+  "end",
+  "table of 29",
+  "table of 2? from 7",
+  "table of squares",
+  "table of cubes",
+  "x 6 = 2,?4",
+  "x ? = 3,?",
+  "x 8 = 3,52",
+  "x 9 = 4,22",
+  "square 1? = 3,?",
+  "square 2 = 4",
+  "? x 6 = 2,?4",
+  "reciprocal 7 = 8,3?",
+  "2  + 2",
+]
+
+data DrawnLine { pick: u8, has_comment: Bool }
+type Tablet = List<DrawnLine> where it.size <= 16
+
+test "the clean copy keeps each line's digits and comment, and the exit code" (tablet: Tablet)
+    with scenarios {
+  texts = tablet.map(it => "{tablet_lines[Int(it.pick) % tablet_lines.size]}")
+  var input = ""
+  for at, line in tablet {
+    input.add(if line.has_comment { " {texts[at]} #{at} \n" } else { " {texts[at]} \n" })
+  }
+
+  with_tool(() => {
+    reported = run_command("check", input: input)
+    copied = run_command("check --clean", input: input)
+    expect copied.exit_code == reported.exit_code and copied.stderr == reported.stderr
+    expect copied.stdout.count("\n") == tablet.size
+    for at, line in copied.stdout.lines() {
+      expect hide_brackets(without_comment(line)).replace("??", "?") == texts[at]
+      expect line.ends_with("#{at}") == tablet[at].has_comment
+      expect line.contains("  # wrong") == reported.stdout.contains("line {at + 1}: wrong")
+      expect line.contains("  # not understood") == reported.stderr.contains("line {at + 1}:")
+    }
   })
 }

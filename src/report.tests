@@ -1,6 +1,7 @@
 // Checks the printed words, where the proofs stop.
 import ./entry { Sign }
 import ./equation { Kind }
+import ./helpers { hide_brackets }
 import ./number { Number }
 
 type ShortNumber = Number where it.places.size <= 3
@@ -23,21 +24,6 @@ fn printed(row: Row) -> List<Text> {
   var lines = List<Text>()
   _ = check(7, row, line => lines.push(line))
   lines
-}
-
-// Puts a ? back in place of each digit that's in brackets.
-fn hide_brackets(line: Str) -> Text {
-  var hidden = "", is_inside = false
-  for letter in line.chars {
-    if letter is '[' | ']' {
-      expect is_inside == (letter == ']')
-      is_inside = not is_inside
-    } else {
-      hidden.push_char(if is_inside and letter != ',' { '?' } else { letter })
-    }
-  }
-
-  hidden
 }
 
 test "a printed restoration reads as a true row, with just its gaps in brackets" (

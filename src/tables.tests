@@ -1,6 +1,7 @@
 // Compares the reports on drawn tables with a model, which works by trial with plain integers.
 import big
 import random
+import ./clean
 import ./entry { Sign }
 import ./equation { Kind }
 import ./helpers
@@ -171,6 +172,61 @@ test "a table's report is the model's" (kind: Kind, seed: u32) {
   expected = model(whole)
   expect without_explanations(lines) == without_explanations(expected.lines)
   expect outcomes == expected.outcomes
+}
+
+// Picks a row's clean copy out of its report, as an editor would by hand.
+fn picked_out(lines: [Str], has_head: Bool) -> Text {
+  [_, verdict, written] = lines[0].split_text(": ").list() else panic("it has a verdict")
+  details = lines[1..].map(line => "{line.trim()}")
+  readings: List<Text> = if verdict == "restored" {
+    details.filter(it => it.has('['))
+  } else {
+    [written]
+  }
+
+  var parts = List<Text>()
+  for at, reading in readings {
+    words = reading.words().list()
+    var part = words[Int(has_head)..].join(" ")
+    if words[0].has('[') {
+      part.add("{if at == 0 { "  #" } else { "" }} with head number {words[0]}")
+    }
+
+    parts.push(if at == 0 { part } else { "or {part}" })
+  }
+
+  if verdict == "wrong" { parts.push("wrong") }
+  parts.append(details.filter(it => it.contains("order")))
+  parts.join("  # ")
+}
+
+test "a table's clean copy says what the model does, and keeps every digit" (
+  kind: Kind,
+  seed: u32,
+) {
+  whole = draw(kind, seed)
+  tails = List.filled(whole.lines.size + 1, clean.tail("", true))
+  var text = "", outcomes = List<Outcome>()
+  clean.write_table(whole, tails, it => text.add(it.utf8_lossy()), it => outcomes.push(it))
+  expected = model(whole)
+  expect outcomes == expected.outcomes
+
+  said = without_explanations(expected.lines).join("\n")
+  (lines, reports) = (text.lines(), said.split_text("\nline ").list())
+  expect lines.size == reports.size
+
+  heads = reports[0].lines().filter_map(it => it.strip_prefix("  head number "))
+  from = whole.heading.from.map(it => " from {it}") else ""
+  expect lines[0] == match heads {
+    [] => "{whole.heading}"
+    [head] => "table of {head}{from}"
+    else => "{whole.heading}  # the head number isn't settled: {heads.join(" or ")}"
+  }
+
+  for at, line in whole.lines {
+    expect lines[at + 1] == picked_out(reports[at + 1].lines(), kind is :product)
+    expect whole.heading.parse_row(helpers.hide_brackets(lines[at + 1])) == line.row
+  }
 }
 
 test "the drawn tables have every kind of line" {
