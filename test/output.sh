@@ -15,3 +15,8 @@ grep -q '^sixty: output was lost' err || { echo "it went on after its output was
 code=0
 echo '2 x 3 = 7' | "$PROGRAM" check > /dev/full 2> err || code=$?
 [ "$code" = 101 ] || { echo "for a lost report, expected exit code 101, but got $code"; exit 1; }
+
+# The clean copy has all those restorations on one line, and mustn't wait for its end.
+code=0
+timeout 20 "$PROGRAM" check --clean endless > /dev/full 2> err || code=$?
+[ "$code" = 101 ] || { echo "for a lost copy, expected exit code 101, but got $code"; exit 1; }
