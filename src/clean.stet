@@ -4,7 +4,7 @@ import ./entry { Entry }
 import ./equation { Equation }
 import ./report { Outcome, Verdict, describe_ruled_out, verdict_in_table }
 import ./restore { Restorations }
-import ./row { Row, split_head }
+import ./row { Row, are_legible, keeps_every_digit, split_head }
 import ./tables { Standing, Table }
 
 // A row under a head number is written short, without it.
@@ -12,6 +12,22 @@ pub type Form = whole | under_known_head | under_unsettled_head
 
 // Writes a row that's checked alone, with its notes.
 pub fn write_row(row: Row, form: Form, write: fn([u8])) -> Verdict {
+  // The verdict is the one that the report gives.
+  claim (result is :right) == (are_legible(row.entries) and row.can_be_true())
+  claim (result is :wrong) == not row.can_be_true()
+  claim (write_unfilled(row, result, form) called) == (result is not :restored)
+
+  // Every restoration is written, none twice, and nothing else is written as one.
+  claim every equation: Equation {
+    if not are_legible(row.entries) and keeps_every_digit(row, equation) {
+      write_restoration(row, equation) called
+    }
+  }
+
+  claim before write_restoration(shown, found, _, _, _) {
+    shown == row and keeps_every_digit(row, found) and not write_restoration(row, found) called
+  }
+
   if row.is_right() {
     write_unfilled(row, :right, form, write)
     return :right
@@ -19,6 +35,13 @@ pub fn write_row(row: Row, form: Form, write: fn([u8])) -> Verdict {
 
   var restorations = Restorations(row), is_first = true
   while restorations.next() is some(found) {
+    invariant if is_first { write_restoration never called } else { row.can_be_true() }
+    invariant every equation: Equation {
+      if keeps_every_digit(row, equation) {
+        restorations.owe(equation) == not write_restoration(row, equation) called
+      }
+    }
+
     write_restoration(row, found, is_first, form, write)
     is_first = false
   }
@@ -74,6 +97,22 @@ fn write_in_order(whole: Table, row_tails: [List<u8>], write: fn([u8]), finish_r
 
 fn write_standing(row: Row, standing: Standing, form: Form, write: fn([u8])) -> Verdict {
   proved require standing.hides_nothing(row)
+
+  // The verdict is the one that the row would have alone.
+  claim (result is :right) == (are_legible(row.entries) and row.can_be_true())
+  claim (result is :wrong) == not row.can_be_true()
+  claim (write_unfilled(row, result, form) called) == (result is not :restored)
+
+  // Each restoration is written in full, or among those that are ruled out.
+  claim every equation: Equation {
+    (write_restoration(row, equation) called)
+      == (result is :restored and standing.kept.has(equation))
+  }
+
+  claim write_ruled_out(standing.ruled_out) called
+  claim before write_restoration(shown, found, _, _, _) {
+    shown == row and keeps_every_digit(row, found)
+  }
 
   verdict = verdict_in_table(row, standing)
   if verdict is :restored {
