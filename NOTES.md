@@ -35,7 +35,8 @@
 - A number with a point or a semicolon, a place above 59, and zero are refused.
 - A written empty place at an end is refused if the place beside it might be empty too, as in
   `1,?,0`. Dropping it would silently rule out some restorations.
-- A line can end in LF, CR LF or CR.
+- A line can end in LF, CR LF or CR. CRs and spaces that run up to an LF are one ending, as in
+  CR CR LF, except that the clean copy keeps blank lines at the very end of the input.
 - A line that isn't understood is reported on standard error, and the rest are still checked.
 - An approximate reciprocal is a wrong row, however close it is. It's named if it's the first places
   of the endless reciprocal, or those with 1 added to the last, so that 59 rounds up to 1.
