@@ -55,3 +55,70 @@ Each of these follows a ticket or NOTES.md, or could fairly be meant, but could 
   `table of ?,?`.
 - Empty input, a file cut short, a link, a folder, UTF-16, no-break spaces, a full disk, and a read
   that fails inside a table. A clean copy that's piped back in is refused for its brackets.
+
+## 2027-01-08, a second review, at 8cd0a7d
+The code is the same as above, so that bug is still open. This review looked elsewhere, and found
+two more kinds of row that take minutes. It found no wrong answer, suggestion or working, and no
+panic. The times are from runs made four at once, on four cores.
+
+### Bug: a lost factor takes minutes if one digit inside the other is lost
+Give either of these rows to `check`:
+
+    39,?,17,35,8,38,31,6,40 x ?,?,?,?,?,?,?,?,? = 1
+    1,?3,21,9,44,4,27,50,48,2,48,45 x ?,?,?,?,?,?,?,?,?,?,? = 1
+
+**The right answer** is "restored", within seconds, since the first factor has only sixty fillings,
+or six. Each row has one restoration: `39,[57],… x [1,30,6,5,50,41,0,56,15]` and
+`1,[0]3,… x [56,49,29,0,38,57,26,54,48,53,20]`. The program finds them in a millisecond if the lone
+gap is filled, or if the row is written `reciprocal A = B`.
+
+**The program** had printed nothing for either when it was stopped after eight minutes.
+
+This is close to the first review's bug, but the answer is legible and so is the damaged factor's
+first place, so try a cure on both. README.md warns of neither. The answer needn't be 1. Of 300
+drawn rows with one gap inside a regular factor of 6 to 12 places, and the other factor wholly lost,
+11 took about ten seconds or more. A hundred with ordinary factors each took 10 ms at most.
+
+### Bug: factors that are broken at opposite ends take minutes
+    ?,?,?,?,?,?,56 x 20,?,?,?,?,?,? = 7,24,10,43,16,56,10,58,34,45,28,55,39
+    ?,?,?,?,?,40 x 3,?,?,?,?,? = 45,59,28,27,27,45,14,3,45
+
+**The right answer** is one restoration each, within seconds:
+`[21,50,30,42,25,25],56 x 20,[20,10,1,20,12,45]` and `[12,33,31,13,36],40 x 3,[39,43,35,37,30]`.
+The answers are legible, and trying their divisors at each size takes 5 ms.
+
+**The program** gave those, but took five and a half minutes over the first row, and 39 seconds over
+the second. Of 30 drawn rows with six places lost at opposite ends, 9 took over ten seconds.
+
+This is the lesser bug, since the damage is heavy and the owner has accepted slow searches. But
+README.md warns only of places lost "at the same end of both factors".
+
+### For the owner to decide
+These follow a ticket or NOTES.md, and are numbered on from the first review's.
+
+7. **A table that ends at sixty is out of order.** Under `table of squares`, the rows
+   `square 58 = 56,4`, `square 59 = 58,1` and `square 1,0 = 1,0,0` exit with 1. The clean copy's
+   last line is `square 1 = 1  # out of order`. No `from` helps a table that has both 1 and 1,0.
+8. **A forgotten `from` can fill a row wrongly, with nothing out of order.** Under
+   `table of reciprocals`, after the rows for 48, 50 and 54, `reciprocal ?,? = ?,?,?` is copied as
+   `reciprocal [57,36] = [1,2,30]`. The standard table's 1,21 is "ruled out by the order".
+9. **A rounded square isn't recognized.** The well-known `square 1,24,51,10 = 2` gets "no single
+   slip explains it". Its working puts the 2 under the last place of 1,59,59,59,38,1,40 and marks
+   all seven, so a student isn't shown how near it is.
+10. **A comment hides a row after an unusual line break.** With U+2028, U+0085, a vertical tab or a
+    form feed between a comment and `square 5 = 26`, the row isn't checked, and the exit code is 0.
+
+### What was tried
+- 13,000 drawn wrong rows of all three kinds, with up to three gaps, against a separate model. The
+  lines for lost carries, omitted empty places, answers cut short and approximations matched word
+  for word and in order, and so did the limit of 3,600 fillings. Each copying slip fitted its name.
+- On 9,700 of those, the copying slips were also undone by brute force, with up to three empty
+  places beside an omitted end. Each reading was shown, or covered by "among other readings", and
+  that was never said falsely. 8,800 workings had the right columns, carries, answers and marks.
+- 1,500 runs of `multiply`, `square` and `reciprocal`, at up to 300 places, against big integers,
+  and the steps that `--working` prints for a reciprocal.
+- The tickets' promises of speed. 120 tables of 23 half-lost rows under `table of ?,?` took 0.2
+  seconds at most, and 162 wrong rows of the size that once held up a table took 1.5 at most.
+- Times for 1,300 other rows: lost roots, breaks in the middle, scattered gaps and long legible slips.
+- Odd arguments and file names, closed standard streams, a file that's replaced or emptied while
+  it's read, and output appended to the input file.
