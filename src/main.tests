@@ -650,6 +650,65 @@ test "if head numbers tie, each row is checked alone" with scenarios {
     """)
 }
 
+test "a table is inconsistent if its rows need different head numbers" with scenarios {
+  expect_report("table of 2?\nx 6 = 2,24\nx 7 = 2,55\n", 1, """
+    line 1: table of 2?
+      head number 2[4]
+      head number 2[5]
+      the head number isn't settled, so each row is checked alone
+      inconsistent: no head number makes every row true and in order
+    line 2: restored: 2? x 6 = 2,24
+      2[4] x 6 = 2,24
+    line 3: restored: 2? x 7 = 2,55
+      2[5] x 7 = 2,55
+    2 rows: 0 right, 2 restored, 0 wrong; 1 inconsistent table
+    """)
+}
+
+test "inconsistent tables are counted after the rows that are out of order" with scenarios {
+  input = """
+    table of 2?
+    x 12 = ?,48
+    x 6 = 2,?4
+    table of 3?
+    x 2 = 1,2
+    x 3 = 1,36
+    table of 25
+    x 3 = 1,15
+    x 2 = 50
+    """
+  expect_report(input, 1, """
+    line 1: table of 2?
+      head number 2[4]
+      head number 2[9]
+      the head number isn't settled, so each row is checked alone
+      inconsistent: no head number makes every row true and in order
+    line 2: restored: 2? x 12 = ?,48
+      2[4] x 12 = [4],48
+      2[9] x 12 = [5],48
+      2 restorations in all
+    line 3: restored: 2? x 6 = 2,?4
+      2[4] x 6 = 2,[2]4
+      2[9] x 6 = 2,[5]4
+      2 restorations in all
+    line 4: table of 3?
+      head number 3[1]
+      head number 3[2]
+      the head number isn't settled, so each row is checked alone
+      inconsistent: no head number makes every row true and in order
+    line 5: restored: 3? x 2 = 1,2
+      3[1] x 2 = 1,2
+    line 6: restored: 3? x 3 = 1,36
+      3[2] x 3 = 1,36
+    line 7: table of 25
+    line 8: right: 25 x 3 = 1,15
+      out of order
+    line 9: right: 25 x 2 = 50
+      out of order
+    6 rows: 2 right, 4 restored, 0 wrong; 2 out of order; 2 inconsistent tables
+    """)
+}
+
 test "the order can settle a head number" with scenarios {
   input = """
     table of 2?
