@@ -731,6 +731,47 @@ test "the order can settle a head number" with scenarios {
     """)
 }
 
+// A true row from the table of 24 or of 29, whose answer has two places.
+data TimesRow { is_of_29: Bool, times: Times, lost: Lost }
+type Times = Int where 6 <= it <= 9
+type Lost = nothing | running_number | last_place | both
+type TimesRows = List<TimesRow> where it.size <= 5
+
+// Writes head x times with this row's gaps.
+fn TimesRow.text_for(self, head: Int, times: Int) -> Text {
+  (high, low) = (head * times / 60, head * times % 60)
+  running = if @lost is :running_number | :both { "?" } else { "{times}" }
+  last = if @lost is :last_place | :both and low != 0 { "?" } else { "{low}" }
+  "x {running} = {high},{last}"
+}
+
+fn TimesRow.text(self) -> Text {
+  @text_for(if @is_of_29 { 29 } else { 24 }, @times)
+}
+
+// Gives each row in turn the least running number that makes it true and in order.
+fn takes_every_row(head: Int, rows: [TimesRow]) -> Bool {
+  var times = 0
+  for row in rows {
+    times += 1
+    while times < 60 and row.text_for(head, times) != row.text() { times += 1 }
+  }
+
+  times < 60
+}
+
+test "a table exits with 0 just if one head number takes all its rows in order" (rows: TimesRows)
+    with scenarios {
+  (written, least, most) = each(("24", 24, 24), ("2?", 20, 29), ("?", 1, 59))
+  is_sound = List.filled_by(most - least + 1, at => least + at).any(it => takes_every_row(it, rows))
+  input = "table of {written}\n{rows.map(row => row.text()).join("\n")}"
+  with_tool(() => {
+    for command in ["check", "check --clean"] {
+      expect run_command(command, input: input).exit_code == if is_sound { 0 } else { 1 }
+    }
+  })
+}
+
 fn expect_copy(input: Str, exit_code: u8, expected: Str, stderr: Str = "") {
   with_tool(() => {
     expect run_command("check --clean", input: "{input}\n")
