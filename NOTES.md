@@ -26,6 +26,8 @@
     it's reported, each either in full or among those ruled out.
 12. The clean copy changes no legible digit.
 13. The exit code is the same with `--clean` as without it.
+14. A table exits with 0 only if some arrangement takes all its rows, under one head number if it
+    has one.
 
 ## Other rules
 - Each `?` is one place. A gap at an end of a number is never empty, so `1,15 x 48 = 1,0,0` is

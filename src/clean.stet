@@ -2,10 +2,10 @@
 // than memory would hold.
 import ./entry { Entry }
 import ./equation { Equation }
-import ./report { Outcome, Verdict, describe_ruled_out, verdict_in_table }
+import ./report { Outcome, TableOutcome, Verdict, describe_ruled_out, verdict_in_table }
 import ./restore { Restorations }
 import ./row { Row, are_legible, keeps_every_digit, split_head }
-import ./tables { Standing, Table }
+import ./tables { BestHeads, Standing, Table }
 
 // A row under a head number is written short, without it.
 pub type Form = whole | under_known_head | under_unsettled_head
@@ -53,7 +53,12 @@ pub fn write_row(row: Row, form: Form, write: fn([u8])) -> Verdict {
 
 // Writes a table, and calls `finish_row` after each of its rows. `tails` has what follows the
 // heading and each row: its own tail, and those of any other lines before the next row.
-pub fn write_table(whole: Table, tails: [List<u8>], write: fn([u8]), finish_row: fn(Outcome)) {
+pub fn write_table(
+  whole: Table,
+  tails: [List<u8>],
+  write: fn([u8]),
+  finish_row: fn(Outcome),
+) -> TableOutcome {
   require tails.size == whole.lines.size + 1
 
   if whole.heading.head is some(head) and head.number() is none {
@@ -70,29 +75,40 @@ fn write_damaged_head(
   tails: [List<u8>],
   write: fn([u8]),
   finish_row: fn(Outcome),
-) {
-  winners = whole.best_heads(head)
+) -> TableOutcome {
+  BestHeads { winners, take_every_row } = whole.best_heads(head)
   if winners is [winner] {
     write(concat([whole.heading.text_with(head.restored_text(winner)), tails[0]]))
     write_in_order(whole.under(winner), tails[1..], write, finish_row)
   } else {
     tied = winners.map(winner => head.restored_text(winner)).join(" or ")
-    write(concat(["{whole.heading}", note("the head number isn't settled: {tied}"), tails[0]]))
+    write(concat(["{whole.heading}", note("the head number isn't settled: {tied}")]))
+    if not take_every_row { write(note("inconsistent")) }
+    write(tails[0])
     for at, line in whole.lines {
       verdict = write_row(line.row, :under_unsettled_head, write)
       write(tails[at + 1])
       finish_row(Outcome { verdict })
     }
+
+    TableOutcome { is_inconsistent: not take_every_row }
   }
 }
 
-fn write_in_order(whole: Table, row_tails: [List<u8>], write: fn([u8]), finish_row: fn(Outcome)) {
+fn write_in_order(
+  whole: Table,
+  row_tails: [List<u8>],
+  write: fn([u8]),
+  finish_row: fn(Outcome),
+) -> TableOutcome {
   form: Form = if whole.heading.head is none { :whole } else { :under_known_head }
   for at, standing in whole.standings() {
     verdict = write_standing(whole.lines[at].row, standing, form, write)
     write(row_tails[at])
     finish_row(Outcome { verdict, is_out_of_order: standing.is_out_of_order })
   }
+
+  TableOutcome {}
 }
 
 fn write_standing(row: Row, standing: Standing, form: Form, write: fn([u8])) -> Verdict {

@@ -21,7 +21,7 @@ fn copied_table(subject: Str, rows: [Str]) -> List<Text> {
   lines = rows.map(it => Line { number: 2, row: heading.parse_row(it) else panic("it's a row") })
   tails = List.filled(rows.size + 1, tail("", true))
   var text = ""
-  write_table(
+  _ = write_table(
     Table { line_number: 1, heading, lines },
     tails,
     it => text.add(it.utf8_lossy()),
@@ -50,7 +50,7 @@ test "a row that's out of order has all its restorations" {
 
 test "a head number that isn't settled keeps its gaps, and each restoration names its own" {
   expect copied_table("2?", ["x 6 = 2,?4", "x 7 = 3,23", "x 8 = 3,12", "x 9 = 7,?"]) == [
-    "table of 2?  # the head number isn't settled: 2[4] or 2[9]",
+    "table of 2?  # the head number isn't settled: 2[4] or 2[9]  # inconsistent",
     "x 6 = 2,[2]4  # with head number 2[4]  # or x 6 = 2,[5]4 with head number 2[9]",
     "x 7 = 3,23  # with head number 2[9]",
     "x 8 = 3,12  # with head number 2[4]",

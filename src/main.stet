@@ -131,13 +131,14 @@ fn Checker.add_tail(edit self, tail: [u8], write: fn([u8])) {
 
 fn Checker.end_table(edit self, write: fn([u8])) {
   ended = @open.take() else return
-  if @is_clean {
+  table_outcome = if @is_clean {
     tails = replace(edit @tails, [])
     clean.write_table(ended, tails, write, outcome => @finish_row(outcome))
   } else {
     report.check_table(ended, it => write("{it}\n"), outcome => @finish_row(outcome))
   }
 
+  @tally.add_table(table_outcome)
   flush()
 }
 
@@ -171,7 +172,8 @@ fn check(file: cli.FileOrDash?, is_clean: Bool, write: fn([u8])) -> u8 {
   tally = checker.tally
   if not is_clean { write("{tally}\n") }
   if tally.skipped > 0 { return bad_input }
-  if tally.count(:wrong) > 0 or tally.out_of_order > 0 { does_not_hold } else { 0 }
+  faults = tally.count(:wrong) + tally.out_of_order + tally.inconsistent
+  if faults > 0 { does_not_hold } else { 0 }
 }
 
 fn run(options: Options, write: fn([u8])) -> u8 {

@@ -4,12 +4,16 @@ import ./entry { Entry }
 import ./equation { Equation }
 import ./restore { Restorations }
 import ./row { Row, are_legible, keeps_every_digit, whole_text }
-import ./tables { Line, Standing, Table }
+import ./tables { BestHeads, Line, Standing, Table }
 import ./working
 
 pub type Verdict = right | restored | wrong
 
 pub data Outcome { verdict: Verdict, is_out_of_order: Bool = false }
+
+// What a table has wrong with it that its rows' outcomes don't show. That happens when head numbers
+// tie, since each row is then checked alone.
+pub data TableOutcome { is_inconsistent: Bool = false }
 
 // Reports on one row, a line at a time.
 pub fn check(line_number: Int, row: Row, print: fn(Str)) -> Verdict {
@@ -63,7 +67,7 @@ pub fn check(line_number: Int, row: Row, print: fn(Str)) -> Verdict {
 }
 
 // Reports on a table, and calls `finish_row` after each of its rows.
-pub fn check_table(whole: Table, print: fn(Str), finish_row: fn(Outcome)) {
+pub fn check_table(whole: Table, print: fn(Str), finish_row: fn(Outcome)) -> TableOutcome {
   print("line {whole.line_number}: {whole.heading}")
   if whole.heading.head is some(head) and head.number() is none {
     check_damaged_head(whole, head, print, finish_row)
@@ -72,24 +76,37 @@ pub fn check_table(whole: Table, print: fn(Str), finish_row: fn(Outcome)) {
   }
 }
 
-fn check_damaged_head(whole: Table, head: Entry, print: fn(Str), finish_row: fn(Outcome)) {
-  winners = whole.best_heads(head)
+fn check_damaged_head(
+  whole: Table,
+  head: Entry,
+  print: fn(Str),
+  finish_row: fn(Outcome),
+) -> TableOutcome {
+  BestHeads { winners, take_every_row } = whole.best_heads(head)
   for winner in winners { print("  head number {head.restored_text(winner)}") }
   if winners is [winner] {
     check_in_order(whole.under(winner), print, finish_row)
   } else {
     print("  the head number isn't settled, so each row is checked alone")
+    if not take_every_row {
+      print("  inconsistent: no head number makes every row true and in order")
+    }
+
     for line in whole.lines {
       finish_row(Outcome { verdict: check(line.number, line.row, print) })
     }
+
+    TableOutcome { is_inconsistent: not take_every_row }
   }
 }
 
-fn check_in_order(whole: Table, print: fn(Str), finish_row: fn(Outcome)) {
+fn check_in_order(whole: Table, print: fn(Str), finish_row: fn(Outcome)) -> TableOutcome {
   for at, standing in whole.standings() {
     verdict = print_standing(whole.lines[at], standing, print)
     finish_row(Outcome { verdict, is_out_of_order: standing.is_out_of_order })
   }
+
+  TableOutcome {}
 }
 
 fn print_standing(line: Line, standing: Standing, print: fn(Str)) -> Verdict {
@@ -208,6 +225,7 @@ pub type Tally {
   verdicts: [Int; 3] = [0; 3],
   pub readonly skipped: Int = 0,
   pub readonly out_of_order: Int = 0,
+  pub readonly inconsistent: Int = 0,
 }
 
 pub fn Tally.new() -> Tally { Tally {} }
@@ -217,6 +235,10 @@ pub fn Tally.add(edit self, outcome: Outcome) {
   if outcome.is_out_of_order { @out_of_order += 1 }
 }
 
+pub fn Tally.add_table(edit self, outcome: TableOutcome) {
+  if outcome.is_inconsistent { @inconsistent += 1 }
+}
+
 pub fn Tally.skip(edit self) { @skipped += 1 }
 pub fn Tally.count(self, verdict: Verdict) -> Int { @verdicts[Int(verdict)] }
 
@@ -224,7 +246,12 @@ pub Tally is Shown {
   fn text(self) -> Text {
     var parts = Verdict.all.map(verdict => "{@count(verdict).with_commas()} {verdict.name}")
     if @skipped > 0 { parts.push("{@skipped.with_commas()} not understood") }
-    order = if @out_of_order > 0 { "; {@out_of_order.with_commas()} out of order" } else { "" }
-    "{(@verdicts.sum() + @skipped).with_noun("row", "rows")}: {parts.join(", ")}{order}"
+    var text = "{(@verdicts.sum() + @skipped).with_noun("row", "rows")}: {parts.join(", ")}"
+    if @out_of_order > 0 { text.add("; {@out_of_order.with_commas()} out of order") }
+    if @inconsistent > 0 {
+      text.add("; {@inconsistent.with_noun("inconsistent table")}")
+    }
+
+    text
   }
 }

@@ -166,10 +166,12 @@ pub fn Table.under(self, head: Number) -> Table {
   filled
 }
 
-// The fillings of the head number that let the most rows be taken, from the smallest up.
-pub fn Table.best_heads(self, written: Entry) -> List<Number> {
+// The fillings of a head number that let the most rows be taken, from the smallest up.
+pub data BestHeads { winners: List<Number>, take_every_row: Bool }
+
+pub fn Table.best_heads(self, written: Entry) -> BestHeads {
   require @heading.kind is :product
-  claim every head in result {
+  claim every head in result.winners {
     keeps_digits(written, head) and every other: Number {
       if keeps_digits(written, other) { @most_taken_under(other) <= @most_taken_under(head) }
     }
@@ -177,9 +179,13 @@ pub fn Table.best_heads(self, written: Entry) -> List<Number> {
 
   // A head number is ruled out only if another lets more rows be taken.
   claim every head: Number {
-    if keeps_digits(written, head) and not result.has(head) {
-      any winner in result { @most_taken_under(head) < @most_taken_under(winner) }
+    if keeps_digits(written, head) and not result.winners.has(head) {
+      any winner in result.winners { @most_taken_under(head) < @most_taken_under(winner) }
     }
+  }
+
+  claim every head in result.winners {
+    result.take_every_row == (@most_taken_under(head) == @lines.size)
   }
 
   // The likeliest go first, so that most of the others can lose without having their picks listed.
@@ -221,7 +227,8 @@ pub fn Table.best_heads(self, written: Entry) -> List<Number> {
     if taken == most { winners.push(head) }
   }
 
-  winners.sorted_by(head => head.places.reversed())
+  winners.sort_by(head => head.places.reversed())
+  BestHeads { winners, take_every_row: most == @lines.size }
 }
 
 fn Table.most_taken_under(self, head: Number) -> Size {

@@ -96,7 +96,7 @@ fn most_rows(rows: [List<Filled>]) -> Int {
   ends.map(end => end.1).max() else panic("it has one")
 }
 
-data Report { lines: List<Text> = [], outcomes: List<Outcome> = [] }
+data Report { lines: List<Text> = [], outcomes: List<Outcome> = [], is_inconsistent: Bool = false }
 
 fn Report.add_in_order(edit self, whole: Table, head: Int) {
   rows = true_fillings(whole, head)
@@ -151,6 +151,11 @@ fn model(whole: Table) -> Report {
     expected.add_in_order(whole, head)
   } else {
     expected.lines.push("  the head number isn't settled, so each row is checked alone")
+    expected.is_inconsistent = scores.all(it => it.1 < whole.lines.size)
+    if expected.is_inconsistent {
+      expected.lines.push("  inconsistent: no head number makes every row true and in order")
+    }
+
     for line in whole.lines {
       verdict = report.check(line.number, line.row, text => expected.lines.push(text))
       expected.outcomes.push(Outcome { verdict })
@@ -168,10 +173,10 @@ fn without_explanations(lines: [Text]) -> List<Text> {
 test "a table's report is the model's" (kind: Kind, seed: u32) {
   whole = draw(kind, seed)
   var lines = List<Text>(), outcomes = List<Outcome>()
-  report.check_table(whole, line => lines.push(line), outcome => outcomes.push(outcome))
+  ending = report.check_table(whole, line => lines.push(line), outcome => outcomes.push(outcome))
   expected = model(whole)
   expect without_explanations(lines) == without_explanations(expected.lines)
-  expect outcomes == expected.outcomes
+  expect outcomes == expected.outcomes and ending.is_inconsistent == expected.is_inconsistent
 }
 
 // Picks a row's clean copy out of its report, as an editor would by hand.
@@ -207,9 +212,9 @@ test "a table's clean copy says what the model does, and keeps every digit" (
   whole = draw(kind, seed)
   tails = List.filled(whole.lines.size + 1, clean.tail("", true))
   var text = "", outcomes = List<Outcome>()
-  clean.write_table(whole, tails, it => text.add(it.utf8_lossy()), it => outcomes.push(it))
+  ending = clean.write_table(whole, tails, it => text.add(it.utf8_lossy()), it => outcomes.push(it))
   expected = model(whole)
-  expect outcomes == expected.outcomes
+  expect outcomes == expected.outcomes and ending.is_inconsistent == expected.is_inconsistent
 
   said = without_explanations(expected.lines).join("\n")
   (lines, reports) = (text.lines(), said.split_text("\nline ").list())
@@ -217,10 +222,11 @@ test "a table's clean copy says what the model does, and keeps every digit" (
 
   heads = reports[0].lines().filter_map(it => it.strip_prefix("  head number "))
   from = whole.heading.from.map(it => " from {it}") else ""
+  last_note = if expected.is_inconsistent { "  # inconsistent" } else { "" }
   expect lines[0] == match heads {
     [] => "{whole.heading}"
     [head] => "table of {head}{from}"
-    else => "{whole.heading}  # the head number isn't settled: {heads.join(" or ")}"
+    else => "{whole.heading}  # the head number isn't settled: {heads.join(" or ")}{last_note}"
   }
 
   for at, line in whole.lines {
@@ -231,9 +237,12 @@ test "a table's clean copy says what the model does, and keeps every digit" (
 
 test "the drawn tables have every kind of line" {
   reports = List.filled_by(60, seed => model(draw(:product, u32(seed))).lines.join("\n"))
-  for words in [": right", ": wrong", "ruled out", "out of order", "isn't settled"] {
+  for words in [
+    ": right", ": wrong", "ruled out", "out of order", "isn't settled", "inconsistent",
+  ] {
     expect reports.any(it => it.contains(words))
   }
 
   expect reports.any(it => it.contains("  head number") and it.contains("ruled out"))
+  expect reports.any(it => it.contains("isn't settled") and not it.contains("inconsistent"))
 }
