@@ -842,6 +842,24 @@ test "the clean copy fills a head number, and keeps its rows short" with scenari
     """)
 }
 
+test "the smallest of the tied head numbers fills the clean copy" with scenarios {
+  others = [0, 1, 2, 3, 5, 6, 7, 8, 9].map(n => "  # or x 1 = 2[{n}] with head number 2[{n}]")
+  expect_copy("table of 2?\nx 1 = 2?\nx 6 = 2,?4\nx 12 = ?,48", 0, """
+    table of 2?  # the head number isn't settled: 2[4] or 2[9]
+    x 1 = 2[4]  # with head number 2[4]{others.join("")}
+    x 6 = 2,[2]4  # with head number 2[4]  # or x 6 = 2,[5]4 with head number 2[9]
+    x 12 = [4],48  # with head number 2[4]  # or x 12 = [5],48 with head number 2[9]
+    """)
+}
+
+test "a row that's wrong with that head number keeps its gaps" with scenarios {
+  expect_copy("table of 2? # top broken\nx 6 = ?,24\nx 7 = ?,55 # worn", 1, """
+    table of 2?  # the head number isn't settled: 2[4] or 2[5]  # inconsistent  # top broken
+    x 6 = [2],24  # with head number 2[4]
+    x 7 = ?,55  # wrong with head number 2[4]  # or x 7 = [2],55 with head number 2[5]  # worn
+    """)
+}
+
 test "the clean copy notes the rows that are out of order" with scenarios {
   input = """
     table of squares
