@@ -136,12 +136,18 @@ fn Report.add_in_order(edit self, whole: Table, head: Int) {
   }
 }
 
+// A table of squares or reciprocals is given the head number 1.
+fn written_head(whole: Table) -> Entry { whole.heading.head else Entry.of(to_number(1)) }
+
+fn winning_heads(whole: Table) -> List<Int> {
+  scores = fillings(written_head(whole)).map(head => (head, most_rows(true_fillings(whole, head))))
+  scores.filter(it => scores.all(other => other.1 <= it.1)).map(it => it.0)
+}
+
 fn model(whole: Table) -> Report {
   var expected = Report { lines: ["line 1: {whole.heading}"] }
-  written = whole.heading.head else Entry.of(to_number(1))
-  scores = fillings(written).map(head => (head, most_rows(true_fillings(whole, head))))
-  winners = scores.filter(it => scores.all(other => other.1 <= it.1)).map(it => it.0)
-  if scores.size > 1 {
+  (written, winners) = (written_head(whole), winning_heads(whole))
+  if fillings(written).size > 1 {
     for head in winners {
       expected.lines.push("  head number {written.restored_text(to_number(head))}")
     }
@@ -151,7 +157,7 @@ fn model(whole: Table) -> Report {
     expected.add_in_order(whole, head)
   } else {
     expected.lines.push("  the head number isn't settled, so each row is checked alone")
-    expected.is_inconsistent = scores.all(it => it.1 < whole.lines.size)
+    expected.is_inconsistent = most_rows(true_fillings(whole, winners[0])) < whole.lines.size
     if expected.is_inconsistent {
       expected.lines.push("  inconsistent: no head number makes every row true and in order")
     }
@@ -233,6 +239,24 @@ test "a table's clean copy says what the model does, and keeps every digit" (
     expect lines[at + 1] == picked_out(reports[at + 1].lines(), kind is :product)
     expect whole.heading.parse_row(helpers.hide_brackets(lines[at + 1])) == line.row
   }
+}
+
+test "all the filled rows of a clean copy are true under one head number, which won or tied" (
+  seed: u32,
+) {
+  whole = draw(:product, seed)
+  tails = List.filled(whole.lines.size + 1, clean.tail("", true))
+  var text = ""
+  _ = clean.write_table(whole, tails, it => text.add(it.utf8_lossy()), _ => {})
+
+  // This is what an editor has after dropping the notes and the brackets.
+  filled = text.lines()[1..]
+    .filter(line => not line.contains("# wrong"))
+    .map(line => row.without_comment(line).replace("[", "").replace("]", ""))
+  expect winning_heads(whole).any(head => filled.all(line => {
+    [_, running, _, answer] = line.words().list() else panic("it's x B = C")
+    to_number(head * to_int(helpers.number(running))) == helpers.number(answer)
+  }))
 }
 
 test "the drawn tables have every kind of line" {
