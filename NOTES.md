@@ -1,12 +1,7 @@
 # Notes
 
 ## Open questions
-- **What should the clean copy show of a row with several restorations?** The ticket gives it one
-  line, with its gaps filled, but rules 5 and 11 want them all. So for now the report's first fills
-  the gaps, and the others follow in notes, as do any that the order rules out.
-- **And of a head number that isn't settled?** Any one filling could make the rows under it false,
-  against rule 4. So for now it keeps its gaps, and the fillings that tie are in notes. Its rows stay
-  short, and each of their restorations names the head number that it needs.
+None.
 
 ## Rules that must always hold
 1. The arithmetic is exact, however long the numbers are.
@@ -28,6 +23,7 @@
 13. The exit code is the same with `--clean` as without it.
 14. A table exits with 0 only if some arrangement takes all its rows, under one head number if it
     has one.
+15. In a clean copy, all the filled rows of a table go by one head number, which won or tied.
 
 ## Other rules
 - Each `?` is one place. A gap at an end of a number is never empty, so `1,15 x 48 = 1,0,0` is

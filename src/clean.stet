@@ -2,13 +2,19 @@
 // than memory would hold.
 import ./entry { Entry }
 import ./equation { Equation }
+import ./number { Number }
 import ./report { Outcome, TableOutcome, Verdict, describe_ruled_out, verdict_in_table }
 import ./restore { Restorations }
 import ./row { Row, are_legible, keeps_every_digit, split_head }
 import ./tables { BestHeads, Standing, Table }
 
-// A row under a head number is written short, without it.
-pub type Form = whole | under_known_head | under_unsettled_head
+// A row under a head number is written short, without it. If head numbers tie, just one of them
+// fills the text of all the table's rows.
+pub type Form = whole | under_known_head | under_unsettled_head(Number)
+
+spec fn Form.can_show(self, equation: Equation) -> Bool {
+  if self is :under_unsettled_head(head) { equation.numbers[0] == head }
+}
 
 // Writes a row that's checked alone, with its notes.
 pub fn write_row(row: Row, form: Form, write: fn([u8])) -> Verdict {
@@ -28,27 +34,74 @@ pub fn write_row(row: Row, form: Form, write: fn([u8])) -> Verdict {
     shown == row and keeps_every_digit(row, found) and not write_restoration(row, found) called
   }
 
+  // No other head number fills the text, and it's left unfilled only if that one can't fill it.
+  claim every equation: Equation {
+    if keeps_every_digit(row, equation) and form.can_show(equation) {
+      write_wrong_with_head never called
+    }
+  }
+
+  claim before write_restoration(_, found, is_text, _, _) {
+    if is_text { form.can_show(found) }
+  }
+
   if row.is_right() {
     write_unfilled(row, :right, form, write)
     return :right
   }
 
-  var restorations = Restorations(row), is_first = true
+  var restorations = Restorations(row)
+  first = restorations.next() else {
+    write_unfilled(row, :wrong, form, write)
+    return :wrong
+  }
+
+  in_text = first_to_show(row, first, form)
+  if in_text is some(found) {
+    write_restoration(row, found, true, form, write)
+  } else {
+    write_wrong_with_head(row, form, write)
+  }
+
+  if in_text != first { write_restoration(row, first, false, form, write) }
   while restorations.next() is some(found) {
-    invariant if is_first { write_restoration never called } else { row.can_be_true() }
     invariant every equation: Equation {
       if keeps_every_digit(row, equation) {
-        restorations.owe(equation) == not write_restoration(row, equation) called
+        (restorations.owe(equation) and in_text != equation)
+          == not write_restoration(row, equation) called
       }
     }
 
-    write_restoration(row, found, is_first, form, write)
-    is_first = false
+    if in_text != found { write_restoration(row, found, false, form, write) }
   }
 
-  if not is_first { return :restored }
-  write_unfilled(row, :wrong, form, write)
-  :wrong
+  :restored
+}
+
+// The restoration that fills a row's text. If it isn't the first of all, it takes a search of its
+// own, since those before it may be too many to hold.
+fn first_to_show(row: Row, first: Equation, form: Form) -> Equation? {
+  proved require keeps_every_digit(row, first)
+  claim if result is some(found) {
+    keeps_every_digit(row, found) and form.can_show(found)
+  } else {
+    every equation: Equation {
+      not (keeps_every_digit(row, equation) and form.can_show(equation))
+    }
+  }
+
+  :under_unsettled_head(head) = form else return first
+  if first.numbers[0] == head { return first }
+  var restorations = Restorations(row)
+  while restorations.next() is some(found) {
+    invariant every equation: Equation {
+      if keeps_every_digit(row, equation) and form.can_show(equation) { restorations.owe(equation) }
+    }
+
+    if found.numbers[0] == head { return found }
+  }
+
+  none
 }
 
 // Writes a table, and calls `finish_row` after each of its rows. `tails` has what follows the
@@ -86,7 +139,7 @@ fn write_damaged_head(
     if not take_every_row { write(note("inconsistent")) }
     write(tails[0])
     for at, line in whole.lines {
-      verdict = write_row(line.row, :under_unsettled_head, write)
+      verdict = write_row(line.row, :under_unsettled_head(winners[0]), write)
       write(tails[at + 1])
       finish_row(Outcome { verdict })
     }
@@ -147,14 +200,20 @@ fn write_unfilled(row: Row, verdict: Verdict, form: Form, write: fn([u8])) {
   if verdict is :wrong { write(note("wrong")) }
 }
 
-// The first restoration is the line's text, and each of the others is a note.
-fn write_restoration(row: Row, found: Equation, is_first: Bool, form: Form, write: fn([u8])) {
+fn write_wrong_with_head(row: Row, form: Form, write: fn([u8])) {
+  :under_unsettled_head(head) = form else panic("any restoration can fill the text")
+  write(form.shorten("{row}"))
+  write(note("wrong with head number {row.entries[0].restored_text(head)}"))
+}
+
+// One restoration is the line's text, and each of the others is a note.
+fn write_restoration(row: Row, found: Equation, is_text: Bool, form: Form, write: fn([u8])) {
   text = row.restored_text(found)
-  if not is_first { write(note("or ")) }
+  if not is_text { write(note("or ")) }
   write(form.shorten(text))
-  if form is :under_unsettled_head {
+  if form is :under_unsettled_head(_) {
     condition = "with head number {split_head(text).0}"
-    write(if is_first { note(condition) } else { " {condition}" })
+    write(if is_text { note(condition) } else { " {condition}" })
   }
 }
 

@@ -52,7 +52,7 @@ test "a head number that isn't settled keeps its gaps, and each restoration name
   expect copied_table("2?", ["x 6 = 2,?4", "x 7 = 3,23", "x 8 = 3,12", "x 9 = 7,?"]) == [
     "table of 2?  # the head number isn't settled: 2[4] or 2[9]  # inconsistent",
     "x 6 = 2,[2]4  # with head number 2[4]  # or x 6 = 2,[5]4 with head number 2[9]",
-    "x 7 = 3,23  # with head number 2[9]",
+    "x 7 = 3,23  # wrong with head number 2[4]  # or x 7 = 3,23 with head number 2[9]",
     "x 8 = 3,12  # with head number 2[4]",
     "x 9 = 7,?  # wrong",
   ]

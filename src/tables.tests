@@ -185,25 +185,35 @@ test "a table's report is the model's" (kind: Kind, seed: u32) {
   expect outcomes == expected.outcomes and ending.is_inconsistent == expected.is_inconsistent
 }
 
-// Picks a row's clean copy out of its report, as an editor would by hand.
-fn picked_out(lines: [Str], has_head: Bool) -> Text {
+// Picks a row's clean copy out of its report, as an editor would by hand. `tied` is the
+// smallest of the head numbers, if they tie.
+fn picked_out(lines: [Str], has_head: Bool, tied: Str?) -> Text {
   [_, verdict, written] = lines[0].split_text(": ").list() else panic("it has a verdict")
   details = lines[1..].map(line => "{line.trim()}")
-  readings: List<Text> = if verdict == "restored" {
+  var readings: List<Text> = if verdict == "restored" {
     details.filter(it => it.has('['))
   } else {
     [written]
   }
 
   var parts = List<Text>()
-  for at, reading in readings {
+  if verdict == "restored" and tied is some(head) {
+    if readings.find_where(it => it.starts_with("{head} ")) is some(at) {
+      shown = readings.remove(at)
+      readings.insert(0, shown)
+    } else {
+      parts.push("{written.words().list()[1..].join(" ")}  # wrong with head number {head}")
+    }
+  }
+
+  for reading in readings {
     words = reading.words().list()
     var part = words[Int(has_head)..].join(" ")
     if words[0].has('[') {
-      part.add("{if at == 0 { "  #" } else { "" }} with head number {words[0]}")
+      part.add("{if parts.is_empty() { "  #" } else { "" }} with head number {words[0]}")
     }
 
-    parts.push(if at == 0 { part } else { "or {part}" })
+    parts.push(if parts.is_empty() { part } else { "or {part}" })
   }
 
   if verdict == "wrong" { parts.push("wrong") }
@@ -235,8 +245,9 @@ test "a table's clean copy says what the model does, and keeps every digit" (
     else => "{whole.heading}  # the head number isn't settled: {heads.join(" or ")}{last_note}"
   }
 
+  tied: Str? = if heads.size > 1 { heads[0] } else { none }
   for at, line in whole.lines {
-    expect lines[at + 1] == picked_out(reports[at + 1].lines(), kind is :product)
+    expect lines[at + 1] == picked_out(reports[at + 1].lines(), kind is :product, tied)
     expect whole.heading.parse_row(helpers.hide_brackets(lines[at + 1])) == line.row
   }
 }
