@@ -410,6 +410,52 @@ test "a bad heading ends a table, but no other bad line does" with scenarios {
   })
 }
 
+test "a mistyped heading ends the table before it" with scenarios {
+  input = """
+    table of 25
+    x 2 = 50
+    x 3 = 1;15
+    x 4 = 1,?
+    Table of 24
+    x 5 = 2,?
+    table of squares
+    square 9 = 1,21
+    tabel of squares
+    square 2 = ?
+    """
+  stdout = """
+    line 1: table of 25
+    line 2: right: 25 x 2 = 50
+    line 4: restored: 25 x 4 = 1,?
+      25 x 4 = 1,[40]
+    line 7: table of squares
+    line 8: right: square 9 = 1,21
+    line 10: restored: square 2 = ?
+      square 2 = [4]
+    8 rows: 2 right, 2 restored, 0 wrong, 4 not understood
+
+    """
+  stderr = """
+    sixty: line 3: "1;15" has a point, but only commas go between places
+    sixty: line 5: expected x B = C in this table; this line ends the table above it
+    sixty: line 6: x B = C needs a heading above it, such as table of 25
+    sixty: line 9: expected square A = B in this table; this line ends the table above it
+
+    """
+  with_tool(() => {
+    expect run_command("check", input: input) == CommandResult { exit_code: 2, stdout, stderr }
+  })
+}
+
+test "no row is filled from the table before a mistyped heading" with scenarios {
+  heading = each("Table of 24", "tabel of 24", "\u{feff}table of 24")
+  with_tool(() => {
+    result = run_command("check --clean", input: "table of 25\n{heading} # a = b\nx 3 = 1,?\n")
+    expect result.stdout
+      == "table of 25\n{heading}  # not understood  # a = b\nx 3 = 1,?  # not understood\n"
+  })
+}
+
 fn expect_report(input: Str, exit_code: u8, expected: Str) {
   with_tool(() => {
     expect run_command("check", input: input) == CommandResult { exit_code, stdout: "{expected}\n" }
