@@ -1030,3 +1030,41 @@ test "the clean copy keeps each line's digits and comment, and the exit code" (t
     }
   })
 }
+
+fn text_of(tablet: Tablet) -> Text {
+  tablet.map(it => "{tablet_lines[Int(it.pick) % tablet_lines.size]}\n").join("")
+}
+
+fn copy_of(input: Str) -> Text { run_command("check --clean", input: input).stdout }
+
+data Typo { at: u8, letter: Char, is_added: Bool }
+
+test "however a heading is mistyped, the lines on either side are read apart" (
+  above: Tablet,
+  typo: Typo,
+  below: Tablet,
+) with scenarios {
+  meant = each("table of 24", "table of squares from 2")
+  at = Int(typo.at) % meant.size
+  line = "{meant[..at]}{typo.letter}{meant[at + Int(not typo.is_added)..]}"
+
+  // These would make it two lines, a comment, or something that may be meant as a row.
+  if typo.letter is '\n' | '\r' | '=' or line.starts_with("#") { return }
+
+  first = "{text_of(above)}table of 29\nx 8 = 3,5?\n"
+  second = "{line}\nx 6 = 2,?4\n{text_of(below)}"
+  with_tool(() => {
+    expect copy_of(first + second) == copy_of(first) + copy_of(second)
+  })
+}
+
+test "a mistyped row that has its = changes no other line" (above: Tablet, below: Tablet)
+    with scenarios {
+  line = each("x 3 = 1;15", "y 3 = 1,15", "Square 3 = 9", "=")
+  (first, second) = (text_of(above), text_of(below))
+  with_tool(() => {
+    var expected = copy_of(first + second).lines().map(it => "{it}\n")
+    expected.insert(above.size, "{line}  # not understood\n")
+    expect copy_of("{first}{line}\n{second}") == expected.join("")
+  })
+}
