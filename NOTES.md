@@ -63,15 +63,16 @@ None.
   only if some of that place is. Otherwise they count as a place that was added or omitted.
 - If a wrong row has gaps before its `=`, the working is that of the first suggestion. If there's no
   suggestion either, there's no working. An approximation doesn't count as one here.
-- Any line whose first word is `table` is a heading, good or bad, and ends the table before it. No
-  other line that isn't understood does, not even `end of table`.
+- Any line whose first word is `table` is a heading, good or bad, and ends the table before it, even
+  if it has an `=`. A bad one's message says so, like that of any other line that ends a table.
 - A heading or an `end` can have a comment. Blank lines don't end a table.
 - A heading's numbers are read and reported like a row's, so `from 2,0` is `from 2`. A `from 1` is
   reported if it was written.
 - Under a head number, a row that repeats it, as in `25 x 3 = 1,15`, isn't understood.
 - Slips are tried in a head number that isn't settled.
 - If no row supports a damaged head number, all its fillings tie, so `table of ?,?` lists 3,481.
-- A line in a table that isn't understood gets its message at once, ahead of the table.
+- A line in a table that isn't understood gets its message at once, ahead of the table. If it ends
+  the table, its message comes after it.
 - If the input can't be read to the end of a table, that table isn't reported or copied, since the
   missing rows could change what's ruled out.
 - The clean copy has one line for each line of the input, in the same order, and each ends in LF.

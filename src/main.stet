@@ -92,12 +92,12 @@ type Checker {
   tails: List<List<u8>> = [],  // These are the open table's, for `clean.write_table`.
 }
 
-// Fails if the line isn't understood.
-fn Checker.read_line(edit self, line_number: Int, line: Str, write: fn([u8])) {
-  text = without_comment(line)
+// Takes a line without its comment, and fails if it isn't understood.
+fn Checker.read_line(edit self, line_number: Int, text: Str, write: fn([u8])) {
   if is_heading(text) {
+    next = Table { line_number, heading: Heading.parse(text) }
     @end_table(write)
-    @open = Table { line_number, heading: Heading.parse(text) }
+    @open = next
   } else if text == "end" {
     if @open is none { fail BadInput { message: "there's no table to end" } }
     @end_table(write)
@@ -116,6 +116,16 @@ fn Checker.read_line(edit self, line_number: Int, line: Str, write: fn([u8])) {
 
     @finish_row(Outcome { verdict })
   }
+}
+
+// Passes over a line that isn't understood. If it may be a heading, the rows after it can't be
+// trusted to belong to the open table.
+fn Checker.skip_line(edit self, line_number: Int, text: Str, reason: Str, write: fn([u8])) {
+  ends_table = @open is not none and (is_heading(text) or not text.has('='))
+  if ends_table { @end_table(write) }
+  effect = if ends_table { "; this line ends the table above it" } else { "" }
+  _ = complain(bad_input, "line {line_number}: {reason}{effect}")
+  @tally.skip()
 }
 
 // Ends the clean copy of the line that was just read. In a table, that waits for the table's end.
@@ -157,9 +167,10 @@ fn check(file: cli.FileOrDash?, is_clean: Bool, write: fn([u8])) -> u8 {
     var is_understood = true
 
     // Only a comment can be in another encoding and still leave a valid row.
-    checker.read_line(line_number, line.utf8_lossy(), write) catch e {
-      _ = complain(bad_input, "line {line_number}: {e}")
-      checker.tally.skip()
+    decoded = line.utf8_lossy()
+    text = without_comment(decoded)
+    checker.read_line(line_number, text, write) catch e {
+      checker.skip_line(line_number, text, "{e}", write)
       is_understood = false
     }
 

@@ -389,20 +389,38 @@ test "a table runs to the next heading, an end, or the end of the input" with sc
   })
 }
 
-test "a bad heading ends a table, but no other bad line does" with scenarios {
-  input = "table of 25\n25 x 2 = 50\nend of table\nx 3 = 1,15\ntable of cubes\nx 4 = 1,40\nend\n"
+test "a bad heading ends a table, and so does a bad line that has no =" with scenarios {
+  input = """
+    table of 25
+    25 x 2 = 50
+    x 3 = 1,15
+    end of table
+    x 4 = 1,40
+    table of 25
+    table of cubes
+    x 4 = 1,40
+    table of 25
+    table of 24 = 1
+    table of cubes
+    end
+    """
   stdout = """
     line 1: table of 25
-    line 4: right: 25 x 3 = 1,15
-    6 rows: 1 right, 0 restored, 0 wrong, 5 not understood
+    line 3: right: 25 x 3 = 1,15
+    line 6: table of 25
+    line 9: table of 25
+    9 rows: 1 right, 0 restored, 0 wrong, 8 not understood
 
     """
   stderr = """
     sixty: line 2: expected x B = C in this table
-    sixty: line 3: expected x B = C in this table
-    sixty: line 5: expected table of N, table of squares or table of reciprocals
-    sixty: line 6: x B = C needs a heading above it, such as table of 25
-    sixty: line 7: there's no table to end
+    sixty: line 4: expected x B = C in this table; this line ends the table above it
+    sixty: line 5: x B = C needs a heading above it, such as table of 25
+    sixty: line 7: expected table of N, table of squares or table of reciprocals; this line ends the table above it
+    sixty: line 8: x B = C needs a heading above it, such as table of 25
+    sixty: line 10: "24 = 1" has a place that isn't 0 to 59, ?, or half legible as in 4? and ?5; this line ends the table above it
+    sixty: line 11: expected table of N, table of squares or table of reciprocals
+    sixty: line 12: there's no table to end
 
     """
   with_tool(() => {
@@ -1052,7 +1070,9 @@ test "however a heading is mistyped, the lines on either side are read apart" (
   if typo.letter is '\n' | '\r' | '=' or line.starts_with("#") { return }
 
   first = "{text_of(above)}table of 29\nx 8 = 3,5?\n"
-  second = "{line}\nx 6 = 2,?4\n{text_of(below)}"
+
+  // This begins with a blank line, since a byte order mark is dropped at the start of a file.
+  second = "\n{line}\nx 6 = 2,?4\n{text_of(below)}"
   with_tool(() => {
     expect copy_of(first + second) == copy_of(first) + copy_of(second)
   })
