@@ -554,6 +554,38 @@ test "the order begins at the `from` number" with scenarios {
     """)
 }
 
+test "a 1 in a table's last row counts as sixty" with scenarios {
+  input = """
+    table of squares
+    square 1 = 1
+    square 58 = 56,4
+    square 59 = 58,1
+    square 1,0 = 1,0,0
+
+    table of squares
+    square 5 = 25
+    square ? = ?
+    end
+    """
+  expect_report(input, 0, """
+    line 1: table of squares
+    line 2: right: square 1 = 1
+    line 3: right: square 58 = 56,4
+    line 4: right: square 59 = 58,1
+    line 5: right: square 1 = 1
+    line 7: table of squares
+    line 8: right: square 5 = 25
+    line 9: restored: square ? = ?
+      square [6] = [36]
+      square [7] = [49]
+      square [30] = [15]
+      square [1] = [1]
+      ruled out by the order: 2 3 4 5
+      8 restorations in all
+    6 rows: 5 right, 1 restored, 0 wrong
+    """)
+}
+
 test "a row that some best arrangement leaves out is out of order" with scenarios {
   input = """
     table of squares
@@ -945,6 +977,49 @@ test "the clean copy notes the rows that are out of order" with scenarios {
     reciprocal 54 = 1,[6],40
     reciprocal 1,4 = 56,15
     """)
+}
+
+test "only a 1 counts as sixty, and only in the last row" with scenarios {
+  input = """
+    table of squares
+    square 58 = 56,4
+    square 59 = 58,1
+    square 1 = 1
+    square 2 = 4
+    square 3 = 9
+    table of reciprocals from 2
+    reciprocal 3 = 20
+    reciprocal 4 = 15
+    reciprocal 2 = 30
+    table of 25
+    x 50 = 20,50
+    x ? = 25
+    """
+  expect_copy(input, 1, """
+    table of squares
+    square 58 = 56,4  # out of order
+    square 59 = 58,1  # out of order
+    square 1 = 1
+    square 2 = 4
+    square 3 = 9
+    table of reciprocals from 2
+    reciprocal 3 = 20
+    reciprocal 4 = 15
+    reciprocal 2 = 30  # out of order
+    table of 25
+    x 50 = 20,50
+    x [1] = 25
+    """)
+}
+
+test "the last row is the last that's understood, even if it's wrong" with scenarios {
+  start = "table of squares from 1\nsquare 59 = 58,1\nsquare 1 = 1\n"
+  with_tool(() => {
+    expect run_command("check", input: "{start}square 2 = 4;0\n").stdout
+      .ends_with("2 right, 0 restored, 0 wrong, 1 not understood\n")
+    expect run_command("check", input: "{start}square 2 = 5\n").stdout
+      .ends_with("2 right, 0 restored, 1 wrong; 2 out of order\n")
+  })
 }
 
 test "a line that isn't understood is copied in its place" with scenarios {
