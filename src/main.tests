@@ -845,7 +845,8 @@ fn TimesRow.text(self) -> Text {
   @text_for(if @is_of_29 { 29 } else { 24 }, @times)
 }
 
-// Gives each row in turn the least running number that makes it true and in order.
+// Gives each row in turn the least running number that makes it true and in order. None of them
+// can be 1 or sixty, whose answers have one place.
 fn takes_every_row(head: Int, rows: [TimesRow]) -> Bool {
   var times = 0
   for row in rows {

@@ -71,12 +71,15 @@ fn at_size(n: Int, least: Int) -> Int {
 
 fn true_fillings(whole: Table, head: Int) -> List<List<Filled>> {
   least = at_size(whole.heading.from.map(from => to_int(from)) else 1, 3600)
-  whole.lines.map(line => {
+  List.filled_by(whole.lines.size, at => {
+    line = whole.lines[at]
+    ends_at_sixty = least == 3600 and at == whole.lines.size - 1
     [.., running, written] = line.row.entries else panic("a row has two numbers")
     fillings(running)
       .filter_map(n => {
         answer = to_number(try answer_for(line.row.kind, head, n))
-        filled = Filled { size: at_size(n, least), running: to_number(n), answer }
+        size = if n == 1 and ends_at_sixty { 60 * 3600 } else { at_size(n, least) }
+        filled = Filled { size, running: to_number(n), answer }
         if written.admits(answer) { some(filled) } else { none }
       })
       .sorted_by(it => it.size)
@@ -280,4 +283,38 @@ test "the drawn tables have every kind of line" {
 
   expect reports.any(it => it.contains("  head number") and it.contains("ruled out"))
   expect reports.any(it => it.contains("isn't settled") and not it.contains("inconsistent"))
+}
+
+type Step = Int where 1 <= it <= 20
+type Steps = List<Step> where 1 <= it.size <= 8
+
+test "a true table that rises to sixty is in order, and keeps its own numbers" (
+  is_square: Bool,
+  steps: Steps,
+  seed: u32,
+) {
+  var rng = random.new(seed), times: List<Int> = [60]
+  for step in steps {
+    if times[0] > step { times.insert(0, times[0] - step) }
+  }
+
+  head = 1 + rng.below(59)
+  kind: Kind = if is_square { :square } else { :product }
+  written: Entry? = if is_square { none } else { Entry.of(to_number(head)) }
+  var whole = Table {
+    line_number: 1,
+    heading: Heading { kind, head: written, from: each(none, some(to_number(1))) },
+  }
+
+  for n in times {
+    answer = answer_for(kind, head, n) else panic("it isn't a reciprocal")
+    var entries: List<Entry> = [damaged(n, 4, edit rng), damaged(answer, 6, edit rng)]
+    if written is some(entry) { entries.insert(0, entry) }
+    whole.lines.push(Line { number: 2, row: Row { kind, entries } })
+  }
+
+  for at, standing in whole.standings() {
+    expect not standing.is_out_of_order
+    expect standing.kept.any(it => it.running_number() == to_number(times[at]))
+  }
 }
