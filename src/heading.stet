@@ -23,10 +23,17 @@ pub fn Heading.text_with(self, subject: Str) -> Text {
 pub type Rank = (Bool, List<Place>)
 
 // Between 1 and sixty, numbers compare by their places from the highest down. One that's below
-// `from` there is read sixty times as large, and so comes after all that aren't.
-pub fn Heading.rank(self, running: Number) -> Rank {
+// `from` there is read sixty times as large, and so comes after all that aren't. So is a 1 in the
+// last row, if the order begins at 1.
+pub fn Heading.rank(self, running: Number, is_last_row: Bool) -> Rank {
   places = running.places.reversed()
-  (@from is some(from) and places < from.places.reversed(), places)
+  is_raised = if @from is some(from) and not from.is_one() {
+    places < from.places.reversed()
+  } else {
+    is_last_row and running.is_one()
+  }
+
+  (is_raised, places)
 }
 
 // Whether a line is meant as a heading, even if it's a bad one.

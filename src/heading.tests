@@ -70,12 +70,15 @@ fn at_size(running: Number, least: Int) -> Int {
 test "ranks compare as the numbers do, between `from` and sixty times it" {
   texts = ["1", "1,0,1", "1,21", "1,59,59", "2", "2,0,1", "2,5", "2,5,1", "10", "54", "59,59"]
   numbers = texts.map(text => helpers.number(text))
+  is_last = each(false, true)
   for at in 0..=numbers.size {
     heading = Heading { kind: :square, from: numbers.get(at) }
     least = at_size(heading.from else helpers.number("1"), 60.pow(3))
     for a in numbers {
       for b in numbers {
-        expect (heading.rank(a) < heading.rank(b)) == (at_size(a, least) < at_size(b, least))
+        is_sixty = is_last and least == 60.pow(3) and b == helpers.number("1")
+        size = if is_sixty { 60 * least } else { at_size(b, least) }
+        expect (heading.rank(a, false) < heading.rank(b, is_last)) == (at_size(a, least) < size)
       }
     }
   }

@@ -6,7 +6,7 @@ import ./arrangement {
 }
 import ./entry { Entry, keeps_digits }
 import ./equation { Equation }
-import ./heading { Heading }
+import ./heading { Heading, Rank }
 import ./number { Number }
 import ./restore { Restorations, keeps_digits_except }
 import ./row { Row, keeps_every_digit }
@@ -16,11 +16,15 @@ pub data Line { number: Int, row: Row }
 
 pub data Table { line_number: Int, heading: Heading, lines: List<Line> = [] }
 
+fn Table.rank(self, row: Size, equation: Equation) -> Rank {
+  @heading.rank(equation.running_number(), is_last_row: row == @lines.size - 1)
+}
+
 // Whether the pick is one of the rows, filled so that it's true.
 spec fn Table.offers(self, pick: Pick) -> Bool {
   @lines.get(pick.row) is some(line)
     and keeps_every_digit(line.row, pick.equation)
-    and pick.rank == @heading.rank(pick.equation.running_number())
+    and pick.rank == @rank(pick.row, pick.equation)
 }
 
 fn Table.picks(self) -> List<Pick> {
@@ -48,7 +52,7 @@ fn Table.picks_in(self, row: Size) -> List<Pick> {
       picks.has(pick) == (pick.row == row and @offers(pick) and not restorations.owe(pick.equation))
     }
 
-    picks.push(Pick { row, rank: @heading.rank(equation.running_number()), equation })
+    picks.push(Pick { row, rank: @rank(row, equation), equation })
   }
 
   picks.sort_with((a, b) => b.rank < a.rank)
@@ -97,7 +101,7 @@ pub fn Table.standings(self) -> List<Standing> {
     }
   } by {
     prove if keeps_every_digit(line.row, equation) {
-      all.has(Pick { row, rank: @heading.rank(equation.running_number()), equation })
+      all.has(Pick { row, rank: @rank(row, equation), equation })
     }
   }
 
