@@ -111,6 +111,40 @@ test "every restoration is listed, with what was lost in brackets" with scenario
   })
 }
 
+test "a lost factor is restored, even with one more gap in the row" with scenarios {
+  input = """
+    ?,?,?,?,?,?,?,?,? x ?,1,6,23,32,20,44,26,40 = 38,6,38,33,10,40,39,4,13,40,51,1,43,42,13,20
+    39,?,17,35,8,38,31,6,40 x ?,?,?,?,?,?,?,?,? = 1
+    1,?3,21,9,44,4,27,50,48,2,48,45 x ?,?,?,?,?,?,?,?,?,?,? = 1
+    ?,?,?,?,?,?,? x 9,36,39,1,24,22,30 = ?,4,58,14,24,26,37,2,48,8,5,9,22,30
+    """
+  rows = input.lines()
+  expect_report(input, 0, """
+    line 1: restored: {rows[0]}
+      [58,36,14,55,51,56,44,42,18] x [39],1,6,23,32,20,44,26,40 = 38,6,38,33,10,40,39,4,13,40,51,1,43,42,13,20
+    line 2: restored: {rows[1]}
+      39,[57],17,35,8,38,31,6,40 x [1,30,6,5,50,41,0,56,15] = 1
+    line 3: restored: {rows[2]}
+      1,[0]3,21,9,44,4,27,50,48,2,48,45 x [56,49,29,0,38,57,26,54,48,53,20] = 1
+    line 4: restored: {rows[3]}
+      [56,42,13,30,12,2,33] x 9,36,39,1,24,22,30 = [9],4,58,14,24,26,37,2,48,8,5,9,22,30
+    4 rows: 0 right, 4 restored, 0 wrong
+    """)
+}
+
+test "all of a lost factor's restorations are listed" with scenarios {
+  (factor, end) = ("4,40,55,58,1,28,53,20", "6,50,23,1,49,21,3,34,49,59,10,37,2,13,20")
+  expect_report("?,?,?,?,?,?,?,? x {factor} = ?,{end}", 0, """
+    line 1: restored: ?,?,?,?,?,?,?,? x {factor} = ?,{end}
+      [14,16,30,52,32,36,44,31] x {factor} = [1],{end}
+      [27,5,22,54,25,6,44,31] x {factor} = [2],{end}
+      [39,54,14,56,17,36,44,31] x {factor} = [3],{end}
+      [52,43,6,58,10,6,44,31] x {factor} = [4],{end}
+      4 restorations in all
+    1 row: 0 right, 1 restored, 0 wrong
+    """)
+}
+
 test "a wrong row gets its likely causes, and the working" with scenarios {
   input = "1,1 x 7 = 7,0,7\n?7 x 2 = 35\n?,1 x 2 = 7,7,7,7,7\n"
   stdout = """
