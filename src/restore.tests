@@ -1,7 +1,9 @@
 // Compares the restorations with a model that tries every filling, in plain integers.
+import big
 import random
 import ./entry { Entry, Sign }
 import ./equation { Kind }
+import ./helpers { from_big, to_big }
 import ./number { Place }
 
 fn without_empty_end(n: Int) -> Int {
@@ -194,6 +196,87 @@ test "with too many gaps to try every filling, they're what division finds" (see
   row.entries.swap(0, 1)
   swapped: List<List<Int>> = expected.map(it => [it[1], it[0], it[2]])
   expect ("{row}", restorations(row)) == ("{row}", swapped.sorted())
+}
+
+// A factor of up to twenty places, and another. The first is mostly 2s, 3s and 5s, which the second
+// often has the rest of, so that their product ends in many empty places.
+fn draw_long_factors(edit rng: random.Rng) -> (Number, Number) {
+  var first = big.Integer.from_int(1), second = big.Integer.from_int(1)
+  primes: List<Int> = [[2, 3, 5][rng.below(3)], [2, 3, 5][rng.below(3)]]
+  is_reciprocal = rng.below(2) == 0
+  for _ in 0..rng.below(60) {
+    prime = primes[rng.below(2)]
+    first = first.mul_int(prime)
+    second = second.mul_int(if is_reciprocal { 60 / prime } else { 1 + rng.below(7) })
+  }
+
+  factors = [first, second].map(it => {
+    places = from_big(it.mul_int(if rng.below(2) == 0 { 1 } else { 1 + rng.below(59) })).places
+    Number.of(copy places.first_items(20)) else panic("its last place isn't empty")
+  })
+
+  (factors[0], factors[1])
+}
+
+fn big_values(entry: Entry) -> List<big.Integer> {
+  var values: List<big.Integer> = [big.Integer.from_int(0)]
+  for at, sign in reverse entry.signs {
+    is_end = at == 0 or at == entry.signs.size - 1
+    places = List.filled_by(60, it => it).filter(it => shows(sign, it) and not (is_end and it == 0))
+    values = values.flat_map(high => places.map(place => high.mul_int(60).add_int(place)))
+  }
+
+  values
+}
+
+fn model_by_long_division(first: Entry, second: Entry, answer: Entry) -> List<Text> {
+  var found = List<Text>()
+  divisors = big_values(first)
+  for written in big_values(answer) {
+    for empties in 0..=first.signs.size + second.signs.size - answer.signs.size {
+      whole = written.mul(big.Integer.from_int(60).pow(empties))
+      for divisor in divisors {
+        division = whole.div_rem_floor(divisor) else panic("no entry is zero")
+        if not division.remainder.is_zero() { continue }
+        other = from_big(division.quotient)
+        if to_big(other) == division.quotient and second.admits(other) {
+          found.push("{from_big(divisor)} {other} {from_big(written)}")
+        }
+      }
+    }
+  }
+
+  found.sorted()
+}
+
+// If the search is left to guess at these, it runs out of time.
+test "a long product is restored if one factor and the answer have few fillings" (seed: u32) {
+  var rng = random.new(seed)
+  (first, second) = draw_long_factors(edit rng)
+  original = [first, second, from_big(to_big(first).mul(to_big(second)))]
+  var entries = original.map(it => Entry.of(it))
+  for _ in 0..1 + rng.below(2) {
+    edit signs = entries[2 * rng.below(2)].signs
+    at = if rng.below(2) == 0 { signs.size - 1 } else { rng.below(signs.size) }
+    signs[at] = Sign { tens: none, units: if rng.below(4) == 0 { signs[at].units } else { none } }
+  }
+
+  kept_in_ten = 3 * rng.below(2)
+  for edit sign in entries[1].signs {
+    if rng.below(10) >= kept_in_ten { sign = entry.unreadable }
+  }
+
+  expected = model_by_long_division(entries[0], entries[1], entries[2])
+  expect expected.has(original.map(it => "{it}").join(" "))
+
+  side = rng.below(2)
+  entries.swap(0, side)
+  var all = Restorations(Row { kind: :product, entries }), found = List<Text>()
+  while all.next() is some(equation) {
+    found.push([side, 1 - side, 2].map(at => "{equation.numbers[at]}").join(" "))
+  }
+
+  expect found.sorted() == expected
 }
 
 test "rows with little left have the model's restorations too" {
