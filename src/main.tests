@@ -132,14 +132,15 @@ test "a lost factor is restored, even with one more gap in the row" with scenari
     """)
 }
 
+// They come in the search's order, which here goes by the factor's last places.
 test "all of a lost factor's restorations are listed" with scenarios {
   (factor, end) = ("4,40,55,58,1,28,53,20", "6,50,23,1,49,21,3,34,49,59,10,37,2,13,20")
   expect_report("?,?,?,?,?,?,?,? x {factor} = ?,{end}", 0, """
     line 1: restored: ?,?,?,?,?,?,?,? x {factor} = ?,{end}
-      [14,16,30,52,32,36,44,31] x {factor} = [1],{end}
+      [52,43,6,58,10,6,44,31] x {factor} = [4],{end}
       [27,5,22,54,25,6,44,31] x {factor} = [2],{end}
       [39,54,14,56,17,36,44,31] x {factor} = [3],{end}
-      [52,43,6,58,10,6,44,31] x {factor} = [4],{end}
+      [14,16,30,52,32,36,44,31] x {factor} = [1],{end}
       4 restorations in all
     1 row: 0 right, 1 restored, 0 wrong
     """)

@@ -279,6 +279,33 @@ test "a long product is restored if one factor and the answer have few fillings"
   expect found.sorted() == expected
 }
 
+// Lists a row's restorations as they come, with so much work allowed before division takes over.
+fn listed_within(row: Row, allowance: Int) -> List<Equation> {
+  var all = Restorations(row), found = List<Equation>()
+  if edit all.proposals is :tried(trial) { trial.allowance = allowance }
+  while all.next() is some(equation) { found.push(equation) }
+  found
+}
+
+test "whenever division takes over, the restorations come as the search alone has them" (
+  seed: u32,
+) {
+  var rng = random.new(seed)
+  var entries = draw_entries(edit rng, :product)
+  for at, limit in [10, 60.pow(5), 360] { hide_many(edit rng, edit entries[at], limit) }
+  entries.swap(0, rng.below(2))
+  row = Row { kind: :product, entries }
+  for allowance in [0, rng.below(100), rng.below(2000)] {
+    expect listed_within(row, allowance) == listed_within(row, Int.max_value())
+  }
+}
+
+test "so do those at both alignments, and those that are found from the low end" {
+  line = each("? x ?,? = ?", "?,?,?,? x 3,22,30 = ?,30", "5,47,13,20 x ?,?,?,? = ?")
+  row = Row.parse(line) else panic("it's a row")
+  expect listed_within(row, each(0, 300, 3000)) == listed_within(row, Int.max_value())
+}
+
 test "rows with little left have the model's restorations too" {
   line = each(
     "? x ? = ?",

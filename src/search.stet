@@ -8,7 +8,7 @@ import ./board { Board, Spot, fills }
 import ./choices { Choices }
 import ./entry { Entry, keeps_digits }
 import ./filling { Filling, empties, gives, is_among, place_of, true_answer_is_in_columns }
-import ./number { Number, Place, floating, value }
+import ./number { Number, Place, carried, column_sums, floating, value }
 import ./shape { Shape, is_written }
 
 // The values that are still to be tried at one spot, and the board to go back to for each.
@@ -201,6 +201,21 @@ pub fn Search.next_within(edit self, edit allowance: Int) -> List<Number>? {
   }
 
   none
+}
+
+// The way to a restoration's factors: the product's size, and then each value that's guessed. The
+// search comes to them in the order of their routes. Following one takes no search.
+pub fn route(left: Shape, right: Shape, answer: Shape, factors: [Number]) -> (Size, List<Place>) {
+  product = carried(column_sums(factors[0].places, factors[1].places))
+  size = product.size - Int(product.last() == 0)
+  var attempt = Attempt(left.places, right.places, answer.places, size), guessed = List<Place>()
+  while attempt.board.settle() and attempt.best_spot() is some(spot) {
+    place = factors[spot.side].places[spot.at]
+    attempt.board.restrict(spot, Choices.only(place))
+    guessed.push(place)
+  }
+
+  (size, guessed)
 }
 
 type Step = filled | searching | exhausted

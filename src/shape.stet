@@ -45,18 +45,20 @@ pub fn Shape.admits(self, number: Number) -> Bool {
 
 pub const most_fillings = 3600
 
-// Whether there are few enough ways to fill all these numbers that each can be tried.
-pub fn have_few_fillings(shapes: [Shape]) -> Bool {
+// How many ways there are to fill all these numbers. Returns none if it's too many to try each.
+pub fn count_fillings(shapes: [Shape]) -> Int? {
   var count = 1
   for shape in shapes {
     for choices in shape.places {
       count *= choices.count()
-      if count > most_fillings { return false }
+      if count > most_fillings { return none }
     }
   }
 
-  true
+  count
 }
+
+pub fn have_few_fillings(shapes: [Shape]) -> Bool { count_fillings(shapes) is not none }
 
 // All the numbers of this shape, from the smallest up.
 pub fn Shape.numbers(self) -> List<Number> {

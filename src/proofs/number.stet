@@ -1,7 +1,7 @@
 // Lemmas about place value.
 part of number
 
-proof fn value_after_push(places: [Place], top: Place) {
+pub proof fn value_after_push(places: [Place], top: Place) {
   claim value(places + [top]) == value(places) + 60.power(places.size) * top
 
   if places.size > 0 { value_after_push(places[1..], top) }
