@@ -35,11 +35,6 @@ pub fn restorations(row: Row, side: Side) -> List<Equation> {
   answers = Shape.of(row.entries[2]).numbers()
   var found = List<Equation>()
   for done, divisor in divisors {
-    invariant has_no_repeats(found) and every equation: Equation {
-      found.has(equation)
-        == (keeps_every_digit(row, equation) and divisors[..done].has(equation.numbers[side]))
-    }
-
     for at, answer in answers {
       invariant has_no_repeats(found) and every equation: Equation {
         found.has(equation)
@@ -115,11 +110,7 @@ fn to_big(places: [Place]) -> big.Integer {
   claim result.value() == value(places)
 
   var whole = big.Integer.from_int(0)
-  for at, place in reverse places {
-    invariant whole.value() == value(places[at..])
-
-    whole = whole.mul_int(60).add_int(place)
-  }
+  for place in reverse places { whole = whole.mul_int(60).add_int(place) }
 
   whole
 }

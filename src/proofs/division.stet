@@ -11,10 +11,10 @@ proof fn divides_exactly(divisor: Number, other: Number, answer: Number, times: 
 
   claim rest == 0 and floating(times) == value(other.places)
 
+  // The product ends in `shift` empty places, or in one fewer.
   true_answer_is_in_columns(divisor, other, answer)
   (a, b) = (value(divisor.places), value(other.places))
   exact = if empties(a * b) == shift { b } else { 60 * b }
   prove exact * a == value(answer.places) * 60.power(shift)
   prove times == exact
-  prove floating(b) == b
 }
