@@ -1154,7 +1154,10 @@ test "the clean copy keeps each line's digits and comment, and the exit code" (t
     for at, line in copied.stdout.lines() {
       expect hide_brackets(without_comment(line)).replace("??", "?") == texts[at]
       expect line.ends_with("#{at}") == tablet[at].has_comment
-      expect line.contains("  # wrong") == reported.stdout.contains("line {at + 1}: wrong")
+      is_wrong_with_head = line.contains("  # wrong with head number ")
+      expect (line.count("  # wrong") > Int(is_wrong_with_head))
+        == reported.stdout.contains("line {at + 1}: wrong")
+      if is_wrong_with_head { expect reported.stdout.contains("line {at + 1}: restored") }
       expect line.contains("  # not understood") == reported.stderr.contains("line {at + 1}:")
     }
   })
