@@ -42,7 +42,7 @@ None.
   some filling is rounded up. They come before the slips. Each shows its smallest filling, and says
   if there's another.
 - A row that's checked alone has its restorations of products and squares printed as they're found,
-  so they aren't always in order. They keep that order if division finishes the search.
+  so they aren't always in order.
 - A lost carry is the whole carry out of one column, when the products of places are added by
   column.
 - A lost carry, an answer without its empty places and one that's cut short come before the copying
