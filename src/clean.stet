@@ -1,12 +1,38 @@
 // The clean copy of a tablet. A line is written in pieces, since a row may have more restorations
 // than memory would hold.
-import ./entry { Entry }
 import ./equation { Equation }
+import ./heading { Heading }
 import ./number { Number }
-import ./report { Outcome, TableOutcome, Verdict, describe_ruled_out, verdict_in_table }
+import ./output { Output }
 import ./restore { Restorations }
 import ./row { Row, are_legible, keeps_every_digit, split_head }
-import ./tables { BestHeads, Standing, Table }
+import ./tables { Line, Standing, Table }
+import ./verdicts { HeadVerdict, Tie, Verdict, describe_ruled_out, verdict_in_table }
+
+// `tails` has what follows a table's heading and each of its rows, under that one's line number.
+pub data CleanCopy { tails: Map<Int, List<u8>> }
+
+pub CleanCopy is Output {
+  fn begin_table(self, _whole: Table, _write: fn([u8])) {}
+
+  fn show_head(self, whole: Table, head: HeadVerdict, write: fn([u8])) {
+    write_heading(whole.heading, head, write)
+    write(@tails[whole.line_number])
+  }
+
+  fn show_in_order(self, line: Line, standing: Standing, write: fn([u8])) -> Verdict {
+    form: Form = if line.row.kind is :product { :under_known_head } else { :whole }
+    verdict = write_standing(line.row, standing, form, write)
+    write(@tails[line.number])
+    verdict
+  }
+
+  fn show_under_tie(self, line: Line, tie: Tie, write: fn([u8])) -> Verdict {
+    verdict = write_row(line.row, :under_unsettled_head(tie.winners[0]), write)
+    write(@tails[line.number])
+    verdict
+  }
+}
 
 // A row under a head number is written short, without it. If head numbers tie, just one of them
 // fills the text of all the table's rows.
@@ -104,64 +130,17 @@ fn first_to_show(row: Row, first: Equation, form: Form) -> Equation? {
   none
 }
 
-// Writes a table, and calls `finish_row` after each of its rows. `tails` has what follows the
-// heading and each row: its own tail, and those of any other lines before the next row.
-pub fn write_table(
-  whole: Table,
-  tails: [List<u8>],
-  write: fn([u8]),
-  finish_row: fn(Outcome),
-) -> TableOutcome {
-  require tails.size == whole.lines.size + 1
-
-  if whole.heading.head is some(head) and head.number() is none {
-    write_damaged_head(whole, head, tails, write, finish_row)
-  } else {
-    write(concat(["{whole.heading}", tails[0]]))
-    write_in_order(whole, tails[1..], write, finish_row)
-  }
-}
-
-fn write_damaged_head(
-  whole: Table,
-  head: Entry,
-  tails: [List<u8>],
-  write: fn([u8]),
-  finish_row: fn(Outcome),
-) -> TableOutcome {
-  BestHeads { winners, take_every_row } = whole.best_heads(head)
-  if winners is [winner] {
-    write(concat([whole.heading.text_with(head.restored_text(winner)), tails[0]]))
-    write_in_order(whole.under(winner), tails[1..], write, finish_row)
-  } else {
-    tied = winners.map(winner => head.restored_text(winner)).join(" or ")
-    write(concat(["{whole.heading}", note("the head number isn't settled: {tied}")]))
-    if not take_every_row { write(note("inconsistent")) }
-    write(tails[0])
-    for at, line in whole.lines {
-      verdict = write_row(line.row, :under_unsettled_head(winners[0]), write)
-      write(tails[at + 1])
-      finish_row(Outcome { verdict })
+fn write_heading(heading: Heading, head: HeadVerdict, write: fn([u8])) {
+  match head {
+    :undamaged => write("{heading}")
+    :settled(written, winner) => write(heading.text_with(written.restored_text(winner)))
+    :tied(tie) => {
+      winners = tie.winners.map(winner => tie.written.restored_text(winner)).join(" or ")
+      write("{heading}")
+      write(note("the head number isn't settled: {winners}"))
+      if tie.is_inconsistent { write(note("inconsistent")) }
     }
-
-    TableOutcome { is_inconsistent: not take_every_row }
   }
-}
-
-fn write_in_order(
-  whole: Table,
-  row_tails: [List<u8>],
-  write: fn([u8]),
-  finish_row: fn(Outcome),
-) -> TableOutcome {
-  form: Form = if whole.heading.head is none { :whole } else { :under_known_head }
-  for at, standing in whole.standings() {
-    verdict = write_standing(whole.lines[at].row, standing, form, write)
-    write(row_tails[at])
-    finish_row(Outcome { verdict, is_out_of_order: standing.is_out_of_order })
-  }
-
-  TableOutcome {}
 }
 
 fn write_standing(row: Row, standing: Standing, form: Form, write: fn([u8])) -> Verdict {

@@ -16,17 +16,18 @@ test copied {
   "? x 6 = 2,?4"           => "[24] x 6 = 2,[2]4  # or [29] x 6 = 2,[5]4"
 }
 
+// A copy that's ready for this table, which has no comments or blank lines.
+pub fn ready_for(whole: Table) -> CleanCopy {
+  numbers = whole.lines.map(line => line.number) + [whole.line_number]
+  CleanCopy { tails: Map.of(numbers, number => (number, tail("", true))) }
+}
+
 fn copied_table(subject: Str, rows: [Str]) -> List<Text> {
   heading = Heading.parse("table of {subject}")
   lines = rows.map(it => Line { number: 2, row: heading.parse_row(it) else panic("it's a row") })
-  tails = List.filled(rows.size + 1, tail("", true))
+  whole = Table { line_number: 1, heading, lines }
   var text = ""
-  _ = write_table(
-    Table { line_number: 1, heading, lines },
-    tails,
-    it => text.add(it.utf8_lossy()),
-    _ => {},
-  )
+  _ = verdicts.judge_table(whole, ready_for(whole), it => text.add(it.utf8_lossy()), _ => {})
   text.lines().map(line => "{line}")
 }
 

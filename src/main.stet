@@ -9,9 +9,11 @@ import ./equation { Equation, Kind }
 import ./heading { Heading, is_heading }
 import ./number { Number }
 import ./reciprocal
-import ./report { Outcome, Tally }
+import ./report
 import ./row { Row, begins_with_times, without_comment }
 import ./tables { Line, Table }
+import ./tally { Tally }
+import ./verdicts { Outcome, judge_table }
 import ./working
 
 // Calculates with base-sixty numbers that have no point, such as 1,25, and checks tables of them.
@@ -89,7 +91,7 @@ type Checker {
   is_clean: Bool,
   tally: Tally = Tally(),
   open: Table? = none,
-  tails: List<List<u8>> = [],  // These are the open table's, for `clean.write_table`.
+  tails: Map<Int, List<u8>> = Map(),  // These are the open table's, for the clean copy.
 }
 
 // Takes a line without its comment, and fails if it isn't understood.
@@ -131,8 +133,7 @@ fn Checker.skip_line(edit self, line_number: Int, text: Str, reason: Str, write:
 // Ends the clean copy of the line that was just read. In a table, that waits for the table's end.
 fn Checker.add_tail(edit self, tail: [u8], write: fn([u8])) {
   if @open is some(open) {
-    @tails.grow_to(open.lines.size + 1, [])
-    @tails[open.lines.size].extend(tail)
+    @tails.get_or_insert(open.last_line_number(), []).extend(tail)
   } else {
     write(tail)
     flush()
@@ -142,10 +143,10 @@ fn Checker.add_tail(edit self, tail: [u8], write: fn([u8])) {
 fn Checker.end_table(edit self, write: fn([u8])) {
   ended = @open.take() else return
   table_outcome = if @is_clean {
-    tails = replace(edit @tails, [])
-    clean.write_table(ended, tails, write, outcome => @finish_row(outcome))
+    tails = replace(edit @tails, Map())
+    judge_table(ended, clean.CleanCopy { tails }, write, outcome => @finish_row(outcome))
   } else {
-    report.check_table(ended, it => write("{it}\n"), outcome => @finish_row(outcome))
+    judge_table(ended, report.Report {}, write, outcome => @finish_row(outcome))
   }
 
   @tally.add_table(table_outcome)

@@ -2,18 +2,33 @@
 import ./causes { Approximation, Suggestion }
 import ./entry { Entry }
 import ./equation { Equation }
+import ./number { Number }
+import ./output { Output }
 import ./restore { Restorations }
 import ./row { Row, are_legible, keeps_every_digit, whole_text }
-import ./tables { BestHeads, Line, Standing, Table }
+import ./tables { Line, Standing, Table }
+import ./verdicts { HeadVerdict, Tie, Verdict, describe_ruled_out, verdict_in_table }
 import ./working
 
-pub type Verdict = right | restored | wrong
+pub data Report {}
 
-pub data Outcome { verdict: Verdict, is_out_of_order: Bool = false }
+pub Report is Output {
+  fn begin_table(self, whole: Table, write: fn([u8])) {
+    write("line {whole.line_number}: {whole.heading}\n")
+  }
 
-// What a table has wrong with it that its rows' outcomes don't show. That happens when head numbers
-// tie, since each row is then checked alone.
-pub data TableOutcome { is_inconsistent: Bool = false }
+  fn show_head(self, _whole: Table, head: HeadVerdict, write: fn([u8])) {
+    print_head(head, text => write("{text}\n"))
+  }
+
+  fn show_in_order(self, line: Line, standing: Standing, write: fn([u8])) -> Verdict {
+    print_standing(line, standing, text => write("{text}\n"))
+  }
+
+  fn show_under_tie(self, line: Line, _tie: Tie, write: fn([u8])) -> Verdict {
+    check(line.number, line.row, text => write("{text}\n"))
+  }
+}
 
 // Reports on one row, a line at a time.
 pub fn check(line_number: Int, row: Row, print: fn(Str)) -> Verdict {
@@ -66,47 +81,22 @@ pub fn check(line_number: Int, row: Row, print: fn(Str)) -> Verdict {
   :wrong
 }
 
-// Reports on a table, and calls `finish_row` after each of its rows.
-pub fn check_table(whole: Table, print: fn(Str), finish_row: fn(Outcome)) -> TableOutcome {
-  print("line {whole.line_number}: {whole.heading}")
-  if whole.heading.head is some(head) and head.number() is none {
-    check_damaged_head(whole, head, print, finish_row)
-  } else {
-    check_in_order(whole, print, finish_row)
+fn print_head(head: HeadVerdict, print: fn(Str)) {
+  match head {
+    :undamaged => {}
+    :settled(written, winner) => print_winner(written, winner, print)
+    :tied(tie) => {
+      for winner in tie.winners { print_winner(tie.written, winner, print) }
+      print("  the head number isn't settled, so each row is checked alone")
+      if tie.is_inconsistent {
+        print("  inconsistent: no head number makes every row true and in order")
+      }
+    }
   }
 }
 
-fn check_damaged_head(
-  whole: Table,
-  head: Entry,
-  print: fn(Str),
-  finish_row: fn(Outcome),
-) -> TableOutcome {
-  BestHeads { winners, take_every_row } = whole.best_heads(head)
-  for winner in winners { print("  head number {head.restored_text(winner)}") }
-  if winners is [winner] {
-    check_in_order(whole.under(winner), print, finish_row)
-  } else {
-    print("  the head number isn't settled, so each row is checked alone")
-    if not take_every_row {
-      print("  inconsistent: no head number makes every row true and in order")
-    }
-
-    for line in whole.lines {
-      finish_row(Outcome { verdict: check(line.number, line.row, print) })
-    }
-
-    TableOutcome { is_inconsistent: not take_every_row }
-  }
-}
-
-fn check_in_order(whole: Table, print: fn(Str), finish_row: fn(Outcome)) -> TableOutcome {
-  for at, standing in whole.standings() {
-    verdict = print_standing(whole.lines[at], standing, print)
-    finish_row(Outcome { verdict, is_out_of_order: standing.is_out_of_order })
-  }
-
-  TableOutcome {}
+fn print_winner(written: Entry, winner: Number, print: fn(Str)) {
+  print("  head number {written.restored_text(winner)}")
 }
 
 fn print_standing(line: Line, standing: Standing, print: fn(Str)) -> Verdict {
@@ -140,25 +130,8 @@ fn print_standing(line: Line, standing: Standing, print: fn(Str)) -> Verdict {
   verdict
 }
 
-pub fn verdict_in_table(row: Row, standing: Standing) -> Verdict {
-  proved require standing.hides_nothing(row)
-  claim (result is :right) == (are_legible(row.entries) and row.can_be_true())
-  claim (result is :wrong) == not row.can_be_true()
-
-  prove if (standing.kept.first() else standing.ruled_out.first()) is some(first) {
-    keeps_every_digit(row, first)
-  }
-
-  if standing.kept.is_empty() and standing.ruled_out.is_empty() { return :wrong }
-  if row.numbers() is none { :restored } else { :right }
-}
-
 fn print_ruled_out(ruled_out: [Equation], print: fn(Str)) {
   if not ruled_out.is_empty() { print("  {describe_ruled_out(ruled_out)}") }
-}
-
-pub fn describe_ruled_out(ruled_out: [Equation]) -> Text {
-  "ruled out by the order: {ruled_out.map(it => "{it.running_number()}").join(" ")}"
 }
 
 fn print_count(count: Int, print: fn(Str)) {
@@ -219,39 +192,4 @@ fn describe(suggestion: Suggestion, row: Row) -> Text {
 fn perhaps(cause: Str, reading: Str, has_other_readings: Bool) -> Text {
   others = if has_other_readings { " (among other readings)" } else { "" }
   "perhaps {cause}: {reading}{others}"
-}
-
-pub type Tally {
-  verdicts: [Int; 3] = [0; 3],
-  pub readonly skipped: Int = 0,
-  pub readonly out_of_order: Int = 0,
-  pub readonly inconsistent: Int = 0,
-}
-
-pub fn Tally.new() -> Tally { Tally {} }
-
-pub fn Tally.add(edit self, outcome: Outcome) {
-  @verdicts[Int(outcome.verdict)] += 1
-  if outcome.is_out_of_order { @out_of_order += 1 }
-}
-
-pub fn Tally.add_table(edit self, outcome: TableOutcome) {
-  if outcome.is_inconsistent { @inconsistent += 1 }
-}
-
-pub fn Tally.skip(edit self) { @skipped += 1 }
-pub fn Tally.count(self, verdict: Verdict) -> Int { @verdicts[Int(verdict)] }
-
-pub Tally is Shown {
-  fn text(self) -> Text {
-    var parts = Verdict.all.map(verdict => "{@count(verdict).with_commas()} {verdict.name}")
-    if @skipped > 0 { parts.push("{@skipped.with_commas()} not understood") }
-    var text = "{(@verdicts.sum() + @skipped).with_noun("row", "rows")}: {parts.join(", ")}"
-    if @out_of_order > 0 { text.add("; {@out_of_order.with_commas()} out of order") }
-    if @inconsistent > 0 {
-      text.add("; {@inconsistent.with_noun("inconsistent table")}")
-    }
-
-    text
-  }
 }

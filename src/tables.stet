@@ -16,6 +16,9 @@ pub data Line { number: Int, row: Row }
 
 pub data Table { line_number: Int, heading: Heading, lines: List<Line> = [] }
 
+// That of its last row, or of its heading if it has no rows.
+pub fn Table.last_line_number(self) -> Int { @lines.last()?.number else @line_number }
+
 fn Table.rank(self, row: Size, equation: Equation) -> Rank {
   @heading.rank(equation.running_number(), is_last_row: row == @lines.size - 1)
 }

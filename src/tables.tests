@@ -5,7 +5,8 @@ import ./clean
 import ./entry { Sign }
 import ./equation { Kind }
 import ./helpers
-import ./report { Outcome, Verdict }
+import ./report
+import ./verdicts { Outcome, Verdict, judge_table }
 
 fn to_number(n: Int) -> Number { helpers.from_big(big.Integer.from_int(n)) }
 
@@ -181,8 +182,10 @@ fn without_explanations(lines: [Text]) -> List<Text> {
 
 test "a table's report is the model's" (kind: Kind, seed: u32) {
   whole = draw(kind, seed)
-  var lines = List<Text>(), outcomes = List<Outcome>()
-  ending = report.check_table(whole, line => lines.push(line), outcome => outcomes.push(outcome))
+  output = report.Report {}
+  var text = "", outcomes = List<Outcome>()
+  ending = judge_table(whole, output, it => text.add(it.utf8_lossy()), it => outcomes.push(it))
+  lines = text.lines().map(line => "{line}")
   expected = model(whole)
   expect without_explanations(lines) == without_explanations(expected.lines)
   expect outcomes == expected.outcomes and ending.is_inconsistent == expected.is_inconsistent
@@ -229,9 +232,9 @@ test "a table's clean copy says what the model does, and keeps every digit" (
   seed: u32,
 ) {
   whole = draw(kind, seed)
-  tails = List.filled(whole.lines.size + 1, clean.tail("", true))
+  output = clean.ready_for(whole)
   var text = "", outcomes = List<Outcome>()
-  ending = clean.write_table(whole, tails, it => text.add(it.utf8_lossy()), it => outcomes.push(it))
+  ending = judge_table(whole, output, it => text.add(it.utf8_lossy()), it => outcomes.push(it))
   expected = model(whole)
   expect outcomes == expected.outcomes and ending.is_inconsistent == expected.is_inconsistent
 
@@ -259,9 +262,9 @@ test "all the filled rows of a clean copy are true under one head number, which 
   seed: u32,
 ) {
   whole = draw(:product, seed)
-  tails = List.filled(whole.lines.size + 1, clean.tail("", true))
+  output = clean.ready_for(whole)
   var text = ""
-  _ = clean.write_table(whole, tails, it => text.add(it.utf8_lossy()), _ => {})
+  _ = judge_table(whole, output, it => text.add(it.utf8_lossy()), _ => {})
 
   // This is what an editor has after dropping the notes and the brackets.
   filled = text.lines()[1..]
