@@ -7,31 +7,56 @@ import ./output { Output }
 import ./restore { Restorations }
 import ./row { Row, are_legible, keeps_every_digit, split_head }
 import ./tables { Line, Standing, Table }
+import ./tablet { LineEnd }
+import ./tally { Tally }
 import ./verdicts { HeadVerdict, Tie, Verdict, describe_ruled_out, verdict_in_table }
 
-// `tails` has what follows a table's heading and each of its rows, under that one's line number.
-pub data CleanCopy { tails: Map<Int, List<u8>> }
+// A table isn't written until it ends. Till then, the tails that follow its heading or one of its
+// rows wait here, under that one's line number.
+pub type CleanCopy { tails: Map<Int, List<u8>> = Map() }
+
+pub fn CleanCopy.new() -> CleanCopy { CleanCopy {} }
 
 pub CleanCopy is Output {
+  fn show_alone(self, line: Line, write: fn([u8])) -> Verdict { write_row(line.row, :whole, write) }
+
   fn begin_table(self, _whole: Table, _write: fn([u8])) {}
 
-  fn show_head(self, whole: Table, head: HeadVerdict, write: fn([u8])) {
+  fn show_head(edit self, whole: Table, head: HeadVerdict, write: fn([u8])) {
     write_heading(whole.heading, head, write)
-    write(@tails[whole.line_number])
+    @write_tails(whole.line_number, write)
   }
 
-  fn show_in_order(self, line: Line, standing: Standing, write: fn([u8])) -> Verdict {
+  fn show_in_order(edit self, line: Line, standing: Standing, write: fn([u8])) -> Verdict {
     form: Form = if line.row.kind is :product { :under_known_head } else { :whole }
     verdict = write_standing(line.row, standing, form, write)
-    write(@tails[line.number])
+    @write_tails(line.number, write)
     verdict
   }
 
-  fn show_under_tie(self, line: Line, tie: Tie, write: fn([u8])) -> Verdict {
+  fn show_under_tie(edit self, line: Line, tie: Tie, write: fn([u8])) -> Verdict {
     verdict = write_row(line.row, :under_unsettled_head(tie.winners[0]), write)
-    write(@tails[line.number])
+    @write_tails(line.number, write)
     verdict
   }
+
+  fn end_line(edit self, end: LineEnd, write: fn([u8])) -> Bool {
+    kept = tail(end.bytes, end.kind is not :not_understood)
+    if end.waits_for is some(line_number) {
+      @tails.get_or_insert(line_number, []).extend(kept)
+      return false
+    }
+
+    if end.kind is :end { write("end") }
+    write(kept)
+    true
+  }
+
+  fn show_tally(self, _tally: Tally, _write: fn([u8])) {}
+}
+
+fn CleanCopy.write_tails(edit self, line_number: Int, write: fn([u8])) {
+  write(@tails.swap_remove(line_number) else panic("each line of a table has ended"))
 }
 
 // A row under a head number is written short, without it. If head numbers tie, just one of them

@@ -24,10 +24,13 @@ pub fn ready_for(whole: Table) -> CleanCopy {
 
 fn copied_table(subject: Str, rows: [Str]) -> List<Text> {
   heading = Heading.parse("table of {subject}")
-  lines = rows.map(it => Line { number: 2, row: heading.parse_row(it) else panic("it's a row") })
-  whole = Table { line_number: 1, heading, lines }
-  var text = ""
-  _ = verdicts.judge_table(whole, ready_for(whole), it => text.add(it.utf8_lossy()), _ => {})
+  var whole = Table { line_number: 1, heading }
+  for at, line in rows {
+    whole.lines.push(Line { number: at + 2, row: heading.parse_row(line) else panic("it's a row") })
+  }
+
+  var output = ready_for(whole), text = ""
+  _ = verdicts.judge_table(whole, edit output, it => text.add(it.utf8_lossy()), _ => {})
   text.lines().map(line => "{line}")
 }
 

@@ -1,19 +1,16 @@
-// The command line. Only this module reads or prints.
+// The command line: its options, streams, messages and exit codes.
 import cli
 import io
 import system
 import tasks
-import ./clean
+import ./checker
+import ./clean { CleanCopy }
 import ./entry { Entry }
 import ./equation { Equation, Kind }
-import ./heading { Heading, is_heading }
 import ./number { Number }
+import ./output { Output }
 import ./reciprocal
-import ./report
-import ./row { Row, begins_with_times, without_comment }
-import ./tables { Line, Table }
-import ./tally { Tally }
-import ./verdicts { Outcome, judge_table }
+import ./report { Report }
 import ./working
 
 // Calculates with base-sixty numbers that have no point, such as 1,25, and checks tables of them.
@@ -28,12 +25,12 @@ import ./working
 data Options { command: Command }
 
 type Command =
-  | check(file: cli.FileOrDash?, Output)  // check a table, from a file or standard input
+  | check(file: cli.FileOrDash?, Format)  // check a table, from a file or standard input
   | multiply(a: Text, b: Text, Display)   // multiply two numbers
   | square(n: Text, Display)              // square a number
   | reciprocal(n: Text, Display)          // find a number's exact reciprocal
 
-data Output {
+data Format {
   clean: Bool,  // print a clean copy of the tablet in place of the report
 }
 
@@ -42,7 +39,7 @@ data Display {
 }
 
 Options is cli.Cli { command as "COMMAND" }
-Output is cli.Cli
+Format is cli.Cli
 Display is cli.Cli { working as "-w --working" }
 
 const does_not_hold: u8 = 1
@@ -72,120 +69,15 @@ fn calculate(kind: Kind, inputs: [Number], display: Display, write: fn([u8])) ->
   complain(does_not_hold, "{inputs[0]} has no exact reciprocal, because of its factor {factor}")
 }
 
-// A line ends at LF, at CR LF or at a CR alone, so that a comment can't hide the rows after it.
-fn each_line(file: cli.FileOrDash?, handle: fn([u8])) {
-  var last_blanks = 0
-  io.reader_or_stdin(file?.path()).each_line(text => {
-    trimmed = text.trim_end()
-    for line in trimmed.split('\r') { handle(line) }
-    rest = text[trimmed.size..]
-    last_blanks = rest.count(byte => byte == '\r') - Int(rest.ends_with("\r"))
-  })
-
-  // If the input ends in blank lines after a CR, they were trimmed, but the clean copy needs them.
-  for _ in 0..last_blanks { handle("") }
-}
-
-// A table's rows are held until it ends. Any other row is reported at once.
-type Checker {
-  is_clean: Bool,
-  tally: Tally = Tally(),
-  open: Table? = none,
-  tails: Map<Int, List<u8>> = Map(),  // These are the open table's, for the clean copy.
-}
-
-// Takes a line without its comment, and fails if it isn't understood.
-fn Checker.read_line(edit self, line_number: Int, text: Str, write: fn([u8])) {
-  if is_heading(text) {
-    next = Table { line_number, heading: Heading.parse(text) }
-    @end_table(write)
-    @open = next
-  } else if text == "end" {
-    if @open is none { fail BadInput { message: "there's no table to end" } }
-    @end_table(write)
-    if @is_clean { write("end") }
-  } else if edit @open is some(open) {
-    row = open.heading.parse_row(text) else return
-    open.lines.push(Line { number: line_number, row })
-  } else if begins_with_times(text) {
-    fail BadInput { message: "x B = C needs a heading above it, such as table of 25" }
-  } else if Row.parse(text) is some(row) {
-    verdict = if @is_clean {
-      clean.write_row(row, :whole, write)
-    } else {
-      report.check(line_number, row, it => write("{it}\n"))
-    }
-
-    @finish_row(Outcome { verdict })
-  }
-}
-
-// Passes over a line that isn't understood. If it may be a heading, the rows after it can't be
-// trusted to belong to the open table.
-fn Checker.skip_line(edit self, line_number: Int, text: Str, reason: Str, write: fn([u8])) {
-  ends_table = @open is not none and (is_heading(text) or not text.has('='))
-  if ends_table { @end_table(write) }
-  effect = if ends_table { "; this line ends the table above it" } else { "" }
-  _ = complain(bad_input, "line {line_number}: {reason}{effect}")
-  @tally.skip()
-}
-
-// Ends the clean copy of the line that was just read. In a table, that waits for the table's end.
-fn Checker.add_tail(edit self, tail: [u8], write: fn([u8])) {
-  if @open is some(open) {
-    @tails.get_or_insert(open.last_line_number(), []).extend(tail)
-  } else {
-    write(tail)
-    flush()
-  }
-}
-
-fn Checker.end_table(edit self, write: fn([u8])) {
-  ended = @open.take() else return
-  table_outcome = if @is_clean {
-    tails = replace(edit @tails, Map())
-    judge_table(ended, clean.CleanCopy { tails }, write, outcome => @finish_row(outcome))
-  } else {
-    judge_table(ended, report.Report {}, write, outcome => @finish_row(outcome))
-  }
-
-  @tally.add_table(table_outcome)
-  flush()
-}
-
-fn Checker.finish_row(edit self, outcome: Outcome) {
-  @tally.add(outcome)
-  flush()
-}
-
-// The next row may be so slow that it's interrupted. If this fails, so will the next write.
-fn flush() { _ = system.Stdout.flush() }
-
-fn check(file: cli.FileOrDash?, is_clean: Bool, write: fn([u8])) -> u8 {
-  var checker = Checker { is_clean }, line_number = 0
-  each_line(file, line => {
-    line_number += 1
-    var is_understood = true
-
-    // Only a comment can be in another encoding and still leave a valid row.
-    decoded = line.utf8_lossy()
-    text = without_comment(decoded)
-    checker.read_line(line_number, text, write) catch e {
-      checker.skip_line(line_number, text, "{e}", write)
-      is_understood = false
-    }
-
-    if is_clean { checker.add_tail(clean.tail(line, is_understood), write) }
+fn check(file: cli.FileOrDash?, take output: any Output, write: fn([u8])) -> u8 {
+  tally = checker.check(io.reader_or_stdin(file?.path()), output, write, message => {
+    _ = complain(bad_input, message)
   }) catch e {
     fail BadInput { message: "{e}" }
   }
 
-  checker.end_table(write)
-  tally = checker.tally
-  if not is_clean { write("{tally}\n") }
   if tally.skipped > 0 { return bad_input }
-  faults = tally.count(:wrong) + tally.out_of_order + tally.inconsistent
-  if faults > 0 { does_not_hold } else { 0 }
+  if tally.has_faults() { does_not_hold } else { 0 }
 }
 
 fn run(options: Options, write: fn([u8])) -> u8 {
@@ -193,7 +85,8 @@ fn run(options: Options, write: fn([u8])) -> u8 {
   claim never uses Console except [write]
 
   match options.command {
-    :check(file, output) => check(file, output.clean, write)
+    :check(file, format) if format.clean => check(file, CleanCopy(), write)
+    :check(file, _) => check(file, Report {}, write)
     :multiply(a, b, display) =>
       calculate(:product, [read_number(a), read_number(b)], display, write)
     :square(n, display) => calculate(:square, [read_number(n)], display, write)

@@ -1,6 +1,7 @@
 // These tests run the real main on a simulated machine.
 import server/scenarios { CommandResult, run_command, write_file }
 import ./helpers { hide_brackets }
+import ./row { without_comment }
 
 fn with_tool(scene: fn()) { scenarios.run(main, autostart: false, scene) }
 

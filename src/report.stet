@@ -7,27 +7,37 @@ import ./output { Output }
 import ./restore { Restorations }
 import ./row { Row, are_legible, keeps_every_digit, whole_text }
 import ./tables { Line, Standing, Table }
+import ./tablet { LineEnd }
+import ./tally { Tally }
 import ./verdicts { HeadVerdict, Tie, Verdict, describe_ruled_out, verdict_in_table }
 import ./working
 
 pub data Report {}
 
 pub Report is Output {
+  fn show_alone(self, line: Line, write: fn([u8])) -> Verdict {
+    check(line.number, line.row, text => write("{text}\n"))
+  }
+
   fn begin_table(self, whole: Table, write: fn([u8])) {
     write("line {whole.line_number}: {whole.heading}\n")
   }
 
-  fn show_head(self, _whole: Table, head: HeadVerdict, write: fn([u8])) {
+  fn show_head(edit self, _whole: Table, head: HeadVerdict, write: fn([u8])) {
     print_head(head, text => write("{text}\n"))
   }
 
-  fn show_in_order(self, line: Line, standing: Standing, write: fn([u8])) -> Verdict {
+  fn show_in_order(edit self, line: Line, standing: Standing, write: fn([u8])) -> Verdict {
     print_standing(line, standing, text => write("{text}\n"))
   }
 
-  fn show_under_tie(self, line: Line, _tie: Tie, write: fn([u8])) -> Verdict {
-    check(line.number, line.row, text => write("{text}\n"))
+  fn show_under_tie(edit self, line: Line, _tie: Tie, write: fn([u8])) -> Verdict {
+    @show_alone(line, write)
   }
+
+  fn end_line(edit self, _end: LineEnd, _write: fn([u8])) -> Bool { false }
+
+  fn show_tally(self, tally: Tally, write: fn([u8])) { write("{tally}\n") }
 }
 
 // Reports on one row, a line at a time.

@@ -182,9 +182,9 @@ fn without_explanations(lines: [Text]) -> List<Text> {
 
 test "a table's report is the model's" (kind: Kind, seed: u32) {
   whole = draw(kind, seed)
-  output = report.Report {}
+  var output = report.Report {}
   var text = "", outcomes = List<Outcome>()
-  ending = judge_table(whole, output, it => text.add(it.utf8_lossy()), it => outcomes.push(it))
+  ending = judge_table(whole, edit output, it => text.add(it.utf8_lossy()), it => outcomes.push(it))
   lines = text.lines().map(line => "{line}")
   expected = model(whole)
   expect without_explanations(lines) == without_explanations(expected.lines)
@@ -232,9 +232,9 @@ test "a table's clean copy says what the model does, and keeps every digit" (
   seed: u32,
 ) {
   whole = draw(kind, seed)
-  output = clean.ready_for(whole)
+  var output = clean.ready_for(whole)
   var text = "", outcomes = List<Outcome>()
-  ending = judge_table(whole, output, it => text.add(it.utf8_lossy()), it => outcomes.push(it))
+  ending = judge_table(whole, edit output, it => text.add(it.utf8_lossy()), it => outcomes.push(it))
   expected = model(whole)
   expect outcomes == expected.outcomes and ending.is_inconsistent == expected.is_inconsistent
 
@@ -262,9 +262,9 @@ test "all the filled rows of a clean copy are true under one head number, which 
   seed: u32,
 ) {
   whole = draw(:product, seed)
-  output = clean.ready_for(whole)
+  var output = clean.ready_for(whole)
   var text = ""
-  _ = judge_table(whole, output, it => text.add(it.utf8_lossy()), _ => {})
+  _ = judge_table(whole, edit output, it => text.add(it.utf8_lossy()), _ => {})
 
   // This is what an editor has after dropping the notes and the brackets.
   filled = text.lines()[1..]

@@ -4,8 +4,8 @@ import ./verdicts { Outcome, TableOutcome, Verdict }
 pub type Tally {
   verdicts: [Int; 3] = [0; 3],
   pub readonly skipped: Int = 0,
-  pub readonly out_of_order: Int = 0,
-  pub readonly inconsistent: Int = 0,
+  out_of_order: Int = 0,
+  inconsistent: Int = 0,
 }
 
 pub fn Tally.new() -> Tally { Tally {} }
@@ -20,7 +20,9 @@ pub fn Tally.add_table(edit self, outcome: TableOutcome) {
 }
 
 pub fn Tally.skip(edit self) { @skipped += 1 }
-pub fn Tally.count(self, verdict: Verdict) -> Int { @verdicts[Int(verdict)] }
+pub fn Tally.has_faults(self) -> Bool { @count(:wrong) + @out_of_order + @inconsistent > 0 }
+
+fn Tally.count(self, verdict: Verdict) -> Int { @verdicts[Int(verdict)] }
 
 pub Tally is Shown {
   fn text(self) -> Text {

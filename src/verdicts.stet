@@ -26,7 +26,7 @@ pub data Tie { written: Entry, winners: List<Number>, is_inconsistent: Bool }
 // Shows the verdict on the head number, and then each row. Calls `finish_row` after each.
 pub fn judge_table(
   whole: Table,
-  output: any Output,
+  edit output: any Output,
   write: fn([u8]),
   finish_row: fn(Outcome),
 ) -> TableOutcome {
@@ -34,8 +34,8 @@ pub fn judge_table(
   head = judge_head(whole)
   output.show_head(whole, head, write)
   match head {
-    :undamaged => judge_in_order(whole, output, write, finish_row)
-    :settled(_, winner) => judge_in_order(whole.under(winner), output, write, finish_row)
+    :undamaged => judge_in_order(whole, edit output, write, finish_row)
+    :settled(_, winner) => judge_in_order(whole.under(winner), edit output, write, finish_row)
     :tied(tie) => for line in whole.lines {
       finish_row(Outcome { verdict: output.show_under_tie(line, tie, write) })
     }
@@ -52,7 +52,7 @@ fn judge_head(whole: Table) -> HeadVerdict {
   :tied(Tie { written, winners, is_inconsistent: not take_every_row })
 }
 
-fn judge_in_order(whole: Table, output: any Output, write: fn([u8]), finish_row: fn(Outcome)) {
+fn judge_in_order(whole: Table, edit output: any Output, write: fn([u8]), finish_row: fn(Outcome)) {
   for at, standing in whole.standings() {
     verdict = output.show_in_order(whole.lines[at], standing, write)
     finish_row(Outcome { verdict, is_out_of_order: standing.is_out_of_order })
