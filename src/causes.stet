@@ -5,10 +5,10 @@ import ./equation { Equation }
 import ./number { Number, Place, carried, carries, column_sums, total, value }
 import ./readings { Readings }
 import ./reciprocal { LongDivision, Progress }
-import ./restore
 import ./row { Row, all_keep_digits }
 import ./search { Search }
 import ./shape { Shape, have_few_fillings }
+import ./shortlist
 
 // Slips in copying. The more telling ones come first, which is the order that they're suggested in.
 pub table Slip  | wording: Str {
@@ -325,9 +325,9 @@ fn try_mends(row: Row, work_limit: Int, has_head: Bool = false) -> List<Trial> {
     if has_head and position == 0 { continue }
 
     // No mend touches the other entries, so what they allow is worked out just once.
-    shortlist = restore.shortlist(row, position)
+    listed = shortlist.ignoring(row, position)
     written = Shape.of(entry).places
-    longest = if shortlist is some(rows) {
+    longest = if listed is some(rows) {
       rows.map(it => it.numbers[position].places.size).max() else 0
     } else {
       most_places(row, position)
@@ -336,7 +336,7 @@ fn try_mends(row: Row, work_limit: Int, has_head: Bool = false) -> List<Trial> {
     for mend in mends(entry.signs, written) {
       shapes = mend.shapes(written, longest)
       var trial = Trial { position, mend }
-      if shortlist is some(rows) {
+      if listed is some(rows) {
         trial.found = rows.filter(it => is_reading(it, row, position, shapes))
         trial.found.truncate(2)
       } else {

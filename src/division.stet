@@ -6,8 +6,8 @@ import big
 import ./board { Side }
 import ./equation { Equation, inputs_decide_answer }
 import ./filling { empties, true_answer_is_in_columns }
+import ./lists { has_no_repeats }
 import ./number { Number, Place, floating, same_value_is_same_places, value, value_after_push }
-import ./regular { has_no_repeats }
 import ./row { Row, keeps_every_digit }
 import ./search { is_product }
 import ./shape { Shape, count_fillings, most_fillings }

@@ -1,8 +1,7 @@
 // The search for the true products or squares that one slip could have spoiled. It does only as
 // much work at a time as it's allowed, and can be taken up again where it stopped.
 import ./equation { Equation, Kind, inputs_decide_answer }
-import ./restore { keeps_digits_except }
-import ./row { Row }
+import ./row { Row, keeps_digits_except }
 import ./search { Search }
 import ./shape { Shape }
 

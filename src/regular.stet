@@ -3,6 +3,7 @@
 part proofs/regular
 
 import ./entry { Entry, keeps_digits }
+import ./lists { has_no_repeats }
 import ./number { Number, Place, floating, value }
 import ./reciprocal { is_regular, other_factors }
 
@@ -13,12 +14,6 @@ table Family | start: Place | p: Place | q: Place {
   no_three   | 5            | 2        | 5
   no_two     | 15           | 3        | 5
   one_two    | 30           | 3        | 5
-}
-
-pub spec fn has_no_repeats<T: Exact + Equal>(items: [T]) -> Bool {
-  every later in 0..items.size {
-    every earlier in 0..later { items[earlier] != items[later] }
-  }
 }
 
 pub fn admitted_by(entry: Entry) -> List<Number> {

@@ -2,17 +2,13 @@
 // compared with the tablet here.
 import ./board { Side }
 import ./division
-import ./entry { Entry, keeps_digits }
-import ./equation {
-  Equation, Kind, either_side_decides_reciprocals, inputs_decide_answer,
-  true_reciprocals_are_regular,
-}
+import ./equation { Equation, inputs_decide_answer }
+import ./lists { has_no_repeats }
 import ./number { Number }
-import ./reciprocal
-import ./regular { has_no_repeats }
 import ./row { Row, keeps_every_digit }
 import ./search { Search }
 import ./shape { Shape }
+import ./shortlist
 
 type Proposals = listed(Deque<Equation>) | searched(Search) | tried(Trial)
 
@@ -141,14 +137,7 @@ fn propose(row: Row) -> Proposals {
 
   entries = row.entries
 
-  // Each side of a row of reciprocals determines the other, so it's enough to use the better one.
-  ignored = if row.kind is :reciprocal and is_better(entries[1], entries[0]) {
-    0
-  } else {
-    entries.size - 1
-  }
-
-  if shortlist(row, ignored) is some(equations) { return :listed(Deque.of(equations)) }
+  if shortlist.for_restoring(row) is some(equations) { return :listed(Deque.of(equations)) }
   match row.kind {
     :product => propose_products(row)
     :square => :searched(Search(entries[0], none, entries[1]))
@@ -180,98 +169,4 @@ fn propose_products(row: Row) -> Proposals {
 
   // This was fitted by measuring. A division's cost grows with the square of the row's length.
   :tried(Trial { search, side, allowance: count * (columns + 30).pow(2) / 2 })
-}
-
-fn is_better(entry: Entry, other: Entry) -> Bool {
-  (entry.number() is not none, entry.legible_digits())
-    > (other.number() is not none, other.legible_digits())
-}
-
-pub spec fn keeps_digits_except(row: Row, equation: Equation, ignored: Int) -> Bool {
-  equation.kind == row.kind and every at, entry in row.entries {
-    at == ignored or keeps_digits(entry, equation.numbers[at])
-  }
-}
-
-// Lists the true rows that agree with all of a row's entries but one, if that takes no search.
-pub fn shortlist(row: Row, ignored: Size) -> List<Equation>? {
-  require ignored < row.entries.size
-  claim if result is some(rows) {
-    has_no_repeats(rows) and every equation: Equation {
-      if keeps_digits_except(row, equation, ignored) { rows.has(equation) }
-    }
-  }
-
-  if row.kind is :reciprocal {
-    return reciprocal_rows(row.entries[1 - ignored], 1 - ignored)
-  }
-
-  if ignored != row.kind.input_count { return none }
-  only = try Equation.work_out(row.kind, try row.inputs())
-  prove every equation: Equation {
-    if keeps_digits_except(row, equation, ignored) { equation == only }
-  } by {
-    inputs_decide_answer(equation, only)
-  }
-
-  [only]
-}
-
-// The rows of reciprocals that the entry admits at its position, in the order of a table.
-fn reciprocal_rows(entry: Entry, position: Size) -> List<Equation> {
-  require position <= 1
-  claim has_no_repeats(result)
-  claim every equation: Equation {
-    if equation.kind is :reciprocal and keeps_digits(entry, equation.numbers[position]) {
-      result.has(equation)
-    }
-  } by {
-    true_reciprocals_are_regular(equation.numbers)
-  }
-
-  numbers = candidates(entry)
-  var rows = List<Equation>()
-  for done, number in numbers {
-    invariant has_no_repeats(rows)
-    invariant every equation: Equation {
-      rows.has(equation)
-        == (equation.kind is :reciprocal and numbers[..done].has(equation.numbers[position]))
-    }
-
-    if reciprocal_row(number, position) is some(found) { rows.push(found) }
-  }
-
-  rows.sort_by(found => found.numbers[0].places.reversed())
-  rows
-}
-
-fn candidates(entry: Entry) -> List<Number> {
-  claim has_no_repeats(result)
-  claim every number: Number {
-    if reciprocal.is_regular(number) and keeps_digits(entry, number) { result.has(number) }
-  }
-
-  if entry.number() is some(whole) { [whole] } else { regular.admitted_by(entry) }
-}
-
-// The one row of reciprocals that has this number at this position. It's none for an irregular one.
-fn reciprocal_row(number: Number, position: Size) -> Equation? {
-  require position <= 1
-  claim if result is some(found) {
-    found.kind is :reciprocal and found.numbers[position] == number
-  } by {
-    if position == 1 and result is some(found) {
-      reciprocal.has_only_one(found.numbers[0], found.numbers[1], number)
-    }
-  }
-
-  claim every equation: Equation {
-    if equation.kind is :reciprocal and equation.numbers[position] == number { result == equation }
-  } by {
-    true_reciprocals_are_regular(equation.numbers)
-    if result is some(found) { either_side_decides_reciprocals(found, equation, position) }
-  }
-
-  input = if position == 0 { number } else { try reciprocal.of(number).number() }
-  Equation.work_out(:reciprocal, [input])
 }

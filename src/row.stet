@@ -42,6 +42,12 @@ pub spec fn keeps_every_digit(row: Row, equation: Equation) -> Bool {
   equation.kind == row.kind and all_keep_digits(row.entries, equation.numbers)
 }
 
+pub spec fn keeps_digits_except(row: Row, equation: Equation, ignored: Int) -> Bool {
+  equation.kind == row.kind and every at, entry in row.entries {
+    at == ignored or keeps_digits(entry, equation.numbers[at])
+  }
+}
+
 // Whether some true row keeps every legible digit.
 pub spec fn Row.can_be_true(self) -> Bool {
   any equation: Equation { keeps_every_digit(self, equation) }

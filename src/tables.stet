@@ -8,8 +8,8 @@ import ./entry { Entry, keeps_digits }
 import ./equation { Equation }
 import ./heading { Heading, Rank }
 import ./number { Number }
-import ./restore { Restorations, keeps_digits_except }
-import ./row { Row, keeps_every_digit }
+import ./restore { Restorations }
+import ./row { Row, keeps_digits_except, keeps_every_digit }
 import ./shape { Shape }
 
 pub data Line { number: Int, row: Row }
