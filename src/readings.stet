@@ -79,20 +79,8 @@ pub fn Readings.next_within(edit self, edit allowance: Int) -> Equation? {
 
     @search = none
     @known[@position] = try @waiting.pop_front()
-    @search = search_among(@kind, @known)
+    @search = Search(@kind, @known)
   }
-}
-
-fn search_among(kind: Kind, shapes: [Shape]) -> Search {
-  proved require kind is not :reciprocal, shapes.size == kind.input_count + 1
-  claim every equation: Equation {
-    if equation.kind == kind and (every at, shape in shapes { shape.holds(equation.numbers[at]) }) {
-      result.owes(equation.inputs())
-    }
-  }
-
-  right: Shape? = if kind is :product { shapes[1] } else { none }
-  Search.among(shapes[0], right, shapes[kind.input_count])
 }
 
 fn has_shapes(equation: Equation, shapes: [Shape]) -> Bool {

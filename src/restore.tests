@@ -4,7 +4,7 @@ import random
 import ./entry { Entry, Sign }
 import ./equation { Kind }
 import ./helpers { from_big, to_big }
-import ./number { Place }
+import ./number { Number, Place }
 
 fn without_empty_end(n: Int) -> Int {
   if n % 60 == 0 { without_empty_end(n / 60) } else { n }
@@ -282,7 +282,7 @@ test "a long product is restored if one factor and the answer have few fillings"
 // Lists a row's restorations as they come, with so much work allowed before division takes over.
 fn listed_within(row: Row, allowance: Int) -> List<Equation> {
   var all = Restorations(row), found = List<Equation>()
-  if edit all.proposals is :tried(trial) { trial.allowance = allowance }
+  if edit all.proposals is :search_then_divide(limited) { limited.plan.allowance = allowance }
   while all.next() is some(equation) { found.push(equation) }
   found
 }

@@ -6,7 +6,7 @@ part proofs/search
 
 import ./board { Board, Spot, fills }
 import ./choices { Choices }
-import ./entry { Entry, keeps_digits }
+import ./equation { Equation, Kind }
 import ./filling { Filling, empties, gives, is_among, place_of, true_answer_is_in_columns }
 import ./number { Number, Place, carried, column_sums, floating, value }
 import ./shape { Shape, is_written }
@@ -53,29 +53,21 @@ pub spec fn Search.owes(self, factors: [Number]) -> Bool {
   }
 }
 
-// Without a right factor, the left one is squared.
-pub fn Search.new(left: Entry, right: read Entry?, answer: Entry) -> Search {
-  claim result.is_square == (right is none)
-
-  // It owes the factors of every true row that keeps the entries' digits.
-  claim every a: Number {
-    every b: Number {
-      every product: Number {
-        if keeps_digits(left, a) and keeps_digits(answer, product) and is_product(a, b, product) {
-          if right is some(entry) {
-            if keeps_digits(entry, b) { result.owes([a, b]) }
-          } else if a == b {
-            result.owes([a])
-          }
-        }
-      }
+// Takes the shapes of a row's numbers, and owes the factors of every true row that has them.
+pub fn Search.new(kind: Kind, shapes: [Shape]) -> Search {
+  proved require kind is not :reciprocal, shapes.size == kind.input_count + 1
+  claim every equation: Equation {
+    if equation.kind == kind and (every at, shape in shapes { shape.holds(equation.numbers[at]) }) {
+      result.owes(equation.inputs())
     }
   }
 
-  Search.among(Shape.of(left), right.map(entry => Shape.of(entry)), Shape.of(answer))
+  right: Shape? = if kind is :product { shapes[1] } else { none }
+  Search.among(shapes[0], right, shapes[kind.input_count])
 }
 
-pub fn Search.among(left: Shape, right: Shape?, answer: Shape) -> Search {
+// Without a right factor, the left one is squared.
+fn Search.among(left: Shape, right: Shape?, answer: Shape) -> Search {
   claim result.is_square == (right is none)
   claim every a: Number {
     every b: Number {

@@ -1,6 +1,16 @@
+import ./entry { Entry }
+
+// Without a right factor, the left one is squared.
+fn search_for(left: Str, right: Str?, answer: Str) -> Search {
+  if right is some(factor) {
+    Search(:product, [left, factor, answer].map(it => Shape.of(Entry.parse(it))))
+  } else {
+    Search(:square, [left, answer].map(it => Shape.of(Entry.parse(it))))
+  }
+}
+
 fn fillings(left: Str, right: Str?, answer: Str) -> List<Text> {
-  right_entry: Entry? = if right is some(text) { Entry.parse(text) } else { none }
-  var search = Search(Entry.parse(left), right_entry, Entry.parse(answer)), found = List<Text>()
+  var search = search_for(left, right, answer), found = List<Text>()
   while search.next() is some(factors) { found.push(factors.map(it => "{it}").join(" x ")) }
   found.sorted()
 }
@@ -57,7 +67,7 @@ test "a long square's side is found" {
 }
 
 test "a search that's paused goes on from where it stopped" (turn: u8) {
-  var whole = Search(Entry.parse("?,?"), Entry.parse("?"), Entry.parse("1,?0"))
+  var whole = search_for("?,?", "?", "1,?0")
   var paused = copy whole
   while not paused.is_finished() {
     var allowance = 1 + Int(turn)
