@@ -1,4 +1,4 @@
-import ./entry { BadEntry }
+import ./entry { BadEntry, Problem }
 import ./helpers
 
 fn read_back(text: Str) -> Text { "{Heading.parse(text)}" }
@@ -58,6 +58,16 @@ test "a row of another form is refused" {
     ("reciprocals", "square 1 = 1"),
   )
   expect row_under(subject, text) fails StrayRow { .. }
+}
+
+test "a short row with two times signs is refused in the same words as a whole one" {
+  (text, written, problem) = each(
+    ("x 3 * 4 = 5", "3 * 4", Problem.bad_place),
+    ("* 3 x 4 = 5", "2? * 3", :bad_place),
+    ("×3.x4=5", "2? ×3.", :has_point),
+  )
+  message = "{BadEntry { written, problem }}"
+  expect (row_under("2?", text) catch e { "{e}" }) == message
 }
 
 // The number at the first size that's at least `least`.
