@@ -5,7 +5,7 @@ import ./heading { Heading }
 import ./number { Number }
 import ./output { Output }
 import ./restore { Restorations }
-import ./row { Row, are_legible, keeps_every_digit, split_head }
+import ./row { Row, are_legible, keeps_every_digit }
 import ./tables { Line, Standing, Table }
 import ./tablet { LineEnd }
 import ./tally { Tally }
@@ -61,14 +61,14 @@ fn CleanCopy.write_tails(edit self, line_number: Int, write: fn([u8])) {
 
 // A row under a head number is written short, without it. If head numbers tie, just one of them
 // fills the text of all the table's rows.
-pub type Form = whole | under_known_head | under_unsettled_head(Number)
+type Form = whole | under_known_head | under_unsettled_head(Number)
 
 spec fn Form.can_show(self, equation: Equation) -> Bool {
   if self is :under_unsettled_head(head) { equation.numbers[0] == head }
 }
 
 // Writes a row that's checked alone, with its notes.
-pub fn write_row(row: Row, form: Form, write: fn([u8])) -> Verdict {
+fn write_row(row: Row, form: Form, write: fn([u8])) -> Verdict {
   // The verdict is the one that the report gives.
   claim (result is :right) == (are_legible(row.entries) and row.can_be_true())
   claim (result is :wrong) == not row.can_be_true()
@@ -107,13 +107,14 @@ pub fn write_row(row: Row, form: Form, write: fn([u8])) -> Verdict {
     return :wrong
   }
 
-  in_text = first_to_show(row, first, form)
-  if in_text is some(found) {
-    write_restoration(row, found, true, form, write)
-  } else {
-    write_wrong_with_head(row, form, write)
+  // This is the restoration that fills the row's text.
+  var in_text: Equation? = first
+  if form is :under_unsettled_head(head) and first.numbers[0] != head {
+    in_text = first_with_head(row, head)
+    if in_text is none { write_wrong_with_head(row, head, write) }
   }
 
+  if in_text is some(found) { write_restoration(row, found, true, form, write) }
   if in_text != first { write_restoration(row, first, false, form, write) }
   while restorations.next() is some(found) {
     invariant every equation: Equation {
@@ -129,24 +130,22 @@ pub fn write_row(row: Row, form: Form, write: fn([u8])) -> Verdict {
   :restored
 }
 
-// The restoration that fills a row's text. If it isn't the first of all, it takes a search of its
-// own, since those before it may be too many to hold.
-fn first_to_show(row: Row, first: Equation, form: Form) -> Equation? {
-  proved require keeps_every_digit(row, first)
+// This takes a search of its own, since the restorations before it may be too many to hold.
+fn first_with_head(row: Row, head: Number) -> Equation? {
   claim if result is some(found) {
-    keeps_every_digit(row, found) and form.can_show(found)
+    keeps_every_digit(row, found) and found.numbers[0] == head
   } else {
     every equation: Equation {
-      not (keeps_every_digit(row, equation) and form.can_show(equation))
+      not (keeps_every_digit(row, equation) and equation.numbers[0] == head)
     }
   }
 
-  :under_unsettled_head(head) = form else return first
-  if first.numbers[0] == head { return first }
   var restorations = Restorations(row)
   while restorations.next() is some(found) {
     invariant every equation: Equation {
-      if keeps_every_digit(row, equation) and form.can_show(equation) { restorations.owe(equation) }
+      if keeps_every_digit(row, equation) and equation.numbers[0] == head {
+        restorations.owe(equation)
+      }
     }
 
     if found.numbers[0] == head { return found }
@@ -200,23 +199,21 @@ fn write_standing(row: Row, standing: Standing, form: Form, write: fn([u8])) -> 
 }
 
 fn write_unfilled(row: Row, verdict: Verdict, form: Form, write: fn([u8])) {
-  write(form.shorten("{row}"))
+  write(if form is :whole { "{row}" } else { row.short_text() })
   if verdict is :wrong { write(note("wrong")) }
 }
 
-fn write_wrong_with_head(row: Row, form: Form, write: fn([u8])) {
-  :under_unsettled_head(head) = form else panic("any restoration can fill the text")
-  write(form.shorten("{row}"))
-  write(note("wrong with head number {row.entries[0].restored_text(head)}"))
+fn write_wrong_with_head(row: Row, head: Number, write: fn([u8])) {
+  write(row.short_text())
+  write(note("wrong {with_head_number(row, head)}"))
 }
 
 // One restoration is the line's text, and each of the others is a note.
 fn write_restoration(row: Row, found: Equation, is_text: Bool, form: Form, write: fn([u8])) {
-  text = row.restored_text(found)
   if not is_text { write(note("or ")) }
-  write(form.shorten(text))
+  write(if form is :whole { row.restored_text(found) } else { row.short_restored_text(found) })
   if form is :under_unsettled_head(_) {
-    condition = "with head number {split_head(text).0}"
+    condition = with_head_number(row, found.numbers[0])
     write(if is_text { note(condition) } else { " {condition}" })
   }
 }
@@ -225,15 +222,15 @@ fn write_ruled_out(ruled_out: [Equation], write: fn([u8])) {
   if not ruled_out.is_empty() { write(note(describe_ruled_out(ruled_out))) }
 }
 
-fn Form.shorten(self, text: Str) -> Str {
-  if self is :whole { text } else { split_head(text).1 }
+fn with_head_number(row: Row, head: Number) -> Text {
+  "with head number {row.entries[0].restored_text(head)}"
 }
 
 fn note(words: Str) -> Text { "  # {words}" }
 
 // What the copy keeps of a line as it was written, which comes after all else on that line. It's in
 // bytes, since a comment may be in any encoding.
-pub fn tail(line: [u8], is_understood: Bool) -> List<u8> {
+fn tail(line: [u8], is_understood: Bool) -> List<u8> {
   (before, comment) = line.cut('#')
   text = before.trim()
   var kept = if is_understood { List<u8>() } else { concat([text, note("not understood")]) }

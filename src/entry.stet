@@ -117,12 +117,17 @@ pub BadEntry is Shown {
   fn text(self) -> Text { "\"{@written}\" {@problem.message}" }
 }
 
+// The refusal for text that isn't just places with commas between them.
+pub fn not_a_number(written: Str) -> BadEntry {
+  has_point = written.has(';') or written.has('.')
+  BadEntry { written, problem: if has_point { :has_point } else { :bad_place } }
+}
+
 // Reads an entry such as "2,?,4?". Empty places at the ends only give a size, and are dropped.
 pub fn Entry.parse(written: Str) -> Entry {
-  if written.has(';') or written.has('.') { fail BadEntry { written, problem: :has_point } }
   var signs = List<Sign>()
   for part in written.split(',') {
-    signs.push(parse_sign(part.trim()) else fail BadEntry { written, problem: :bad_place })
+    signs.push(parse_sign(part.trim()) else fail not_a_number(written))
   }
 
   first = signs.find_where(sign => sign != empty) else fail BadEntry { written, problem: :zero }

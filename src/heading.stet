@@ -84,13 +84,17 @@ pub StrayRow is Shown {
   }
 }
 
-// The row has the head number written in. Returns none for a blank line.
+// Takes a line without its comment, and returns none if it's blank. A head number becomes the row's
+// first entry.
 pub fn Heading.parse_row(self, text: Str) -> Row? {
   if text.is_empty() { return none }
   stray = StrayRow { expected: @kind }
   if begins_with_times(text) != (@kind is :product) { fail stray }
-  whole = if @head is some(head) { "{head} {text}" } else { "{text}" }
-  parsed = Row.parse(whole) catch row.BadRow(_) { fail stray }
+  if @head is some(head) {
+    return Row.parse_short(head, text) catch row.BadRow(_) { fail stray }
+  }
+
+  parsed = Row.parse(text) catch row.BadRow(_) { fail stray }
   if parsed?.kind != @kind { fail stray }
   parsed
 }

@@ -77,10 +77,11 @@ pub fn whole_text(equation: Equation) -> Text {
 
 // Writes an equation that the row admits, with what was unreadable in square brackets.
 pub fn Row.restored_text(self, equation: Equation) -> Text {
-  layout(
-    @kind,
-    List.filled_by(@entries.size, at => @entries[at].restored_text(equation.numbers[at])),
-  )
+  layout(@kind, List.filled_by(@entries.size, at => @restored_entry(equation, at)))
+}
+
+fn Row.restored_entry(self, equation: Equation, at: Size) -> Text {
+  @entries[at].restored_text(equation.numbers[at])
 }
 
 pub Row is Shown {
@@ -94,11 +95,20 @@ fn layout(kind: Kind, parts: [Text]) -> Text {
   }
 }
 
-// Splits a product that's laid out as above into its head number and the short row, `x B = C`.
-pub fn split_head(product: Str) -> (Str, Str) {
-  (head, some(short)) = product.cut(' ') else panic("a space follows the first factor")
-  (head, short)
+// A product as it's written under its head number, which is its first factor.
+pub fn Row.short_text(self) -> Text {
+  require @kind is :product
+
+  short_layout("{@entries[1]}", "{@entries[2]}")
 }
+
+pub fn Row.short_restored_text(self, equation: Equation) -> Text {
+  require @kind is :product
+
+  short_layout(@restored_entry(equation, 1), @restored_entry(equation, 2))
+}
+
+fn short_layout(running: Str, answer: Str) -> Text { "x {running} = {answer}" }
 
 pub type BadRow {}
 
@@ -120,19 +130,30 @@ pub fn Row.parse(line: Str) -> Row? {
   (question, some(answer)) = text.cut('=') else fail BadRow {}
   for kind in [Kind.square, :reciprocal] {
     if question.strip_prefix(kind.name) is some(input) {
-      return parse_entries(kind, [input, answer])
+      return Row { kind, entries: parse_entries([input, answer]) }
     }
   }
 
+  (left, right) = cut_at_times(question) else fail BadRow {}
+  Row { kind: :product, entries: parse_entries([left, right, answer]) }
+}
+
+// Reads `x B = C`, without a comment, as a product of the head number.
+pub fn Row.parse_short(head: Entry, text: Str) -> Row {
+  (question, some(answer)) = text.cut('=') else fail BadRow {}
+  (left, right) = cut_at_times(question) else fail BadRow {}
+
+  // In `* 3 x 4`, what's before the x counts as part of the first factor, as in a whole row.
+  if not left.is_empty() { fail entry.not_a_number("{head} {left.trim()}") }
+  Row { kind: :product, entries: [head, Entry.parse(right.trim()), Entry.parse(answer.trim())] }
+}
+
+fn cut_at_times(question: Str) -> (Str, Str)? {
   for sign in times_signs {
-    if question.cut_text(sign) is (left, some(right)) {
-      return parse_entries(:product, [left, right, answer])
-    }
+    if question.cut_text(sign) is (left, some(right)) { return (left, right) }
   }
 
-  fail BadRow {}
+  none
 }
 
-fn parse_entries(kind: Kind, parts: [Str]) -> Row {
-  Row { kind, entries: parts.map(part => Entry.parse(part.trim())) }
-}
+fn parse_entries(parts: [Str]) -> List<Entry> { parts.map(part => Entry.parse(part.trim())) }

@@ -254,7 +254,8 @@ test "a table's clean copy says what the model does, and keeps every digit" (
   tied: Str? = if heads.size > 1 { heads[0] } else { none }
   for at, line in whole.lines {
     expect lines[at + 1] == picked_out(reports[at + 1].lines(), kind is :product, tied)
-    expect whole.heading.parse_row(helpers.hide_brackets(lines[at + 1])) == line.row
+    hidden = helpers.hide_brackets(lines[at + 1])
+    expect whole.heading.parse_row(row.without_comment(hidden)) == line.row
   }
 }
 
