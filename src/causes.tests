@@ -1,7 +1,7 @@
 import big
 import random
 import ./equation { Kind }
-import ./helpers { from_big, number, to_big }
+import ./helpers { from_big, from_int, hide, legible_row, number, one_digit, parse_row, to_big }
 import ./report
 import ./restore { Restorations }
 import ./row { whole_text }
@@ -9,7 +9,7 @@ import ./row { whole_text }
 fn suggest(row: Row) -> List<Suggestion> { find(row).suggestions }
 
 fn suggested(line: Str) -> List<Text> {
-  row = Row.parse(line) else panic("it's a row")
+  row = parse_row(line)
   suggest(row).map(it => {
     name = if it.cause is :copying(slip) { "{slip.name}" } else { "{it.cause}" }
     "{name} {it.intended.numbers[it.position]}"
@@ -90,9 +90,17 @@ fn slips(places: [Int]) -> List<(Slip, List<Int>)> {
 
 fn highest_first(number: Number) -> List<Int> { number.places.reversed().map(place => Int(place)) }
 
-fn to_entry(places: [Int]) -> Entry {
-  Entry { signs: places.reversed().map(place => Sign.of(Place(place))) }
+// Takes the highest place first, and drops any empty ones at the ends.
+fn to_entry(places: [Int]) -> Entry { Entry.parse(places.map(place => "{place}").join(",")) }
+
+// The true row, with other places written for one of its numbers.
+fn spoil(intended: Equation, position: Size, places: [Int]) -> Row {
+  var row = legible_row(intended.kind, intended.numbers)
+  row.entries[position] = to_entry(places)
+  row
 }
+
+fn is_wrong(row: Row) -> Bool { Restorations(row).next() is none }
 
 fn draw_equation(edit rng: random.Rng, kind: Kind) -> Equation {
   inputs = List.filled_by(kind.input_count, _ => {
@@ -108,19 +116,28 @@ fn draw_equation(edit rng: random.Rng, kind: Kind) -> Equation {
   Equation.work_out(kind, inputs) else panic("the input is regular")
 }
 
-test "a planted slip is suggested, and every suggestion gives the row" (kind: Kind, seed: u32) {
-  var rng = random.new(seed)
+// Draws a true row and one of its numbers. For each kind of slip that can be made there, returns a
+// row that has it, and the suggestion that would undo it.
+fn plant_slips(edit rng: random.Rng, kind: Kind) -> List<(Row, Suggestion)> {
   intended = draw_equation(edit rng, kind)
   position = rng.below(intended.numbers.size)
   possible = slips(highest_first(intended.numbers[position]))
+  var planted = List<(Row, Suggestion)>()
   for slip in Slip.all {
     (_, spoiled) = rng.choice(possible.filter(it => it.0 == slip)) else continue
-    var row = Row { kind, entries: intended.numbers.map(it => to_entry(highest_first(it))) }
-    row.entries[position] = to_entry(spoiled)
-    if Restorations(row).next() is not none { continue }
+    row = spoil(intended, position, spoiled)
+    planted.push((row, Suggestion { cause: :copying(slip), position, intended }))
+  }
 
+  planted
+}
+
+test "a planted slip is suggested, and every suggestion gives the row" (kind: Kind, seed: u32) {
+  var rng = random.new(seed)
+  for (row, planted) in plant_slips(edit rng, kind) {
+    if not is_wrong(row) { continue }
     suggestions = suggest(row)
-    expect suggestions.has(Suggestion { cause: :copying(slip), position, intended })
+    expect suggestions.has(planted)
     for suggestion in suggestions { expect gives(suggestion, row) }
   }
 }
@@ -160,8 +177,7 @@ test "however one slip is transcribed, the true row is suggested" (kind: Kind, s
       is_short = spoiled.size < meant.places.size
       is_odd = spoiled.size == meant.places.size and (spoiled.first() == 0 or spoiled.last() == 0)
       if not (is_short or is_odd) { continue }
-      var row = Row { kind, entries: intended.numbers.map(it => to_entry(highest_first(it))) }
-      row.entries[position] = Entry.parse(spoiled.map(place => "{place}").join(","))
+      var row = spoil(intended, position, spoiled)
       if row.is_right() { continue }
       suggestions = suggest(row)
       is_found = suggestions.any(it => it.position == position and it.intended == intended)
@@ -170,8 +186,8 @@ test "however one slip is transcribed, the true row is suggested" (kind: Kind, s
 
       // With a gap in another number, it may be one of several readings.
       other = (position + 1 + rng.below(kind.input_count)) % row.entries.size
-      hide_digit(edit rng, edit row.entries[other])
-      if Restorations(row).next() is not none { continue }
+      hide(edit rng, edit row.entries[other..other + 1], 1, one_digit)
+      if not is_wrong(row) { continue }
       is_mentioned = suggest(row)
         .any(it => it.position == position and (it.intended == intended or it.has_other_readings))
       expect ("{row}", is_mentioned) == ("{row}", true)
@@ -179,27 +195,14 @@ test "however one slip is transcribed, the true row is suggested" (kind: Kind, s
   }
 }
 
-fn hide_digit(edit rng: random.Rng, edit entry: Entry) {
-  at = rng.below(entry.signs.size)
-  if rng.below(2) == 0 { entry.signs[at].tens = none } else { entry.signs[at].units = none }
-}
-
-test "with gaps too, every suggestion gives the row" (kind: Kind, seed: u32) {
+test "with a planted slip and gaps, every suggestion gives the row" (kind: Kind, seed: u32) {
   var rng = random.new(seed)
-  intended = draw_equation(edit rng, kind)
-  position = rng.below(intended.numbers.size)
-  possible = slips(highest_first(intended.numbers[position]))
-  for slip in Slip.all {
-    (_, spoiled) = rng.choice(possible.filter(it => it.0 == slip)) else continue
-    var row = Row { kind, entries: intended.numbers.map(it => to_entry(highest_first(it))) }
-    row.entries[position] = to_entry(spoiled)
-    for _ in 0..3 {
-      hide_digit(edit rng, edit row.entries[rng.below(row.entries.size)])
-    }
-
-    if Restorations(row).next() is not none { continue }
+  for (legible, planted) in plant_slips(edit rng, kind) {
+    var row = copy legible
+    hide(edit rng, edit row.entries, 3, one_digit)
+    if not is_wrong(row) { continue }
     suggestions = suggest(row)
-    expect suggestions.any(it => it.position == position)
+    expect suggestions.any(it => it.position == planted.position)
     for suggestion in suggestions { expect ("{row}", gives(suggestion, row)) == ("{row}", true) }
   }
 }
@@ -267,24 +270,18 @@ fn misreported(row: Row, position: Size) -> List<Text> {
 
 test "a slip's other readings are mentioned just when it has some" (kind: Kind, seed: u32) {
   var rng = random.new(seed)
-  intended = draw_equation(edit rng, kind)
-  position = rng.below(intended.numbers.size)
-  slip = Slip.all[rng.below(Slip.all.size)]
-  possible = slips(highest_first(intended.numbers[position]))
-  (_, spoiled) = rng.choice(possible.filter(it => it.0 == slip)) else return
-  var row = Row { kind, entries: intended.numbers.map(it => to_entry(highest_first(it))) }
-  row.entries[position] = to_entry(spoiled)
-  for _ in 0..2 {
-    hide_digit(edit rng, edit row.entries[rng.below(row.entries.size)])
-  }
-
-  for _ in 0..rng.below(5) { hide_digit(edit rng, edit row.entries[position]) }
-  if Restorations(row).next() is none { expect misreported(row, position) == [] }
+  possible = plant_slips(edit rng, kind)
+  (legible, planted) = possible[rng.below(possible.size)]
+  position = planted.position
+  var row = copy legible
+  hide(edit rng, edit row.entries, 2, one_digit)
+  hide(edit rng, edit row.entries[position..position + 1], rng.below(5), one_digit)
+  if is_wrong(row) { expect misreported(row, position) == [] }
 }
 
 test "other readings aren't lost where a slip can be undone in two places" {
   line = each("1,?,10 x 4 = ?4,40", "?1 x 4? = 8,3?,20", "3,?,5 x 7 = 21,14,0,35")
-  row = Row.parse(line) else panic("it's a row")
+  row = parse_row(line)
   expect misreported(row, each(0..3)) == []
 }
 
@@ -309,7 +306,7 @@ test "a long break doesn't hold up the suggestions" {
   legible = to_entry(List.filled_by(1 + rng.below(2), _ => 1 + rng.below(59)))
   answer = draw_broken(edit rng, lost.signs.size + legible.signs.size - rng.below(3), 2)
   row = Row { kind: :product, entries: [lost, legible, answer] }
-  if Restorations(row).next() is not none { return }
+  if not is_wrong(row) { return }
   expect try_mends(row, most_work).all(trial => trial.is_finished())
   for suggestion in suggest(row) { expect ("{row}", gives(suggestion, row)) == ("{row}", true) }
 }
@@ -322,17 +319,9 @@ test "whatever the limit, what's found is true, and what's missed is admitted" (
   intended = draw_equation(edit rng, if is_square { :square } else { :product })
   position = rng.below(intended.numbers.size)
   (_, spoiled) = rng.choice(slips(highest_first(intended.numbers[position]))) else return
-  var row = Row {
-    kind: intended.kind,
-    entries: intended.numbers.map(it => to_entry(highest_first(it))),
-  }
-
-  row.entries[position] = to_entry(spoiled)
-  for _ in 0..3 {
-    hide_digit(edit rng, edit row.entries[rng.below(row.entries.size)])
-  }
-
-  if Restorations(row).next() is not none { return }
+  var row = spoil(intended, position, spoiled)
+  hide(edit rng, edit row.entries, 3, one_digit)
+  if not is_wrong(row) { return }
 
   whole = find(row)
   expect whole.is_complete
@@ -347,13 +336,13 @@ test "whatever the limit, what's found is true, and what's missed is admitted" (
 }
 
 test "a search that's given up leaves the other slips their share of the work" {
-  row = Row.parse("?,?,?,?,?,?,5 x 16,30 = ?,?,?,?,0,?,?") else panic("it's a row")
+  row = parse_row("?,?,?,?,?,?,5 x 16,30 = ?,?,?,?,0,?,?")
   suggestions = find(row, work_limit: 1_000_000).suggestions
   expect suggestions.size == 7 and suggestions.all(it => gives(it, row))
 }
 
 test "a row with few fillings is incomplete too, if a search is given up" {
-  row = Row.parse("1,2? x 47 = 47,35") else panic("it's a row")
+  row = parse_row("1,2? x 47 = 47,35")
   expect find(row).is_complete and not find(row, work_limit: 1).is_complete
 }
 
@@ -416,15 +405,10 @@ test "each lost carry is suggested" (is_square: Bool, seed: u32) {
   var rng = random.new(seed)
   intended = draw_equation(edit rng, if is_square { :square } else { :product })
   position = intended.numbers.size - 1
-  var row = Row {
-    kind: intended.kind,
-    entries: intended.numbers.map(it => to_entry(highest_first(it))),
-  }
-
   for column in 1..12 {
     (amount, spoiled) = losing_carry(intended, column)
     if spoiled.is_empty() or spoiled == highest_first(intended.numbers[position]) { continue }
-    row.entries[position] = to_entry(spoiled)
+    row = spoil(intended, position, spoiled)
     suggestions = suggest(row)
     expect suggestions.has(Suggestion { cause: :lost_carry(column, amount), position, intended })
     for suggestion in suggestions { expect gives(suggestion, row) }
@@ -500,7 +484,7 @@ fn model_calculating_lines(row: Row) -> List<Text> {
 
 // What the report says between its verdict and the working. It's none unless the row is wrong.
 fn explanation(row: Row) -> List<Text>? {
-  if Restorations(row).next() is not none { return none }
+  if not is_wrong(row) { return none }
   var lines = List<Text>()
   expect report.check(1, row, line => lines.push(line.trim())) == :wrong
   end = lines.find_where(line => line == "working:" or line.starts_with("no filling of the gaps"))
@@ -527,20 +511,14 @@ test "a slip in calculating is named, whichever digits are lost" (kind: Kind, se
   planted = miscalculations(intended)
   for word in ["carry", "empty", "short"] {
     slip = rng.choice(planted.filter(it => it.words.contains(word))) else continue
-    var row = Row { kind, entries: intended.numbers.map(it => to_entry(highest_first(it))) }
-    row.entries[kind.input_count] = to_entry(slip.answer)
-    for _ in 0..2 {
-      hide_digit(edit rng, edit row.entries[rng.below(kind.input_count)])
-    }
-
-    for _ in 0..rng.below(5) { hide_digit(edit rng, edit row.entries[kind.input_count]) }
+    var row = spoil(intended, kind.input_count, slip.answer)
+    hide(edit rng, edit row.entries[..kind.input_count], 2, one_digit)
+    hide(edit rng, edit row.entries[kind.input_count..], rng.below(5), one_digit)
     expect_model_explanation(row)
   }
 }
 
-fn filling_count(line: Str) -> Int? {
-  input_fillings(Row.parse(line) else panic("it's a row"))?.size
-}
+fn filling_count(line: Str) -> Int? { input_fillings(parse_row(line))?.size }
 
 // A gap at an end can't be empty, and those of the answer don't count.
 test filling_count {
@@ -559,7 +537,7 @@ fn approximation(row: Row) -> Rounding? {
   found.first()?.how
 }
 
-fn rounding(line: Str) -> Rounding? { approximation(Row.parse(line) else panic("it's a row")) }
+fn rounding(line: Str) -> Rounding? { approximation(parse_row(line)) }
 
 // The reciprocal of 7 is 8,34,17,8,34,17… and that of 59 is 1,1,1…
 test rounding {
@@ -596,7 +574,7 @@ fn model_rounding(n: Number, answer: Number) -> Rounding? {
 }
 
 fn expect_model_rounding(n: Number, answer: Number) {
-  row = Row { kind: :reciprocal, entries: [n, answer].map(it => to_entry(highest_first(it))) }
+  row = legible_row(:reciprocal, [n, answer])
   expect ("{row}", approximation(row)) == ("{row}", model_rounding(n, answer))
 }
 
@@ -618,7 +596,7 @@ test "an approximation is what long division gives, and a near miss isn't" (
 test "so is each approximation by one place, for the numbers up to 3,0" {
   for n in 1..=180 {
     for place in 1..60 {
-      expect_model_rounding(from_big(big.Integer.from_int(n)), Number.single(Place(place)))
+      expect_model_rounding(from_int(n), Number.single(Place(place)))
     }
   }
 }
@@ -648,14 +626,10 @@ test "an approximation is named, whichever digits are lost" (n: ShortNumber, see
   for change in -1..=2 {
     near = reciprocal_places(n, 1 + rng.below(6)).add_int(change)
     if near.is_zero() { continue }
-    var row = Row {
-      kind: :reciprocal,
-      entries: [n, from_big(near)].map(it => to_entry(highest_first(it))),
-    }
-
-    hide_digit(edit rng, edit row.entries[rng.below(2)])
-    for _ in 0..rng.below(2) { hide_digit(edit rng, edit row.entries[0]) }
-    for _ in 0..rng.below(6) { hide_digit(edit rng, edit row.entries[1]) }
+    var row = legible_row(:reciprocal, [n, from_big(near)])
+    hide(edit rng, edit row.entries, 1, one_digit)
+    hide(edit rng, edit row.entries[..1], rng.below(2), one_digit)
+    hide(edit rng, edit row.entries[1..], rng.below(6), one_digit)
     expect_model_explanation(row)
   }
 }
@@ -663,5 +637,5 @@ test "an approximation is named, whichever digits are lost" (n: ShortNumber, see
 test "so is one that ends at an empty place or at 59, or that's wholly lost" {
   n = each("?", "1,?", "59,5?", "1,0,?", "29,?9", "59,59,59", "1,0,0,0,1")
   answer = each("?", "?,?", "1,?", "?,?,1", "?,?,?,?,?,?,?,?,?")
-  expect_model_explanation(Row.parse("reciprocal {n} = {answer}") else panic("it's a row"))
+  expect_model_explanation(parse_row("reciprocal {n} = {answer}"))
 }

@@ -1,8 +1,7 @@
-import ./heading { Heading }
-import ./tables { Line }
+import ./helpers { parse_row }
 
 fn copied(line: Str) -> Text {
-  row = Row.parse(line) else panic("it isn't blank")
+  row = parse_row(line)
   var text = ""
   _ = write_row(row, :whole, piece => text.add(piece.utf8_lossy()))
   text

@@ -1,5 +1,5 @@
 import ./entry { BadEntry, Problem }
-import ./helpers
+import ./helpers { at_size, to_int }
 
 fn read_back(text: Str) -> Text { "{Heading.parse(text)}" }
 
@@ -70,25 +70,19 @@ test "a short row with two times signs is refused in the same words as a whole o
   expect (row_under("2?", text) catch e { "{e}" }) == message
 }
 
-// The number at the first size that's at least `least`.
-fn at_size(running: Number, least: Int) -> Int {
-  var size = helpers.to_big(running).to_int() else panic("it's short")
-  while size < least { size *= 60 }
-  size
-}
-
 test "ranks compare as the numbers do, between `from` and sixty times it" {
   texts = ["1", "1,0,1", "1,21", "1,59,59", "2", "2,0,1", "2,5", "2,5,1", "10", "54", "59,59"]
   numbers = texts.map(text => helpers.number(text))
   is_last = each(false, true)
   for at in 0..=numbers.size {
     heading = Heading { kind: :square, from: numbers.get(at) }
-    least = at_size(heading.from else helpers.number("1"), 60.pow(3))
+    least = at_size(heading.from.map(from => to_int(from)) else 1, 60.pow(3))
     for a in numbers {
       for b in numbers {
         is_sixty = is_last and least == 60.pow(3) and b == helpers.number("1")
-        size = if is_sixty { 60 * least } else { at_size(b, least) }
-        expect (heading.rank(a, false) < heading.rank(b, is_last)) == (at_size(a, least) < size)
+        size = if is_sixty { 60 * least } else { at_size(to_int(b), least) }
+        expect (heading.rank(a, false) < heading.rank(b, is_last))
+          == (at_size(to_int(a), least) < size)
       }
     }
   }

@@ -1,12 +1,22 @@
 // Helpers that the tests share. They work with plain or big integers, and use none of the
 // program's arithmetic.
 import big
+import random
+import ./entry { Entry }
+import ./equation { Kind }
 import ./number { Number, Place }
+import ./row { Row }
 
 // Reads a number such as "1,25".
 pub fn number(text: Str) -> Number {
   places = text.split(',').map(place => Place(place.to_int() else panic("not a place")))
   Number.of(places.reversed()) else panic("the number is zero")
+}
+
+pub fn parse_row(line: Str) -> Row { Row.parse(line) else panic("the line is blank") }
+
+pub fn legible_row(kind: Kind, numbers: [Number]) -> Row {
+  Row { kind, entries: numbers.map(it => Entry.of(it)) }
 }
 
 pub fn to_big(number: Number) -> big.Integer {
@@ -25,6 +35,34 @@ pub fn from_big(value: big.Integer) -> Number {
   }
 
   Number.of(places) else panic("the number is zero")
+}
+
+pub fn to_int(number: Number) -> Int {
+  to_big(number).to_int() else panic("the number is too long")
+}
+
+pub fn from_int(n: Int) -> Number { from_big(big.Integer.from_int(n)) }
+
+// The number at the first size that's at least `least`.
+pub fn at_size(n: Int, least: Int) -> Int {
+  if n < least { at_size(60 * n, least) } else { n }
+}
+
+// What damage takes from a place.
+pub type Loss = tens | units | both
+
+pub const one_digit: List<Loss> = [:tens, :units]
+pub const digit_or_place: List<Loss> = [:units, :tens, :both, :both]
+
+// Does one of the losses to a drawn place of one of the entries, `count` times.
+pub fn hide(edit rng: random.Rng, edit entries: [Entry], count: Int, losses: [Loss]) {
+  for _ in 0..count {
+    edit signs = entries[rng.below(entries.size)].signs
+    edit sign = signs[rng.below(signs.size)]
+    loss = losses[rng.below(losses.size)]
+    if loss is :tens | :both { sign.tens = none }
+    if loss is :units | :both { sign.units = none }
+  }
 }
 
 // Puts a ? back in place of each digit that's in brackets.

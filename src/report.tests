@@ -1,8 +1,7 @@
 // Checks the printed words, where the proofs stop.
 import ./entry { Sign }
 import ./equation { Kind }
-import ./helpers { hide_brackets }
-import ./number { Number }
+import ./helpers { hide_brackets, parse_row }
 
 type ShortNumber = Number where it.places.size <= 3
 
@@ -10,7 +9,7 @@ data Damage { entry: u8, at: u8, takes_tens: Bool }
 type Damages = List<Damage> where it.size <= 4
 
 fn damaged(kind: Kind, numbers: [Number], damages: Damages) -> Row {
-  var entries = numbers.map(number => Entry { signs: number.places.map(place => Sign.of(place)) })
+  var entries = numbers.map(number => Entry.of(number))
   for damage in damages {
     edit entry = entries[Int(damage.entry) % entries.size]
     at = Int(damage.at) % entry.signs.size
@@ -43,7 +42,7 @@ test "a printed restoration reads as a true row, with just its gaps in brackets"
   var readings = Set<Text>()
   for line in listed {
     expect Row.parse(hide_brackets(line)) == row
-    whole = Row.parse(line.replace("[", "").replace("]", "")) else panic("it isn't blank")
+    whole = parse_row(line.replace("[", "").replace("]", ""))
     expect whole.is_right()
     readings.add("{whole}")
   }

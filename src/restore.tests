@@ -3,8 +3,8 @@ import big
 import random
 import ./entry { Entry, Sign }
 import ./equation { Kind }
-import ./helpers { from_big, to_big }
-import ./number { Number, Place }
+import ./helpers { digit_or_place, from_big, from_int, hide, parse_row, to_big, to_int }
+import ./number { Number }
 
 fn without_empty_end(n: Int) -> Int {
   if n % 60 == 0 { without_empty_end(n / 60) } else { n }
@@ -65,26 +65,10 @@ fn model(row: Row) -> List<List<Int>> {
   found.sorted()
 }
 
-fn to_int(number: Number) -> Int {
-  var n = 0
-  for place in reverse number.places { n = n * 60 + place }
-  n
-}
-
 fn restorations(row: Row) -> List<List<Int>> {
   var all = Restorations(row), found = List<List<Int>>()
   while all.next() is some(equation) { found.push(equation.numbers.map(it => to_int(it))) }
   found.sorted()
-}
-
-fn to_entry(n: Int) -> Entry {
-  var signs = List<Sign>(), rest = n
-  while rest > 0 {
-    signs.push(Sign.of(Place(rest % 60)))
-    rest /= 60
-  }
-
-  Entry { signs }
 }
 
 // Favors the places that make long runs of carries, empty places and regular numbers.
@@ -103,29 +87,19 @@ fn draw_input(edit rng: random.Rng, kind: Kind) -> Int {
   without_empty_end(n)
 }
 
-fn hide_some(edit rng: random.Rng, edit entry: Entry) {
-  at = rng.below(entry.signs.size)
-  choice = rng.below(4)
-  if choice != 0 { entry.signs[at].tens = none }
-  if choice != 1 { entry.signs[at].units = none }
-}
-
 // A legible row that's true, or sometimes has a mistake.
 fn draw_entries(edit rng: random.Rng, kind: Kind) -> List<Entry> {
   inputs = List.filled_by(kind.input_count, _ => draw_input(edit rng, kind))
   var answer = model_answer(kind, inputs) else without_empty_end(1 + rng.below(4000))
   if rng.below(4) == 0 { answer = without_empty_end(answer + 60.pow(rng.below(4))) }
-  (inputs + [answer]).map(n => to_entry(n))
+  (inputs + [answer]).map(n => Entry.of(from_int(n)))
 }
 
 // The same, with gaps in it.
 fn draw_row(edit rng: random.Rng, kind: Kind) -> Row {
   var entries = draw_entries(edit rng, kind)
-  for _ in 0..rng.below(3) {
-    hide_some(edit rng, edit entries[rng.below(kind.input_count)])
-  }
-
-  for _ in 0..rng.below(10) { hide_some(edit rng, edit entries[kind.input_count]) }
+  hide(edit rng, edit entries[..kind.input_count], rng.below(3), digit_or_place)
+  hide(edit rng, edit entries[kind.input_count..], rng.below(10), digit_or_place)
   Row { kind, entries }
 }
 
@@ -162,7 +136,7 @@ test "so are those with several gaps in each factor" (is_square: Bool, seed: u32
     hide_many(edit rng, edit entries[at], if is_square { 8000 } else { 400 })
   }
 
-  for _ in 0..rng.below(8) { hide_some(edit rng, edit entries[kind.input_count]) }
+  hide(edit rng, edit entries[kind.input_count..], rng.below(8), digit_or_place)
   row = Row { kind, entries }
   expect ("{row}", restorations(row)) == ("{row}", model(row))
 }
@@ -302,7 +276,7 @@ test "whenever division takes over, the restorations come as the search alone ha
 
 test "so do those at both alignments, and those that are found from the low end" {
   line = each("? x ?,? = ?", "?,?,?,? x 3,22,30 = ?,30", "5,47,13,20 x ?,?,?,? = ?")
-  row = Row.parse(line) else panic("it's a row")
+  row = parse_row(line)
   expect listed_within(row, each(0, 300, 3000)) == listed_within(row, Int.max_value())
 }
 
@@ -321,13 +295,12 @@ test "rows with little left have the model's restorations too" {
     "reciprocal ?,? = 44,26,40",
     "reciprocal ?,? = 7",
   )
-  row = Row.parse(line) else panic("it's a row")
+  row = parse_row(line)
   expect restorations(row) == model(row)
 }
 
 test "a long row of reciprocals is restored with most of it lost" {
-  row = Row.parse("reciprocal ?,?,?,?,?,?,?,24,9 = 48,56,?,?,?,?,?,?,?,?,?,?,?,?,?,?,?,?,?,?,?,?")
-    else panic("it's a row")
+  row = parse_row("reciprocal ?,?,?,?,?,?,?,24,9 = 48,56,?,?,?,?,?,?,?,?,?,?,?,?,?,?,?,?,?,?,?,?")
   var all = Restorations(row)
 
   // This is 3^30.

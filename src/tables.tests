@@ -1,16 +1,10 @@
 // Compares the reports on drawn tables with a model, which works by trial with plain integers.
-import big
 import random
 import ./clean
-import ./entry { Sign }
 import ./equation { Kind }
-import ./helpers
+import ./helpers { at_size, from_int, to_int }
 import ./report
 import ./verdicts { Outcome, Verdict, judge_table }
-
-fn to_number(n: Int) -> Number { helpers.from_big(big.Integer.from_int(n)) }
-
-fn to_int(number: Number) -> Int { helpers.to_big(number).to_int() else panic("it's short") }
 
 // The numbers of one or two places that keep the entry's digits.
 fn fillings(written: Entry) -> List<Int> {
@@ -35,7 +29,7 @@ fn answer_for(kind: Kind, head: Int, running: Int) -> Int? {
 
 // Each digit is lost with a chance of `lost` in ten.
 fn damaged(n: Int, lost: Int, edit rng: random.Rng) -> Entry {
-  var signs = to_number(n).places.map(place => Sign.of(place))
+  var signs = Entry.of(from_int(n)).signs
   for edit sign in signs {
     if rng.below(10) < lost { sign.tens = none }
     if rng.below(10) < lost and (n < 60 or lost > 5 or sign.tens is not none) { sign.units = none }
@@ -51,7 +45,7 @@ fn draw(kind: Kind, seed: u32) -> Table {
   head = 1 + rng.below(if rng.below(4) == 0 { 3599 } else { 59 })
   written: Entry? = if kind is :product { damaged(head, 3, edit rng) } else { none }
   var at = rng.below(runnings.size)
-  from: Number? = if rng.below(2) == 0 { to_number(runnings[at]) } else { none }
+  from: Number? = if rng.below(2) == 0 { from_int(runnings[at]) } else { none }
   for number in 2..2 + rng.below(7) {
     // The numbers mostly rise, and most rows are true.
     at = (at + rng.below(5) - 1).floor_mod(runnings.size)
@@ -66,10 +60,6 @@ fn draw(kind: Kind, seed: u32) -> Table {
 
 data Filled { size: Int, running: Number, answer: Number }
 
-fn at_size(n: Int, least: Int) -> Int {
-  if n < least { at_size(60 * n, least) } else { n }
-}
-
 fn true_fillings(whole: Table, head: Int) -> List<List<Filled>> {
   least = at_size(whole.heading.from.map(from => to_int(from)) else 1, 3600)
   List.filled_by(whole.lines.size, at => {
@@ -78,9 +68,9 @@ fn true_fillings(whole: Table, head: Int) -> List<List<Filled>> {
     [.., running, written] = line.row.entries else panic("a row has two numbers")
     fillings(running)
       .filter_map(n => {
-        answer = to_number(try answer_for(line.row.kind, head, n))
+        answer = from_int(try answer_for(line.row.kind, head, n))
         size = if n == 1 and ends_at_sixty { 60 * 3600 } else { at_size(n, least) }
-        filled = Filled { size, running: to_number(n), answer }
+        filled = Filled { size, running: from_int(n), answer }
         if written.admits(answer) { some(filled) } else { none }
       })
       .sorted_by(it => it.size)
@@ -106,7 +96,7 @@ fn Report.add_in_order(edit self, whole: Table, head: Int) {
   rows = true_fillings(whole, head)
   most = most_rows(rows)
   kind = whole.heading.kind
-  start = if kind is :product { "{to_number(head)} x" } else { "{kind.name}" }
+  start = if kind is :product { "{from_int(head)} x" } else { "{kind.name}" }
   for at, line in whole.lines {
     [.., running, answer] = line.row.entries else panic("a row has two numbers")
     text = "{start} {running} = {answer}"
@@ -141,7 +131,7 @@ fn Report.add_in_order(edit self, whole: Table, head: Int) {
 }
 
 // A table of squares or reciprocals is given the head number 1.
-fn written_head(whole: Table) -> Entry { whole.heading.head else Entry.of(to_number(1)) }
+fn written_head(whole: Table) -> Entry { whole.heading.head else Entry.of(from_int(1)) }
 
 fn winning_heads(whole: Table) -> List<Int> {
   scores = fillings(written_head(whole)).map(head => (head, most_rows(true_fillings(whole, head))))
@@ -153,7 +143,7 @@ fn model(whole: Table) -> Report {
   (written, winners) = (written_head(whole), winning_heads(whole))
   if fillings(written).size > 1 {
     for head in winners {
-      expected.lines.push("  head number {written.restored_text(to_number(head))}")
+      expected.lines.push("  head number {written.restored_text(from_int(head))}")
     }
   }
 
@@ -273,7 +263,7 @@ test "all the filled rows of a clean copy are true under one head number, which 
     .map(line => row.without_comment(line).replace("[", "").replace("]", ""))
   expect winning_heads(whole).any(head => filled.all(line => {
     [_, running, _, answer] = line.words().list() else panic("it's x B = C")
-    to_number(head * to_int(helpers.number(running))) == helpers.number(answer)
+    from_int(head * to_int(helpers.number(running))) == helpers.number(answer)
   }))
 }
 
@@ -304,10 +294,10 @@ test "a true table that rises to sixty is in order, and keeps its own numbers" (
 
   head = 1 + rng.below(59)
   kind: Kind = if is_square { :square } else { :product }
-  written: Entry? = if is_square { none } else { Entry.of(to_number(head)) }
+  written: Entry? = if is_square { none } else { Entry.of(from_int(head)) }
   var whole = Table {
     line_number: 1,
-    heading: Heading { kind, head: written, from: each(none, some(to_number(1))) },
+    heading: Heading { kind, head: written, from: each(none, some(from_int(1))) },
   }
 
   for n in times {
@@ -319,6 +309,6 @@ test "a true table that rises to sixty is in order, and keeps its own numbers" (
 
   for at, standing in whole.standings() {
     expect not standing.is_out_of_order
-    expect standing.kept.any(it => it.running_number() == to_number(times[at]))
+    expect standing.kept.any(it => it.running_number() == from_int(times[at]))
   }
 }

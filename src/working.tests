@@ -1,10 +1,9 @@
 import big
 import ./entry { Sign }
-import ./helpers { from_big, number, to_big }
-import ./row { Row }
+import ./helpers { from_big, number, parse_row, to_big }
 
 fn working(line: Str) -> Text {
-  row = Row.parse(line) else panic("it's a row")
+  row = parse_row(line)
   inputs = row.inputs() else panic("they're legible")
   var lines = List<Text>()
   print_for(row.kind, inputs, row.entries[inputs.size], text => lines.push("|{text}"))
