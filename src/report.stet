@@ -1,5 +1,6 @@
 // What's said about each row of a table.
-import ./causes { Approximation, Suggestion }
+import ./causes { Suggestion }
+import ./causes/approximation { Approximation }
 import ./entry { Entry }
 import ./equation { Equation }
 import ./number { Number }
