@@ -1,9 +1,10 @@
 // Simple slips that would turn a true row into a wrong one.
 import ./causes/approximation { Approximation, approximations }
+import ./causes/calculating { calculating_slips }
 import ./choices { Choices }
 import ./entry { Entry, Sign }
 import ./equation { Equation }
-import ./number { Number, Place, carried, carries, column_sums }
+import ./number { Number }
 import ./readings { Readings }
 import ./reciprocal { Progress }
 import ./row { Row, all_keep_digits }
@@ -69,8 +70,9 @@ pub fn find(row: Row, work_limit: Int = most_work, has_head: Bool = false) -> Fi
   }
 }
 
-// The order that causes are suggested in.
-fn Cause.rank(self) -> (Int, Int) {
+// The order that causes are suggested in. Slips in calculating that have the same rank share a
+// line.
+pub fn Cause.rank(self) -> (Int, Int) {
   match self {
     :lost_carry(column, _) => (0, column)
     :all_empties_omitted => (1, 0)
@@ -105,59 +107,6 @@ pub fn input_fillings(row: Row) -> List<List<Number>>? {
   }
 
   pairs
-}
-
-// These spoil the answer alone, and can't be undone, so they're made in each true row in turn.
-fn calculating_slips(row: Row, fillings: [List<Number>]) -> List<Suggestion> {
-  position = row.kind.input_count
-  var found = List<Suggestion>()
-  for inputs in fillings {
-    intended = Equation.work_out(row.kind, inputs) else continue
-    for cause in calculating_causes(intended, row.entries[position]) {
-      if found.find_where(it => it.cause.rank() == cause.rank()) is some(at) {
-        found[at].has_other_readings = true
-      } else {
-        found.push(Suggestion { cause, position, intended })
-      }
-    }
-  }
-
-  found
-}
-
-fn calculating_causes(intended: Equation, written: Entry) -> List<Cause> {
-  last = intended.kind.input_count
-  places = intended.numbers[last].places
-
-  var causes = List<Cause>()
-  if intended.kind is not :reciprocal {
-    causes = lost_carries(intended.numbers[0], intended.numbers[last - 1], written)
-  }
-
-  // The loss of just one place is among the copying slips.
-  if written.signs.size <= places.size - 2 {
-    if shows(written, places.filter(place => place != 0)) { causes.push(:all_empties_omitted) }
-    if shows(written, places.last_items(written.signs.size)) { causes.push(:cut_short) }
-  }
-
-  causes
-}
-
-fn lost_carries(left: Number, right: Number, written: Entry) -> List<Cause> {
-  sums = column_sums(left.places, right.places)
-  places = carried(sums)
-  var causes = List<Cause>()
-  for at, amount in carries(sums) {
-    if amount > 0 and shows(written, places[..at] + carried(sums[at..])) {
-      causes.push(:lost_carry(at, amount))
-    }
-  }
-
-  causes
-}
-
-fn shows(written: Entry, take places: List<Place>) -> Bool {
-  Number.of(places) is some(number) and written.admits(number)
 }
 
 // One slip in one entry, and the true rows that have been found for it. Two are enough.
