@@ -1,6 +1,6 @@
 // A model of a scribe, for the tests of causes. It makes slips in true rows, and never undoes one.
 import random
-import ../causes { Slip, Suggestion }
+import ../causes { Suggestion }
 import ../entry { Entry, Sign }
 import ../equation { Equation, Kind }
 import ../helpers { legible_row }
@@ -8,6 +8,7 @@ import ../number { Number, Place }
 import ../reciprocal
 import ../restore { Restorations }
 import ../row { Row }
+import ./copying { Slip }
 
 pub fn highest_first(number: Number) -> List<Int> {
   number.places.reversed().map(place => Int(place))
