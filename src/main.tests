@@ -1,9 +1,10 @@
 // These tests run the real main on a simulated machine.
 import server/scenarios { CommandResult, run_command, write_file }
+import ./end_to_end/expecting { expect_copy, expect_report }
 import ./helpers { hide_brackets }
 import ./row { without_comment }
 
-fn with_tool(scene: fn()) { scenarios.run(main, autostart: false, scene) }
+pub fn with_tool(scene: fn()) { scenarios.run(main, autostart: false, scene) }
 
 test "multiply and square" with scenarios {
   with_tool(() => {
@@ -40,33 +41,10 @@ test "a bad command line exits with 2" with scenarios {
   })
 }
 
-test "a true row is right, whatever the size of its numbers" with scenarios {
-  input = "# obverse\r\n1,15 x 48 = 1,0,0\r\n\r\nsquare 30 = 15\r\nreciprocal 8 = 7,30"
-  stdout = """
-    line 2: right: 1,15 x 48 = 1
-    line 4: right: square 30 = 15
-    line 5: right: reciprocal 8 = 7,30
-    3 rows: 3 right, 0 restored, 0 wrong
-
-    """
-  with_tool(() => {
-    expect run_command(each("check", "check -"), input: input) == CommandResult { stdout }
-  })
-}
-
 test "a comment ends at a carriage return" with scenarios {
   with_tool(() => {
     result = run_command("check", input: "# obverse\r2 x 3 = 7\r")
     expect result.exit_code == 1 and result.stdout.starts_with("line 2: wrong: 2 x 3 = 7\n")
-  })
-}
-
-test "a wrong row exits with 1" with scenarios {
-  row = each("7 x 8 = 54", "square 1,25 = 2,25", "reciprocal 7 = 8,34,17")
-  with_tool(() => {
-    write_file("table", row)
-    result = run_command("check table")
-    expect result.exit_code == 1 and result.stdout.starts_with("line 1: wrong: {row}\n")
   })
 }
 
@@ -82,273 +60,6 @@ test "a line that isn't understood exits with 2, and the rest are still checked"
     expect run_command("check lost")
       == CommandResult { exit_code: 2, stderr: "sixty: \"lost\": no such file or folder\n" }
   })
-}
-
-test "every restoration is listed, with what was lost in brackets" with scenarios {
-  input = """
-    1,?5 x 7 = 9,5?
-    square 1,?,?,? = 1,59,?,?,38,1,40
-    reciprocal ?,?1 = 4?,?,40
-    ? x 6 = 2,?4
-    """
-  stdout = """
-    line 1: restored: 1,?5 x 7 = 9,5?
-      1,[2]5 x 7 = 9,5[5]
-    line 2: restored: square 1,?,?,? = 1,59,?,?,38,1,40
-      square 1,[24,42,10] = 1,59,[34,33],38,1,40
-      square 1,[24,51,10] = 1,59,[59,59],38,1,40
-      2 restorations in all
-    line 3: restored: reciprocal ?,?1 = 4?,?,40
-      reciprocal [1,2]1 = 4[4,26],40
-    line 4: restored: ? x 6 = 2,?4
-      [24] x 6 = 2,[2]4
-      [29] x 6 = 2,[5]4
-      2 restorations in all
-    4 rows: 0 right, 4 restored, 0 wrong
-
-    """
-  with_tool(() => {
-    expect run_command("check", input: input) == CommandResult { stdout }
-  })
-}
-
-test "a lost factor is restored, even with one more gap in the row" with scenarios {
-  input = """
-    ?,?,?,?,?,?,?,?,? x ?,1,6,23,32,20,44,26,40 = 38,6,38,33,10,40,39,4,13,40,51,1,43,42,13,20
-    39,?,17,35,8,38,31,6,40 x ?,?,?,?,?,?,?,?,? = 1
-    1,?3,21,9,44,4,27,50,48,2,48,45 x ?,?,?,?,?,?,?,?,?,?,? = 1
-    ?,?,?,?,?,?,? x 9,36,39,1,24,22,30 = ?,4,58,14,24,26,37,2,48,8,5,9,22,30
-    """
-  rows = input.lines()
-  expect_report(input, 0, """
-    line 1: restored: {rows[0]}
-      [58,36,14,55,51,56,44,42,18] x [39],1,6,23,32,20,44,26,40 = 38,6,38,33,10,40,39,4,13,40,51,1,43,42,13,20
-    line 2: restored: {rows[1]}
-      39,[57],17,35,8,38,31,6,40 x [1,30,6,5,50,41,0,56,15] = 1
-    line 3: restored: {rows[2]}
-      1,[0]3,21,9,44,4,27,50,48,2,48,45 x [56,49,29,0,38,57,26,54,48,53,20] = 1
-    line 4: restored: {rows[3]}
-      [56,42,13,30,12,2,33] x 9,36,39,1,24,22,30 = [9],4,58,14,24,26,37,2,48,8,5,9,22,30
-    4 rows: 0 right, 4 restored, 0 wrong
-    """)
-}
-
-// They come in the search's order, which here goes by the factor's last places.
-test "all of a lost factor's restorations are listed" with scenarios {
-  (factor, end) = ("4,40,55,58,1,28,53,20", "6,50,23,1,49,21,3,34,49,59,10,37,2,13,20")
-  expect_report("?,?,?,?,?,?,?,? x {factor} = ?,{end}", 0, """
-    line 1: restored: ?,?,?,?,?,?,?,? x {factor} = ?,{end}
-      [52,43,6,58,10,6,44,31] x {factor} = [4],{end}
-      [27,5,22,54,25,6,44,31] x {factor} = [2],{end}
-      [39,54,14,56,17,36,44,31] x {factor} = [3],{end}
-      [14,16,30,52,32,36,44,31] x {factor} = [1],{end}
-      4 restorations in all
-    1 row: 0 right, 1 restored, 0 wrong
-    """)
-}
-
-test "a wrong row gets its likely causes, and the working" with scenarios {
-  input = "1,1 x 7 = 7,0,7\n?7 x 2 = 35\n?,1 x 2 = 7,7,7,7,7\n"
-  stdout = """
-    line 1: wrong: 1,1 x 7 = 7,0,7
-      perhaps an empty place was omitted from 1,1: 1,0,1 x 7 = 7,0,7
-      perhaps an empty place was added to 7,0,7: 1,1 x 7 = 7,7
-      working:
-                    1  1
-        times          7
-        columns     7  7
-        answer      7  7
-        tablet   7  0  7
-                 ^  ^
-    line 2: wrong: ?7 x 2 = 35
-      perhaps a place was miscopied in 35: 7 x 2 = 14 (among other readings)
-      perhaps a place was miscopied in 2: 7 x 5 = 35
-      perhaps a place was omitted from ?7: 17,30 x 2 = 35
-      no filling of the gaps makes it true, so this is the working for the first suggestion:
-                  7
-        times     2
-        columns  14
-        answer   14
-        tablet   35
-                  ^
-    line 3: wrong: ?,1 x 2 = 7,7,7,7,7
-      no single slip explains it
-      no filling of the gaps makes it true
-    3 rows: 0 right, 0 restored, 3 wrong
-
-    """
-  with_tool(() => {
-    expect run_command("check", input: input) == CommandResult { exit_code: 1, stdout }
-  })
-}
-
-test "each slip in calculating is put into words" with scenarios {
-  (row, words) = each(
-    (
-      "square 1,25 = 1,0,25",
-      "a carry of 1 out of column 2 from the right was lost: square 1,25 = 2,0,25",
-    ),
-    (
-      "square 1,0,1 = 1,2,1",
-      "all the empty places were omitted from 1,2,1: square 1,0,1 = 1,0,2,0,1",
-    ),
-    ("reciprocal 2,8 = 28", "28 was cut short: reciprocal 2,8 = 28,7,30"),
-    ("reciprocal 7 = 8,34,17", "it's an approximation: the endless reciprocal of 7, cut short"),
-    ("reciprocal 7 = 8,35", "it's an approximation: the endless reciprocal of 7, rounded up"),
-  )
-  with_tool(() => {
-    expect run_command("check", input: row).stdout
-      .starts_with("line 1: wrong: {row}\n  perhaps {words}\n")
-  })
-}
-
-// Checks the table whose rows the report quotes.
-fn expect_wrong_rows(expected: Str) {
-  input = expected.lines().filter_map(line => line.cut_text(": wrong: ").1).join("\n")
-  with_tool(() => {
-    expect run_command("check", input: input)
-      == CommandResult { exit_code: 1, stdout: "{expected}\n" }
-  })
-}
-
-test "a gap in a factor doesn't hide a lost carry" with scenarios {
-  expect_wrong_rows("""
-    line 1: wrong: 1,2? x 47 = 47,35
-      perhaps a carry of 19 out of column 1 from the right was lost: 1,25 x 47 = 1,6,35
-      no filling of the gaps makes it true, so this is the working for the first suggestion:
-                          1    25
-        times                  47
-        columns          47  1175
-        carries     1    19
-        answer      1     6    35
-        tablet           47    35
-                    ^     ^
-    1 row: 0 right, 0 restored, 1 wrong
-    """)
-
-  expect_wrong_rows("""
-    line 1: wrong: square 2,?7 = 6,28,49
-      perhaps a carry of 22 out of column 1 from the right was lost: square 2,37 = 6,50,49
-      perhaps a place was miscopied in 6,28,49: square 2,37 = 6,50,49
-      perhaps a place was miscopied in 6,28,49: square 2,7 = 4,28,49
-      no filling of the gaps makes it true, so this is the working for the first suggestion:
-                          2    37
-        times             2    37
-        by 37            74  1369
-        by 2        4    74
-        columns     4   148  1369
-        carries     2    22
-        answer      6    50    49
-        tablet      6    28    49
-                          ^
-    1 row: 0 right, 0 restored, 1 wrong
-    """)
-
-  expect_wrong_rows("""
-    line 1: wrong: 1,? x 47 = 47,3?
-      perhaps a carry of 1 out of column 1 from the right was lost: 1,2 x 47 = 48,34 (among other readings)
-      perhaps a place is one wedge out in 47,3?: 1,2 x 47 = 48,34 (among other readings)
-      perhaps a place was miscopied in 47,3?: 1,1 x 47 = 47,47
-      perhaps a place was miscopied in 47: 1,59 x 24 = 47,36 (among other readings)
-      no filling of the gaps makes it true, so this is the working for the first suggestion:
-                  1   2
-        times        47
-        columns  47  94
-        carries   1
-        answer   48  34
-        tablet   47  3?
-                  ^
-    1 row: 0 right, 0 restored, 1 wrong
-    """)
-}
-
-test "nor an answer that's cut short, or lacks its empty places" with scenarios {
-  expect_wrong_rows("""
-    line 1: wrong: square 1,24,5?,10 = 1,59,59
-      perhaps 1,59,59 was cut short: square 1,24,51,10 = 1,59,59,59,38,1,40
-      no filling of the gaps makes it true, so this is the working for the first suggestion:
-                                      1    24    51    10
-        times                         1    24    51    10
-        by 10                        10   240   510   100
-        by 51                  51  1224  2601   510
-        by 24            24   576  1224   240
-        by 1        1    24    51    10
-        columns     1    48   678  2468  3081  1020   100
-        carries          11    41    51    17     1
-        answer      1    59    59    59    38     1    40
-        tablet      1    59    59
-                                      ^     ^     ^     ^
-    line 2: wrong: square 1,0,? = 1,14,49
-      perhaps all the empty places were omitted from 1,14,49: square 1,0,7 = 1,0,14,0,49
-      perhaps an empty place was added to 1,0,?: square 1,7 = 1,14,49
-      no filling of the gaps makes it true, so this is the working for the first suggestion:
-                          1   0   7
-        times             1   0   7
-        by 7              7   0  49
-        by 1      1   0   7
-        columns   1   0  14   0  49
-        answer    1   0  14   0  49
-        tablet            1  14  49
-                  ^       ^   ^
-    2 rows: 0 right, 0 restored, 2 wrong
-    """)
-}
-
-test "up to 3,600 fillings are tried, and the report says if there are more" with scenarios {
-  expect_wrong_rows("""
-    line 1: wrong: square 1,?,?,10 = 1,59,59,59
-      perhaps 1,59,59,59 was cut short: square 1,24,51,10 = 1,59,59,59,38,1,40
-      no filling of the gaps makes it true, so this is the working for the first suggestion:
-                                      1    24    51    10
-        times                         1    24    51    10
-        by 10                        10   240   510   100
-        by 51                  51  1224  2601   510
-        by 24            24   576  1224   240
-        by 1        1    24    51    10
-        columns     1    48   678  2468  3081  1020   100
-        carries          11    41    51    17     1
-        answer      1    59    59    59    38     1    40
-        tablet      1    59    59    59
-                                            ^     ^     ^
-    1 row: 0 right, 0 restored, 1 wrong
-    """)
-
-  expect_wrong_rows("""
-    line 1: wrong: square 1,?,?,1? = 1,59,59,59
-      some slips weren't tried, since too much is lost
-      no filling of the gaps makes it true
-    1 row: 0 right, 0 restored, 1 wrong
-    """)
-
-  expect_wrong_rows("""
-    line 1: wrong: 1,2? x 47 = 13,13,13,13,13
-      no single slip explains it
-      no filling of the gaps makes it true
-    1 row: 0 right, 0 restored, 1 wrong
-    """)
-}
-
-test "a gap doesn't hide an approximation" with scenarios {
-  expect_wrong_rows("""
-    line 1: wrong: reciprocal 7 = 8,3?,17
-      perhaps it's an approximation: the endless reciprocal of 7, cut short to 8,34,17
-      working:
-        7 has no factor 2, 3 or 5, so there's no exact reciprocal
-    line 2: wrong: reciprocal 7 = 8,34,?
-      perhaps it's an approximation: the endless reciprocal of 7, cut short to 8,34,17
-      perhaps it's an approximation: the endless reciprocal of 7, rounded up to 8,34,18
-      working:
-        7 has no factor 2, 3 or 5, so there's no exact reciprocal
-    line 3: wrong: reciprocal ? = 8,34,17
-      perhaps it's an approximation: the endless reciprocal of 7, cut short to 8,34,17
-      no filling of the gaps makes it true
-    line 4: wrong: reciprocal 7 = 8,34,17
-      perhaps it's an approximation: the endless reciprocal of 7, cut short
-      working:
-        7 has no factor 2, 3 or 5, so there's no exact reciprocal
-        as a check, 7 x the tablet's 8,34,17 makes 59,59,59
-    4 rows: 0 right, 0 restored, 4 wrong
-    """)
 }
 
 table Sample | line: Str {
@@ -507,12 +218,6 @@ test "no row is filled from the table before a mistyped heading" with scenarios 
     result = run_command("check --clean", input: "table of 25\n{heading} # a = b\nx 3 = 1,?\n")
     expect result.stdout
       == "table of 25\n{heading}  # not understood  # a = b\nx 3 = 1,?  # not understood\n"
-  })
-}
-
-fn expect_report(input: Str, exit_code: u8, expected: Str) {
-  with_tool(() => {
-    expect run_command("check", input: input) == CommandResult { exit_code, stdout: "{expected}\n" }
   })
 }
 
@@ -902,13 +607,6 @@ test "a table exits with 0 just if one head number takes all its rows in order" 
     for command in ["check", "check --clean"] {
       expect run_command(command, input: input).exit_code == if is_sound { 0 } else { 1 }
     }
-  })
-}
-
-fn expect_copy(input: Str, exit_code: u8, expected: Str, stderr: Str = "") {
-  with_tool(() => {
-    expect run_command("check --clean", input: "{input}\n")
-      == CommandResult { exit_code, stdout: "{expected}\n", stderr }
   })
 }
 
