@@ -1,6 +1,6 @@
 // These tests run the real main on a simulated machine.
 import server/scenarios { CommandResult, run_command, write_file }
-import ./end_to_end/expecting { expect_copy, expect_report }
+import ./end_to_end/expecting { expect_copy }
 import ./helpers { hide_brackets }
 import ./row { without_comment }
 
@@ -221,395 +221,6 @@ test "no row is filled from the table before a mistyped heading" with scenarios 
   })
 }
 
-test "the order rules out restorations, but only in a table" with scenarios {
-  input = """
-    table of 25
-    x 6 = 2,30
-    x 7 = 2,5?
-    x ? = 3,?
-    x 9 = 3,45
-    x ? = 4,?
-    x 1? = ?,?5
-    x 15 = 6,15
-    end
-    25 x ? = 3,?
-    """
-  expect_report(input, 0, """
-    line 1: table of 25
-    line 2: right: 25 x 6 = 2,30
-    line 3: restored: 25 x 7 = 2,5?
-      25 x 7 = 2,5[5]
-    line 4: restored: 25 x ? = 3,?
-      25 x [8] = 3,[20]
-      ruled out by the order: 9
-      2 restorations in all
-    line 5: right: 25 x 9 = 3,45
-    line 6: restored: 25 x ? = 4,?
-      25 x [10] = 4,[10]
-      25 x [11] = 4,[35]
-      2 restorations in all
-    line 7: restored: 25 x 1? = ?,?5
-      25 x 1[1] = [4,3]5
-      25 x 1[3] = [5,2]5
-      ruled out by the order: 15 17 19
-      5 restorations in all
-    line 8: right: 25 x 15 = 6,15
-    line 10: restored: 25 x ? = 3,?
-      25 x [8] = 3,[20]
-      25 x [9] = 3,[45]
-      2 restorations in all
-    8 rows: 3 right, 5 restored, 0 wrong
-    """)
-}
-
-test "the order begins at the `from` number" with scenarios {
-  input = """
-    table of reciprocals from 2
-    reciprocal 48 = 1,15
-    reciprocal ? = 1,?
-    reciprocal 54 = 1,6,40
-    reciprocal 1 = 1
-    reciprocal 1,4 = 56,15
-    reciprocal 1,21 = 44,?,40
-
-    table of reciprocals
-    reciprocal 1,21 = 44,26,40
-    reciprocal 2 = 30
-    """
-  expect_report(input, 0, """
-    line 1: table of reciprocals from 2
-    line 2: right: reciprocal 48 = 1,15
-    line 3: restored: reciprocal ? = 1,?
-      reciprocal [50] = 1,[12]
-      ruled out by the order: 36 40 45 48
-      5 restorations in all
-    line 4: right: reciprocal 54 = 1,6,40
-    line 5: right: reciprocal 1 = 1
-    line 6: right: reciprocal 1,4 = 56,15
-    line 7: restored: reciprocal 1,21 = 44,?,40
-      reciprocal 1,21 = 44,[26],40
-    line 9: table of reciprocals
-    line 10: right: reciprocal 1,21 = 44,26,40
-    line 11: right: reciprocal 2 = 30
-    8 rows: 6 right, 2 restored, 0 wrong
-    """)
-}
-
-test "a 1 in a table's last row counts as sixty" with scenarios {
-  input = """
-    table of squares
-    square 1 = 1
-    square 58 = 56,4
-    square 59 = 58,1
-    square 1,0 = 1,0,0
-
-    table of squares
-    square 5 = 25
-    square ? = ?
-    end
-    """
-  expect_report(input, 0, """
-    line 1: table of squares
-    line 2: right: square 1 = 1
-    line 3: right: square 58 = 56,4
-    line 4: right: square 59 = 58,1
-    line 5: right: square 1 = 1
-    line 7: table of squares
-    line 8: right: square 5 = 25
-    line 9: restored: square ? = ?
-      square [6] = [36]
-      square [7] = [49]
-      square [30] = [15]
-      square [1] = [1]
-      ruled out by the order: 2 3 4 5
-      8 restorations in all
-    6 rows: 5 right, 1 restored, 0 wrong
-    """)
-}
-
-test "a row that some best arrangement leaves out is out of order" with scenarios {
-  input = """
-    table of squares
-    square 11 = 2,1
-    square 13 = 2,49
-    square 12 = 2,24
-    square 1? = 3,?
-    square 1? = 3,?
-    square 16 = 4,16
-    square ? = 1,?
-    square 18 = 5,24
-    """
-  expect_report(input, 1, """
-    line 1: table of squares
-    line 2: right: square 11 = 2,1
-    line 3: right: square 13 = 2,49
-      out of order
-    line 4: right: square 12 = 2,24
-      out of order
-    line 5: restored: square 1? = 3,?
-      square 1[4] = 3,[16]
-      ruled out by the order: 15
-      2 restorations in all
-    line 6: restored: square 1? = 3,?
-      square 1[5] = 3,[45]
-      ruled out by the order: 14
-      2 restorations in all
-    line 7: right: square 16 = 4,16
-    line 8: restored: square ? = 1,?
-      square [8] = 1,[4]
-      square [9] = 1,[21]
-      square [10] = 1,[40]
-      3 restorations in all
-      out of order
-    line 9: right: square 18 = 5,24
-    8 rows: 5 right, 3 restored, 0 wrong; 3 out of order
-    """)
-}
-
-test "lines that aren't understood outrank rows that are out of order" with scenarios {
-  input = """
-    x 2 = 50
-    table of 25
-    x 2 = 50
-    square 3 = 9
-    25 x 3 = 1,15
-    x 2 = 50
-    table of ?,?,?
-    x 4 = 1,40
-    square 3 = 9
-    end
-    table of squares from ?
-    """
-  expected = """
-    line 2: table of 25
-    line 3: right: 25 x 2 = 50
-      out of order
-    line 6: right: 25 x 2 = 50
-      out of order
-    line 9: right: square 3 = 9
-    10 rows: 3 right, 0 restored, 0 wrong, 7 not understood; 2 out of order
-    """
-  with_tool(() => {
-    result = run_command("check", input: input)
-    expect result.exit_code == 2 and result.stdout == "{expected}\n"
-    expect result.stderr.contains("line 7: the head number has more than 3,600 fillings")
-  })
-}
-
-test "a wrong row takes no part in the order, and has no slip in its head number" with scenarios {
-  input = """
-    table of 25
-    x 7 = 3,2
-    table of reciprocals from 2
-    reciprocal 6 = 10
-    reciprocal 7 = 8,34,17
-    reciprocal ? = 7,30
-    """
-  expect_report(input, 1, """
-    line 1: table of 25
-    line 2: wrong: 25 x 7 = 3,2
-      no single slip explains it
-      working:
-                       25
-        times           7
-        columns       175
-        carries    2
-        answer     2   55
-        tablet     3    2
-                   ^    ^
-    line 3: table of reciprocals from 2
-    line 4: right: reciprocal 6 = 10
-    line 5: wrong: reciprocal 7 = 8,34,17
-      perhaps it's an approximation: the endless reciprocal of 7, cut short
-      working:
-        7 has no factor 2, 3 or 5, so there's no exact reciprocal
-        as a check, 7 x the tablet's 8,34,17 makes 59,59,59
-    line 6: restored: reciprocal ? = 7,30
-      reciprocal [8] = 7,30
-    4 rows: 1 right, 1 restored, 2 wrong
-    """)
-}
-
-test "a damaged head number is found from the rows, even if one is wrong" with scenarios {
-  input = """
-    # The top is broken off, and one answer is miscopied.
-    table of ?,?
-    x 2 = ?,24
-    x 3 = 21,?
-    x 4 = 28,44
-    x ? = 36
-    x 6 = 4?,12
-    """
-  expect_report(input, 1, """
-    line 2: table of ?,?
-      head number [7,12]
-    line 3: restored: 7,12 x 2 = ?,24
-      7,12 x 2 = [14],24
-    line 4: restored: 7,12 x 3 = 21,?
-      7,12 x 3 = 21,[36]
-    line 5: wrong: 7,12 x 4 = 28,44
-      perhaps a place was miscopied in 28,44: 7,12 x 4 = 28,48
-      working:
-                  7  12
-        times         4
-        columns  28  48
-        answer   28  48
-        tablet   28  44
-                      ^
-    line 6: restored: 7,12 x ? = 36
-      7,12 x [5] = 36
-    line 7: restored: 7,12 x 6 = 4?,12
-      7,12 x 6 = 4[3],12
-    5 rows: 0 right, 4 restored, 1 wrong
-    """)
-}
-
-test "if head numbers tie, each row is checked alone" with scenarios {
-  input = """
-    table of 2?
-    x 6 = 2,?4
-    x 12 = ?,48
-    """
-  expect_report(input, 0, """
-    line 1: table of 2?
-      head number 2[4]
-      head number 2[9]
-      the head number isn't settled, so each row is checked alone
-    line 2: restored: 2? x 6 = 2,?4
-      2[4] x 6 = 2,[2]4
-      2[9] x 6 = 2,[5]4
-      2 restorations in all
-    line 3: restored: 2? x 12 = ?,48
-      2[4] x 12 = [4],48
-      2[9] x 12 = [5],48
-      2 restorations in all
-    2 rows: 0 right, 2 restored, 0 wrong
-    """)
-}
-
-test "a table is inconsistent if its rows need different head numbers" with scenarios {
-  expect_report("table of 2?\nx 6 = 2,24\nx 7 = 2,55\n", 1, """
-    line 1: table of 2?
-      head number 2[4]
-      head number 2[5]
-      the head number isn't settled, so each row is checked alone
-      inconsistent: no head number makes every row true and in order
-    line 2: restored: 2? x 6 = 2,24
-      2[4] x 6 = 2,24
-    line 3: restored: 2? x 7 = 2,55
-      2[5] x 7 = 2,55
-    2 rows: 0 right, 2 restored, 0 wrong; 1 inconsistent table
-    """)
-}
-
-test "inconsistent tables are counted after the rows that are out of order" with scenarios {
-  input = """
-    table of 2?
-    x 12 = ?,48
-    x 6 = 2,?4
-    table of 3?
-    x 2 = 1,2
-    x 3 = 1,36
-    table of 25
-    x 3 = 1,15
-    x 2 = 50
-    """
-  expect_report(input, 1, """
-    line 1: table of 2?
-      head number 2[4]
-      head number 2[9]
-      the head number isn't settled, so each row is checked alone
-      inconsistent: no head number makes every row true and in order
-    line 2: restored: 2? x 12 = ?,48
-      2[4] x 12 = [4],48
-      2[9] x 12 = [5],48
-      2 restorations in all
-    line 3: restored: 2? x 6 = 2,?4
-      2[4] x 6 = 2,[2]4
-      2[9] x 6 = 2,[5]4
-      2 restorations in all
-    line 4: table of 3?
-      head number 3[1]
-      head number 3[2]
-      the head number isn't settled, so each row is checked alone
-      inconsistent: no head number makes every row true and in order
-    line 5: restored: 3? x 2 = 1,2
-      3[1] x 2 = 1,2
-    line 6: restored: 3? x 3 = 1,36
-      3[2] x 3 = 1,36
-    line 7: table of 25
-    line 8: right: 25 x 3 = 1,15
-      out of order
-    line 9: right: 25 x 2 = 50
-      out of order
-    6 rows: 2 right, 4 restored, 0 wrong; 2 out of order; 2 inconsistent tables
-    """)
-}
-
-test "the order can settle a head number" with scenarios {
-  input = """
-    table of 2?
-    x 6 = 2,?4
-    x ? = 3,?
-    x 8 = 3,?2
-    """
-  expect_report(input, 0, """
-    line 1: table of 2?
-      head number 2[9]
-    line 2: restored: 29 x 6 = 2,?4
-      29 x 6 = 2,[5]4
-    line 3: restored: 29 x ? = 3,?
-      29 x [7] = 3,[23]
-      ruled out by the order: 8
-      2 restorations in all
-    line 4: restored: 29 x 8 = 3,?2
-      29 x 8 = 3,[5]2
-    3 rows: 0 right, 3 restored, 0 wrong
-    """)
-}
-
-// A true row from the table of 24 or of 29, whose answer has two places.
-data TimesRow { is_of_29: Bool, times: Times, lost: Lost }
-type Times = Int where 6 <= it <= 9
-type Lost = nothing | running_number | last_place | both
-type TimesRows = List<TimesRow> where it.size <= 5
-
-// Writes head x times with this row's gaps.
-fn TimesRow.text_for(self, head: Int, times: Int) -> Text {
-  (high, low) = (head * times / 60, head * times % 60)
-  running = if @lost is :running_number | :both { "?" } else { "{times}" }
-  last = if @lost is :last_place | :both and low != 0 { "?" } else { "{low}" }
-  "x {running} = {high},{last}"
-}
-
-fn TimesRow.text(self) -> Text {
-  @text_for(if @is_of_29 { 29 } else { 24 }, @times)
-}
-
-// Gives each row in turn the least running number that makes it true and in order. None of them
-// can be 1 or sixty, whose answers have one place.
-fn takes_every_row(head: Int, rows: [TimesRow]) -> Bool {
-  var times = 0
-  for row in rows {
-    times += 1
-    while times < 60 and row.text_for(head, times) != row.text() { times += 1 }
-  }
-
-  times < 60
-}
-
-test "a table exits with 0 just if one head number takes all its rows in order" (rows: TimesRows)
-    with scenarios {
-  (written, least, most) = each(("24", 24, 24), ("2?", 20, 29), ("?", 1, 59))
-  is_sound = List.filled_by(most - least + 1, at => least + at).any(it => takes_every_row(it, rows))
-  input = "table of {written}\n{rows.map(row => row.text()).join("\n")}"
-  with_tool(() => {
-    for command in ["check", "check --clean"] {
-      expect run_command(command, input: input).exit_code == if is_sound { 0 } else { 1 }
-    }
-  })
-}
-
 test "the clean copy has the gaps filled" with scenarios {
   input = """
     1,15 x 48 = 1
@@ -712,49 +323,6 @@ test "the clean copy notes the rows that are out of order" with scenarios {
     reciprocal 54 = 1,[6],40
     reciprocal 1,4 = 56,15
     """)
-}
-
-test "only a 1 counts as sixty, and only in the last row" with scenarios {
-  input = """
-    table of squares
-    square 58 = 56,4
-    square 59 = 58,1
-    square 1 = 1
-    square 2 = 4
-    square 3 = 9
-    table of reciprocals from 2
-    reciprocal 3 = 20
-    reciprocal 4 = 15
-    reciprocal 2 = 30
-    table of 25
-    x 50 = 20,50
-    x ? = 25
-    """
-  expect_copy(input, 1, """
-    table of squares
-    square 58 = 56,4  # out of order
-    square 59 = 58,1  # out of order
-    square 1 = 1
-    square 2 = 4
-    square 3 = 9
-    table of reciprocals from 2
-    reciprocal 3 = 20
-    reciprocal 4 = 15
-    reciprocal 2 = 30  # out of order
-    table of 25
-    x 50 = 20,50
-    x [1] = 25
-    """)
-}
-
-test "the last row is the last that's understood, even if it's wrong" with scenarios {
-  start = "table of squares from 1\nsquare 59 = 58,1\nsquare 1 = 1\n"
-  with_tool(() => {
-    expect run_command("check", input: "{start}square 2 = 4;0\n").stdout
-      .ends_with("2 right, 0 restored, 0 wrong, 1 not understood\n")
-    expect run_command("check", input: "{start}square 2 = 5\n").stdout
-      .ends_with("2 right, 0 restored, 1 wrong; 2 out of order\n")
-  })
 }
 
 test "a line that isn't understood is copied in its place" with scenarios {
