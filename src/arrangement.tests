@@ -39,7 +39,7 @@ fn expect_agreement(rows: [List<Int>]) {
   }
 }
 
-test "every table of up to four rows of the numbers 1 to 3" {
+test "the survey is right for every table of up to four rows of the numbers 1 to 3" {
   subsets: List<List<Int>> = [[], [1], [2], [3], [1, 2], [1, 3], [2, 3], [1, 2, 3]]
   for size in 0..=4 {
     for code in 0..8.pow(size) {
@@ -52,7 +52,9 @@ type Running = Int where 1 <= it <= 9
 type Offered = List<Running> where it.size <= 3
 type Rows = List<Offered> where it.size <= 8
 
-test "longer tables" (rows: Rows) { expect_agreement(rows.map(row => row.map(n => Int(n)))) }
+test "the survey is right for drawn tables of up to eight rows" (rows: Rows) {
+  expect_agreement(rows.map(row => row.map(n => Int(n))))
+}
 
 test "a row that every best arrangement takes may be first in one and last in another" {
   expect survey(picks_from([[5], [1, 6], [2]]), 3).is_left_out == [true, false, true]

@@ -75,7 +75,7 @@ test "a search that's given up leaves the other slips their share of the work" {
   expect suggestions.size == 7 and suggestions.all(it => gives(it, row))
 }
 
-test "a row with few fillings is incomplete too, if a search is given up" {
+test "if a search is given up, the findings are incomplete even for a row with few fillings" {
   row = parse_row("1,2? x 47 = 47,35")
   expect find(row).is_complete and not find(row, work_limit: 1).is_complete
 }

@@ -47,7 +47,7 @@ test row_under {
   "reciprocals", "reciprocal 2 = 30" => "reciprocal 2 = 30"
 }
 
-test "a row of another form is refused" {
+test "a row that doesn't have its table's form is refused" {
   (subject, text) = each(
     ("25", "25 x 2 = 50"),
     ("25", ",1 x 2 = 50,2"),

@@ -4,7 +4,7 @@ import server/scenarios { CommandResult, run_command }
 
 pub fn with_tool(scene: fn()) { scenarios.run(main, autostart: false, scene) }
 
-test "multiply and square" with scenarios {
+test "multiply and square print their answers" with scenarios {
   with_tool(() => {
     expect run_command("multiply 1,15 12") == CommandResult { stdout: "15\n" }
     expect run_command("square 1,25") == CommandResult { stdout: "2,0,25\n" }

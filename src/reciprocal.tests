@@ -1,7 +1,7 @@
 import big
 import ./helpers { from_big, number }
 
-test "entries of the standard table, and the longer ones of school exercises" {
+test "the reciprocals of the standard table and of school exercises are found" {
   (n, inverse) = each(
     ("1", "1"),
     ("2", "30"),
@@ -18,7 +18,7 @@ test "entries of the standard table, and the longer ones of school exercises" {
 
 fn power(base: Int, exponent: Size) -> big.Integer { big.Integer.from_int(base).pow(exponent) }
 
-test "long numbers agree with big integers" (twos: u8, threes: u8, fives: u8) {
+test "the reciprocals of long numbers agree with big integers" (twos: u8, threes: u8, fives: u8) {
   regular = power(2, twos).mul(power(3, threes)).mul(power(5, fives))
   inverse =
     power(2, 512 - Int(twos)).mul(power(3, 256 - Int(threes))).mul(power(5, 256 - Int(fives)))

@@ -128,7 +128,10 @@ fn hide_many(edit rng: random.Rng, edit entry: Entry, limit: Int) {
   }
 }
 
-test "so are those with several gaps in each factor" (is_square: Bool, seed: u32) {
+test "with several gaps in each factor, the restorations are the model's" (
+  is_square: Bool,
+  seed: u32,
+) {
   var rng = random.new(seed)
   kind: Kind = if is_square { :square } else { :product }
   var entries = draw_entries(edit rng, kind)
@@ -159,7 +162,9 @@ fn model_by_division(first: Entry, second: Entry, answer: Entry) -> List<List<In
   found.sorted()
 }
 
-test "with too many gaps to try every filling, they're what division finds" (seed: u32) {
+test "with too many gaps to try every filling, the restorations are what division finds" (
+  seed: u32,
+) {
   var rng = random.new(seed)
   var entries = draw_entries(edit rng, :product)
   for at, limit in [4000, 60.pow(5), 100] { hide_many(edit rng, edit entries[at], limit) }
@@ -274,13 +279,13 @@ test "whenever division takes over, the restorations come as the search alone ha
   }
 }
 
-test "so do those at both alignments, and those that are found from the low end" {
+test "division keeps the search's order at both alignments, and from the low end" {
   line = each("? x ?,? = ?", "?,?,?,? x 3,22,30 = ?,30", "5,47,13,20 x ?,?,?,? = ?")
   row = parse_row(line)
   expect listed_within(row, each(0, 300, 3000)) == listed_within(row, Int.max_value())
 }
 
-test "rows with little left have the model's restorations too" {
+test "rows with little left have the model's restorations" {
   line = each(
     "? x ? = ?",
     "? x ? = ?,?",
