@@ -18,6 +18,11 @@ test "a reciprocal is exact, or there's none" with scenarios {
       exit_code: 1,
       stderr: "sixty: 1,24 has no exact reciprocal, because of its factor 7\n",
     }
+
+    expect run_command("reciprocal 2,34") == CommandResult {
+      exit_code: 1,
+      stderr: "sixty: 2,34 has no exact reciprocal, because of its factor 1,17\n",
+    }
   })
 }
 
@@ -29,10 +34,44 @@ test "--working shows the steps first" with scenarios {
   })
 }
 
+test "the working of a product has no line for an empty place" with scenarios {
+  stdout = """
+                         1   15
+    times           1    0   48
+    by 48               48  720
+    by 1       1   15
+    columns    1   15   48  720
+    carries         1   12
+    answer     1   16    0    0
+    1,16
+
+    """
+  with_tool(() => {
+    expect run_command("multiply --working 1,15 1,0,48") == CommandResult { stdout }
+  })
+}
+
+test "the working of a reciprocal has a line for each factor" with scenarios {
+  stdout = """
+     1,21 x 20 = 27     factors so far: 20
+       27 x 20 = 9      factors so far: 6,40
+        9 x 20 = 3      factors so far: 2,13,20
+        3 x 20 = 1      factors so far: 44,26,40
+    1 is reached, so the reciprocal is 44,26,40
+    44,26,40
+
+    """
+  with_tool(() => {
+    expect run_command("reciprocal --working 1,21") == CommandResult { stdout }
+  })
+}
+
 test "a bad command line exits with 2" with scenarios {
   with_tool(() => {
     expect run_command("square 1,?")
       == CommandResult { exit_code: 2, stderr: "sixty: \"1,?\" has a gap\n" }
+    expect run_command("square 1,2?")
+      == CommandResult { exit_code: 2, stderr: "sixty: \"1,2?\" has a gap\n" }
     expect run_command("multiply 2 0")
       == CommandResult { exit_code: 2, stderr: "sixty: \"0\" has only empty places\n" }
     expect run_command("multiply 2").exit_code == 2

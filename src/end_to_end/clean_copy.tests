@@ -107,6 +107,31 @@ test "the clean copy notes the rows that are out of order" with scenarios {
     """)
 }
 
+test "the clean copy notes the other restorations, and those that are ruled out" with scenarios {
+  input = """
+    ? × 6 = 2,?4
+    table of 25
+    *8=3,20
+    x ? = 3,?
+    x 1? = ?,?5 # worn
+    x 15 = 6,15
+    table of squares
+    square 16 = 4,16
+    square 1? = 3,?
+    """
+  expect_copy(input, 1, """
+    [24] x 6 = 2,[2]4  # or [29] x 6 = 2,[5]4
+    table of 25
+    x 8 = 3,20
+    x [9] = 3,[45]  # ruled out by the order: 8
+    x 1[1] = [4,3]5  # or x 1[3] = [5,2]5  # ruled out by the order: 15 17 19  # worn
+    x 15 = 6,15
+    table of squares
+    square 16 = 4,16  # out of order
+    square 1[4] = 3,[16]  # or square 1[5] = 3,[45]  # out of order
+    """)
+}
+
 test "a line that isn't understood is copied in its place" with scenarios {
   input = """
     table of 25

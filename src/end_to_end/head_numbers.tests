@@ -97,6 +97,41 @@ test "a table is inconsistent if its rows need different head numbers" with scen
     """)
 }
 
+test "a wrong row under tied head numbers has slips tried in its head number" with scenarios {
+  input = """
+    table of 2?
+    x 6 = 2,?4
+    x 12 = ?,48
+    x 13 = 7,22
+    """
+  expect_report(input, 1, """
+    line 1: table of 2?
+      head number 2[4]
+      head number 2[9]
+      the head number isn't settled, so each row is checked alone
+      inconsistent: no head number makes every row true and in order
+    line 2: restored: 2? x 6 = 2,?4
+      2[4] x 6 = 2,[2]4
+      2[9] x 6 = 2,[5]4
+      2 restorations in all
+    line 3: restored: 2? x 12 = ?,48
+      2[4] x 12 = [4],48
+      2[9] x 12 = [5],48
+      2 restorations in all
+    line 4: wrong: 2? x 13 = 7,22
+      perhaps a place was miscopied in 13: 26 x 17 = 7,22
+      perhaps a place was miscopied in 2?: 34 x 13 = 7,22
+      no filling of the gaps makes it true, so this is the working for the first suggestion:
+                       26
+        times          17
+        columns       442
+        carries    7
+        answer     7   22
+        tablet     7   22
+    3 rows: 0 right, 2 restored, 1 wrong; 1 inconsistent table
+    """)
+}
+
 test "inconsistent tables are counted after the rows that are out of order" with scenarios {
   input = """
     table of 2?

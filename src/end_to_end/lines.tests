@@ -26,6 +26,26 @@ test "blank lines at the end are copied, whichever way the lines end" with scena
   })
 }
 
+test "tables whose lines end in CR are copied with their comments in place" with scenarios {
+  input = "table of 7 # erased\r# a ruling\rtable of 7,1? from 2\r\r"
+    + "x 2 = ?,24\r# edge\rend # obverse\r2 x ? = 6\r\r"
+  stdout = """
+    table of 7  # erased
+    # a ruling
+    table of 7,1[2] from 2
+
+    x 2 = [14],24
+    # edge
+    end  # obverse
+    2 x [3] = 6
+
+
+    """
+  with_tool(() => {
+    expect run_command("check --clean", input: input) == CommandResult { stdout }
+  })
+}
+
 test "CR CR LF ends just one line, in the copy as in the report" with scenarios {
   input = "# edge\r\r\n2 x 3 = 6\r\r\n"
   with_tool(() => {

@@ -73,6 +73,54 @@ test "each slip in calculating is put into words" with scenarios {
   })
 }
 
+test "places that are split, swapped, repeated or run together are put into words" with scenarios {
+  input = """
+    reciprocal 1,21 = 40,4,26,40
+    reciprocal 1,21 = 44,40,26
+    reciprocal 1,21 = 44,26,26,40
+    4,1 x 5 = 25
+    """
+  expect_report(input, 1, """
+    line 1: wrong: reciprocal 1,21 = 40,4,26,40
+      perhaps one place's tens and units were written as two places in 40,4,26,40: reciprocal 1,21 = 44,26,40
+      working:
+         1,21 x 20 = 27     factors so far: 20
+           27 x 20 = 9      factors so far: 6,40
+            9 x 20 = 3      factors so far: 2,13,20
+            3 x 20 = 1      factors so far: 44,26,40
+        1 is reached, so the reciprocal is 44,26,40
+        as a check, 1,21 x the tablet's 40,4,26,40 makes 54,6
+    line 2: wrong: reciprocal 1,21 = 44,40,26
+      perhaps two places were swapped in 44,40,26: reciprocal 1,21 = 44,26,40
+      working:
+         1,21 x 20 = 27     factors so far: 20
+           27 x 20 = 9      factors so far: 6,40
+            9 x 20 = 3      factors so far: 2,13,20
+            3 x 20 = 1      factors so far: 44,26,40
+        1 is reached, so the reciprocal is 44,26,40
+        as a check, 1,21 x the tablet's 44,40,26 makes 1,0,18,35,6
+    line 3: wrong: reciprocal 1,21 = 44,26,26,40
+      perhaps a place was written twice in 44,26,26,40: reciprocal 1,21 = 44,26,40
+      working:
+         1,21 x 20 = 27     factors so far: 20
+           27 x 20 = 9      factors so far: 6,40
+            9 x 20 = 3      factors so far: 2,13,20
+            3 x 20 = 1      factors so far: 44,26,40
+        1 is reached, so the reciprocal is 44,26,40
+        as a check, 1,21 x the tablet's 44,26,26,40 makes 59,59,42
+    line 4: wrong: 4,1 x 5 = 25
+      perhaps tens and units of two places were run together in 25: 4,1 x 5 = 20,5
+      working:
+                  4   1
+        times         5
+        columns  20   5
+        answer   20   5
+        tablet       25
+                  ^   ^
+    4 rows: 0 right, 0 restored, 4 wrong
+    """)
+}
+
 test "a gap in a factor doesn't hide a lost carry" with scenarios {
   expect_wrong_rows("""
     line 1: wrong: 1,2? x 47 = 47,35
