@@ -11,9 +11,11 @@ import ./tablet { LineEnd }
 import ./tally { Tally }
 import ./verdicts { HeadVerdict, Tie, Verdict, describe_ruled_out, verdict_in_table }
 
-// A table isn't written until it ends. Till then, the tails that follow its heading or one of its
-// rows wait here, under that one's line number.
-pub type CleanCopy { tails: Map<Int, List<u8>> = Map() }
+// A table isn't written until it ends, so the tails of its lines wait here.
+pub type CleanCopy { waiting: Deque<Tails> = Deque() }
+
+// The tail of a heading or a row, and those of any other lines before the next row.
+data Tails { line_number: Int, bytes: List<u8> }
 
 pub fn CleanCopy.new() -> CleanCopy { CleanCopy {} }
 
@@ -43,7 +45,7 @@ pub CleanCopy is Output {
   fn end_line(edit self, end: LineEnd, write: fn([u8])) -> Bool {
     kept = tail(end.bytes, end.kind is not :not_understood)
     if end.waits_for is some(line_number) {
-      @tails.get_or_insert(line_number, []).extend(kept)
+      @hold_tail(line_number, kept)
       return false
     }
 
@@ -55,8 +57,18 @@ pub CleanCopy is Output {
   fn show_tally(self, _tally: Tally, _write: fn([u8])) {}
 }
 
+fn CleanCopy.hold_tail(edit self, line_number: Int, take bytes: List<u8>) {
+  if edit @waiting.last() is some(latest) and latest.line_number == line_number {
+    latest.bytes.extend(bytes)
+  } else {
+    @waiting.push_back(Tails { line_number, bytes })
+  }
+}
+
 fn CleanCopy.write_tails(edit self, line_number: Int, write: fn([u8])) {
-  write(@tails.swap_remove(line_number) else panic("each line of a table has ended"))
+  next = @waiting.pop_front() else panic("each line of a table has ended")
+  if next.line_number != line_number { panic("a table's lines are written in order") }
+  write(next.bytes)
 }
 
 // A row under a head number is written short, without it. If head numbers tie, just one of them

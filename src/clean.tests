@@ -17,8 +17,10 @@ test copied {
 
 // A copy that's ready for this table, which has no comments or blank lines.
 pub fn ready_for(whole: Table) -> CleanCopy {
-  numbers = whole.lines.map(line => line.number) + [whole.line_number]
-  CleanCopy { tails: Map.of(numbers, number => (number, tail("", true))) }
+  var output = CleanCopy()
+  output.hold_tail(whole.line_number, tail("", true))
+  for line in whole.lines { output.hold_tail(line.number, tail("", true)) }
+  output
 }
 
 fn copied_table(subject: Str, rows: [Str]) -> List<Text> {
